@@ -1,0 +1,29 @@
+// The Other Tent: a party game that friends reach with a line-by-line client, such as nc.
+
+import cli
+import net
+import tasks
+import server/listener
+import ./steppe { Shared }
+import ./talk
+
+// Serves The Other Tent, a game for three to eight friends.
+data Options is cli.Cli {
+  listen: net.Address,  // where players connect, as HOST:PORT
+}
+
+// The exit code is 2 for a bad option, and 1 for any other failure.
+fn main() {
+  Options { listen: address } = cli.read<Options>("other-tent")
+  with Shared = steppe.new() {
+    has_listened = listener.serve(
+      address.host,
+      address.port,
+      talk.options,
+      port => Console.line("listening on {address.line_with_port(port)}"),
+      connection => talk.handle_connection(edit connection),
+      talk.send_goodbye,
+    )
+    if not has_listened { tasks.quit(1) }
+  }
+}

@@ -1,0 +1,39 @@
+// What a camp has to say to its members, and how that's laid out on a terminal.
+import unicode
+import unicode/wrapping
+
+const width = 78
+
+// Identifies one connection. A player who reconnects has a new one.
+pub type Session = distinct Int
+
+pub data Letter { to: Session, text: Text }
+
+// Wraps long lines, and ends every line as telnet expects.
+pub fn lay_out(text: Str) -> Text {
+  var output = ""
+  for line in text.split('\n') {
+    for row in wrap(line) { output.add("{row}\r\n") }
+  }
+
+  output
+}
+
+// The later rows of an indented line are indented further. Players' words are always in such a
+// line, so they can't be padded until they pass for the narrator's, or for a second answer.
+fn wrap(line: Str) -> List<Text> {
+  if unicode.display_width(line) <= width { return [line] }
+  indent = line.size - line.trim_start().size
+  hanging = if indent == 0 { 0 } else { indent + 4 }
+  var rows =
+    wrapping.at_spaces(line, F64(width - hanging), word => F64(unicode.display_width(word)))
+  for at, edit row in rows {
+    row.insert(0, " ".repeat(if at == 0 { indent } else { hanging }))
+  }
+
+  rows
+}
+
+expect lay_out("\n  a  b") == "\r\n  a  b\r\n"
+expect lay_out("{"a".repeat(77)} b") == "{"a".repeat(77)}\r\nb\r\n"
+expect lay_out("  1. {"a".repeat(69)} 2. no") == "  1. {"a".repeat(69)}\r\n      2. no\r\n"

@@ -1,0 +1,75 @@
+// The state that all connections share: every camp, and what each player has yet to be sent.
+import shared_state { SharedState, Table, Tx, Visitor }
+import tasks
+import ./camp { Camp }
+import ./post { Letter, Session }
+
+// A player who falls further behind than this is disconnected, and never waited for.
+pub const max_outbox_size = 256 << 10
+
+const mail_added = tasks.Notify.new()
+
+pub shared port Shared = SharedState<Steppe>
+
+// If `is_last` is set, the connection ends once the text has been sent.
+pub data Outbox { text: Text = "", is_last: Bool = false }
+
+pub type Steppe {
+  camps: Table<Text, Camp> = Table(),
+  outboxes: Table<Session, Outbox> = Table(),
+  session_count: Int = 0,
+}
+
+fn Steppe.visit_tables(edit self, edit visitor: Visitor) {
+  @camps.visit(edit visitor)
+  @outboxes.visit(edit visitor)
+}
+
+pub fn new() -> SharedState<Steppe> { shared_state.new(Steppe {}, Steppe.visit_tables) }
+
+pub fn mail_signal(session: Session) -> tasks.Notify { mail_added.derive(Int(session)) }
+
+// The first player to name a camp makes it.
+pub fn Steppe.join(edit self, edit tx: Tx, camp_key: Str, name: Str) -> Session {
+  @session_count += 1
+  session = Session(@session_count)
+  var letters = List<Letter>()
+  @camps.get_or_insert(camp_key, Camp.new()).join(edit letters, session, name)
+  @outboxes.put(session, Outbox {})
+  @deliver(edit tx, letters)
+  session
+}
+
+// The last player to leave a camp takes it with them.
+pub fn Steppe.leave(edit self, edit tx: Tx, camp_key: Str, session: Session) {
+  @outboxes.remove(session)
+  edit home = @camps.get_to_edit(camp_key) else return
+  var letters = List<Letter>()
+  home.leave(edit letters, session)
+  if home.is_empty() { @camps.remove(camp_key) }
+  @deliver(edit tx, letters)
+}
+
+pub fn Steppe.hear(edit self, edit tx: Tx, camp_key: Str, session: Session, line: Str) {
+  edit home = @camps.get_to_edit(camp_key) else return
+  var letters = List<Letter>()
+  home.hear(edit letters, session, line)
+  @deliver(edit tx, letters)
+}
+
+pub fn Steppe.has_mail(self, session: Session) -> Bool { @outboxes.at(session) != Outbox {} }
+
+pub fn Steppe.take_mail(edit self, session: Session) -> Outbox {
+  replace(edit @outboxes.at_to_edit(session), Outbox {})
+}
+
+fn Steppe.deliver(edit self, edit tx: Tx, letters: [Letter]) {
+  for letter in letters {
+    edit outbox = @outboxes.at_to_edit(letter.to)
+    if outbox.is_last { continue }
+    text = post.lay_out(letter.text)
+    outbox.is_last = outbox.text.size + text.size > max_outbox_size
+    outbox.text.add(if outbox.is_last { post.lay_out("You fell too far behind.") } else { text })
+    tx.wake_all(mail_signal(letter.to))
+  }
+}

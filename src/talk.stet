@@ -1,0 +1,129 @@
+// Handles one connection: it asks for a camp and a name, and then carries lines both ways.
+import net
+import shared_state
+import tasks
+import unicode
+import server/listener
+import ./camp
+import ./post { Session }
+import ./steppe { Shared }
+import ./typed
+
+const max_line_size = 500
+const max_silence_in_camp = 2h
+
+const greeting = """
+
+  THE OTHER TENT
+  A game for three to eight friends.
+
+  This is an invented tale. The ger is a real home, and the dust storms are real. The haunting is made up, and is no part of Mongolian belief or folklore.
+  """
+
+const too_long = "That's too long to carry in this wind. Say it shorter."
+
+pub const options: listener.Options = listener.Options {
+  shutdown_timeout: 4s,
+  idle_timeout: 5m,
+  files_per_connection: 0,
+  memory_per_connection: 2 * steppe.max_outbox_size,
+  limits: tasks.Limits { cpu: :per_slice(10s), memory: 16 << 20 },
+}
+
+// However a connection ends, its Visit is dropped, so the camp always hears of it.
+unique type Visit { camp_key: Text, session: Session } cleanup leave(camp_key, session)
+
+fn leave(camp_key: Str, session: Session) {
+  shared_state.change(Shared, (state, tx) => state.leave(edit tx, camp_key, session))
+}
+
+pub fn handle_connection(edit connection: listener.Connection) {
+  say(edit connection, greeting)
+  visit = enter_camp(edit connection) else return
+  connection.idle_timeout = max_silence_in_camp
+  carry_lines(edit connection, visit)
+}
+
+// Returns none if the player quits first.
+fn enter_camp(edit connection: listener.Connection) -> Visit? {
+  loop {
+    name = try ask_for_name(edit connection, "\nWhat is your name?")
+    camp_name =
+      try ask_for_name(edit connection, "Which camp? Friends who type the same word play together.")
+
+    camp_key = unicode.name_key(camp_name)
+    session = shared_state.change(
+      Shared,
+      (state, tx) => state.join(edit tx, camp_key, name),
+    ) catch refusal {
+      say(edit connection, describe_refusal(refusal))
+      continue
+    }
+
+    return Visit { camp_key, session }
+  }
+}
+
+table describe_refusal(refusal: camp.Refusal) -> Str {
+  :name_taken => "Someone in that camp already has that name."
+  :camp_full  => "That camp is full."
+}
+
+// Returns none if the player quits.
+fn ask_for_name(edit connection: listener.Connection, question: Str) -> Text? {
+  say(edit connection, question)
+  loop {
+    connection.mark_idle()
+    line = connection.read_line(max_line_size) catch :too_long {
+      connection.skip_line()
+      say(edit connection, too_long)
+      continue
+    }
+
+    name = typed.clean(line)
+    if is_quit(name) { return none }
+    if typed.is_name(name) { return name }
+    say(edit connection, "Use 1 to {typed.max_name_length} letters or digits.")
+  }
+}
+
+fn carry_lines(edit connection: listener.Connection, visit: Visit) {
+  loop {
+    mail = shared_state.change(Shared, (state, _) => state.take_mail(visit.session))
+    connection.send(mail.text)
+    if mail.is_last { return }
+
+    connection.mark_idle()
+    received = connection.read_line_or(
+      max_line_size,
+      steppe.mail_signal(visit.session),
+      () => shared_state.read(Shared, state => state.has_mail(visit.session)),
+    ) catch :too_long {
+      say(edit connection, too_long)
+      connection.skip_line()
+      continue
+    }
+
+    line = typed.clean(received else continue)
+    if is_quit(line) { return say(edit connection, "You walk out into the dust.") }
+    shared_state.change(
+      Shared,
+      (state, tx) => state.hear(edit tx, visit.camp_key, visit.session, line),
+    )
+  }
+}
+
+fn is_quit(line: Str) -> Bool { line.lower_ascii() == "/quit" }
+
+fn say(edit connection: listener.Connection, text: Str) { connection.send(post.lay_out(text)) }
+
+pub fn send_goodbye(socket: net.Conn, reason: listener.EndReason) {
+  goodbye: Str = match reason {
+    :full => "The server is full. Try again later."
+    :draining => "The server is shutting down."
+    :idle => "You have been silent too long. Goodbye."
+    :too_long | :stopped(_) | :closed | :aborted => return
+  }
+
+  _ = Net.write(socket, post.lay_out(goodbye))
+}

@@ -1,0 +1,40 @@
+// Makes what players type safe to show on each other's terminals.
+import unicode
+
+pub const max_name_length = 20
+
+// Drops control characters, and leaves single spaces between the words.
+pub fn clean(line: [u8]) -> Text {
+  var safe = ""
+  for c in line.utf8_lossy().chars {
+    if c.is_space() { safe.push(' ') } else if not c.is_unsafe_to_print() { safe.push_char(c) }
+  }
+
+  safe.words().list().join(" ")
+}
+
+// Whether a cleaned line can name a player or a camp.
+pub fn is_name(text: Str) -> Bool {
+  chars = text.char_list()
+  chars.size <= max_name_length and chars.any(is_letter_or_digit) and chars.all(is_name_char)
+}
+
+pub fn is_same_name(a: Str, b: Str) -> Bool { unicode.name_key(a) == unicode.name_key(b) }
+
+fn is_letter_or_digit(c: Char) -> Bool { unicode.is_letter(c) or unicode.is_digit(c) }
+
+fn is_name_char(c: Char) -> Bool {
+  if unicode.is_default_ignorable(c) { return false }
+  is_accent = unicode.category(c) is :nonspacing_mark | :spacing_mark
+  is_letter_or_digit(c) or is_accent or c is ' ' | '-' | '\''
+}
+
+expect clean("  two \t words\r") == "two words"
+expect clean("\u{1b}[2Jgone\u{202e}") == "[2Jgone"
+expect ["Ann", "Мөнх-Эрдэнэ", "Mary O'Neil", "7", "a".repeat(20)].all(name => is_name(name))
+expect not ["", "-", "Ann:", "/start", "An\u{3164}n", "a".repeat(21)].any(name => is_name(name))
+expect is_same_name("БАТ", "бат")
+
+test "a cleaned line is safe to print" (line: List<u8>) {
+  expect not clean(line).char_list().any(c => c.is_unsafe_to_print())
+}
