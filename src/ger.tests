@@ -1,0 +1,15 @@
+test "each player has a piece in each layer, and no piece is there twice" {
+  size = each(3..=8)
+  pieces = for_family(size)
+  expect Set.of(pieces).size == pieces.size
+  expect pieces.map(piece => piece.layer) == Layer.all.flat_map(layer => List.filled(size, layer))
+}
+
+test "every piece can be seen, and all of them make the whole picture" {
+  expect not draw([each(Piece.all)]).is_blank()
+  expect Set.of(Piece.all.map(piece => piece.mark)).size == Piece.all.size
+  expect draw(Piece.all) == picture.map(row => "    {row.trim_end()}").join("\n")
+}
+
+expect draw([]) == ""
+expect draw([:crown]).trim() == "(=======)"
