@@ -1,0 +1,175 @@
+// One piece's way out of the ger: a question, two answers and a choice. Which answer is real stays
+// private to this module until the errand has ended.
+import ./ger { Piece }
+
+// A player's position in the game.
+pub type Seat = Int
+
+// The caller holds the piece and asks the friend. The wind answers in the friend's name.
+pub data Cast { caller: Seat, friend: Seat, wind: Seat }
+  where caller != friend, wind != caller, wind != friend
+
+pub type Side = first | second
+
+pub type Step = call | answer | impersonate | choose
+
+// All that a player is shown when it's their turn to type.
+pub type Prompt =
+  | call(piece: Piece, friend: Seat, suggestion: Text)
+  | answer(caller: Seat, question: Text)
+  | impersonate(caller: Seat, friend: Seat, question: Text)
+  | choose(piece: Piece, friend: Seat, question: Text, first: Text, second: Text)
+
+pub type Errand {
+  pub readonly piece: Piece,
+  pub readonly cast: Cast,
+  // Until the caller has asked, this is the suggestion, which stands if they never do.
+  question: Text,
+  is_asked: Bool = false,
+  true_answer: Text? = none,
+  false_answer: Text? = none,
+  true_side: Side,
+  choice: Side? = none,
+}
+  // Nothing that happens later moves the real answer, so its side can't depend on who was quicker.
+  claim every method { @true_side == old @true_side }
+
+pub fn Errand.new(piece: Piece, cast: Cast, suggestion: Str) -> Errand {
+  claim result.piece == piece and result.cast == cast
+
+  true_side: Side = if Random.below(2) == 0 { :first } else { :second }
+  Errand { piece, cast, question: suggestion, true_side }
+}
+
+// The player whose step this is, or none if there's nothing for them to do.
+pub fn Errand.waits_for(self, step: Step) -> Seat? {
+  match step {
+    :call if not @is_asked => @cast.caller
+    :answer if @true_answer is none => @cast.friend
+    :impersonate if @false_answer is none => @cast.wind
+    :choose if @choice is none and @voices() is not none => @cast.caller
+    else => none
+  }
+}
+
+// Both answers in the order that they're shown. One answer alone is never shown, since its author
+// would be whoever is known to be quicker, or still connected.
+fn Errand.voices(self) -> (Text, Text)? {
+  truth = try @true_answer
+  lie = try @false_answer
+  if @true_side == :first { (truth, lie) } else { (lie, truth) }
+}
+
+pub fn Errand.prompt(self, step: Step) -> Prompt? {
+  match step {
+    :call => :call(@piece, @cast.friend, @question)
+    :answer => :answer(@cast.caller, @question)
+    :impersonate => :impersonate(@cast.caller, @cast.friend, @question)
+    :choose => {
+      (first, second) = try @voices()
+      :choose(@piece, @cast.friend, @question, first, second)
+    }
+  }
+}
+
+// Takes a line as the reply to a step. Returns false if it isn't one.
+pub fn Errand.accept(edit self, step: Step, line: Str) -> Bool {
+  claim @piece == old @piece and @cast == old @cast
+  claim result or self == old self
+
+  match step {
+    :call => {
+      if not line.is_empty() { @question = line }
+      @is_asked = true
+    }
+    :answer | :impersonate if line.is_empty() => return false
+    :answer => @true_answer = line
+    :impersonate => @false_answer = line
+    :choose if line == "1" => @choice = :first
+    :choose if line == "2" => @choice = :second
+    :choose => return false
+  }
+
+  true
+}
+
+pub type Tent = ours | other
+
+// How an errand ended, and where that puts its piece.
+pub table Verdict | tent: Tent {
+  recognized      | :ours   // The caller chose the friend's answer.
+  fooled          | :other  // The caller chose the wind's.
+  undecided       | :other  // The caller never chose.
+  unopposed       | :ours   // Only the friend answered.
+  unanswered      | :other  // The friend never answered.
+}
+
+// An errand that has ended, with nothing hidden.
+pub data Handoff {
+  cast: Cast,
+  question: Text,
+  true_answer: Text?,
+  false_answer: Text?,
+  verdict: Verdict,
+}
+
+pub fn Errand.finish(self) -> Handoff {
+  Handoff {
+    cast: @cast,
+    question: @question,
+    true_answer: @true_answer,
+    false_answer: @false_answer,
+    verdict: @verdict(),
+  }
+}
+
+fn Errand.verdict(self) -> Verdict {
+  if @true_answer is none { return :unanswered }
+  if @false_answer is none { return :unopposed }
+  choice = @choice else return :undecided
+  if choice == @true_side { :recognized } else { :fooled }
+}
+
+// The errand in which the friend and the wind wrote each other's answers, or kept each other's
+// silence, and the coin fell the other way.
+spec fn Errand.mirrored(self) -> Errand {
+  true_side: Side = if @true_side == :first { :second } else { :first }
+  Errand { ..self, true_answer: @false_answer, false_answer: @true_answer, true_side }
+}
+
+// Whatever a caller is shown, they'd be shown just the same if the other answer were the real one.
+pub proof fn order_betrays_nothing(errand: Errand) {
+  claim errand.prompt(:choose) == errand.mirrored().prompt(:choose)
+  claim errand.waits_for(:choose) == errand.mirrored().waits_for(:choose)
+}
+
+// An errand keeps no trace of which answer came first.
+pub fn timing_betrays_nothing(errand: Errand, truth: Str, lie: Str) -> Bool {
+  claim result
+
+  var friend_first = errand, wind_first = errand
+  _ = friend_first.accept(:answer, truth)
+  _ = friend_first.accept(:impersonate, lie)
+  _ = wind_first.accept(:impersonate, lie)
+  _ = wind_first.accept(:answer, truth)
+  friend_first == wind_first
+}
+
+// A caller is shown both answers, and saves the piece just when they pick the friend's words.
+pub fn choice_is_judged_fairly(errand: Errand, truth: Str, lie: Str, picks_first: Bool) -> Bool {
+  require not truth.is_empty(), not lie.is_empty(), truth != lie
+  claim result
+
+  var played = errand
+  _ = played.accept(:answer, truth)
+  _ = played.accept(:impersonate, lie)
+  some(:choose(_, _, _, first, second)) = played.prompt(:choose) else return false
+  (picked, passed_over) = if picks_first { (first, second) } else { (second, first) }
+  _ = played.accept(:choose, if picks_first { "1" } else { "2" })
+  verdict = played.finish().verdict
+  if picked == truth {
+    passed_over == lie and verdict == :recognized and verdict.tent == :ours
+  } else {
+    picked == lie and passed_over == truth and verdict == :fooled and verdict.tent == :other
+  }
+}

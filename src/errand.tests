@@ -1,0 +1,43 @@
+fn new_errand() -> Errand {
+  Errand(:stove, Cast { caller: 0, friend: 1, wind: 2 }, "Tea?")
+}
+
+test "a blank question takes the suggestion" {
+  (line, question) = each(("", "Tea?"), ("Milk?", "Milk?"))
+  var errand = new_errand()
+  expect errand.waits_for(:call) == 0
+  expect errand.accept(:call, line)
+  expect errand.waits_for(:call) is none
+  expect errand.prompt(:answer) == :answer(0, question)
+  expect errand.prompt(:impersonate) == :impersonate(0, 1, question)
+}
+
+test "a blank answer and a third voice are refused" {
+  var errand = new_errand()
+  expect not errand.accept(each(Step.answer, Step.impersonate), "")
+  expect errand.waits_for(:answer) == 1 and errand.waits_for(:impersonate) == 2
+  expect errand.accept(:answer, "yes") and errand.accept(:impersonate, "no")
+  expect not errand.accept(:choose, each("", "0", "3", "12", "yes"))
+  expect errand.waits_for(:choose) == 0
+  expect errand.finish().verdict == :undecided
+}
+
+test "with an answer missing there's no choice, and the friend's decides" {
+  (steps, tent): (List<Step>, Tent) =
+    each(([], :other), ([:impersonate], :other), ([:answer], :ours))
+  var errand = new_errand()
+  for step in steps { expect errand.accept(step, "here") }
+  expect errand.waits_for(:choose) is none and errand.prompt(:choose) is none
+  expect errand.finish().verdict.tent == tent
+}
+
+test "the real answer is first about half of the time" {
+  var firsts = 0
+  for _ in 0..2000 {
+    var errand = new_errand()
+    expect errand.accept(:answer, "real") and errand.accept(:impersonate, "false")
+    if errand.prompt(:choose) is some(:choose(_, _, _, "real", "false")) { firsts += 1 }
+  }
+
+  expect 850 < firsts < 1150
+}
