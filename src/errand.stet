@@ -43,6 +43,10 @@ pub fn Errand.new(piece: Piece, cast: Cast, suggestion: Str) -> Errand {
 
 // The player whose step this is, or none if there's nothing for them to do.
 pub fn Errand.waits_for(self, step: Step) -> Seat? {
+  claim if result is some(seat) {
+    (seat == @cast.friend) == (step == :answer) and (seat == @cast.wind) == (step == :impersonate)
+  }
+
   match step {
     :call if not @is_asked => @cast.caller
     :answer if @true_answer is none => @cast.friend
