@@ -1,8 +1,7 @@
 // A camp is one group of friends. Its methods never wait, and add what they have to say to `post`.
+import ./game { max_players }
 import ./post { Letter, Session }
 import ./typed
-
-pub const max_players = 8
 
 data Member { session: Session, name: Text }
 

@@ -1,0 +1,131 @@
+// One game, from the first gust to the next morning. It's told the time, and never waits.
+import ./errand { Prompt, Seat }
+import ./ger { Piece }
+import ./questions
+import ./round { Outcome, Phase, Round, min_players }
+
+pub const max_players = 8
+
+// `turn` is the time that a player has to type one line, and `pause` the time to read a passage.
+pub data Timing { turn: Duration, pause: Duration }
+
+// A player who lets their time run out is astray until they type again. Only those who are here
+// are waited for, or dealt a piece.
+pub type Presence = here | astray | gone
+
+pub type Stage =
+  | opening
+  | playing(Round)
+  | resting     // The last round's results are being read.
+  | searching   // Too few players are here to deal the next round.
+  | sheltering  // This stage and the two after it are the ending.
+  | listening
+  | over
+
+pub type Game {
+  pub readonly names: List<Text>,
+  pub readonly presence: List<Presence>,
+  pub readonly pieces: List<Piece>,
+  pub readonly outcomes: List<Outcome> = [],
+  pub readonly stage: Stage = :opening,
+  pub readonly deadline: MonotonicTime,
+  suggestions: List<Text>,
+  timing: Timing,
+}
+
+pub fn Game.new(names: [Text], timing: Timing, now: MonotonicTime) -> Game {
+  require min_players <= names.size <= max_players
+
+  Game {
+    names,
+    presence: List.filled(names.size, Presence.here),
+    pieces: ger.for_family(names.size),
+    deadline: now + timing.pause,
+    suggestions: round.shuffled(questions.all),
+    timing,
+  }
+}
+
+pub fn Game.seats(self) -> List<Seat> { List.filled_by(@names.size, seat => seat) }
+
+fn Game.players_here(self) -> List<Seat> { @seats().filter(seat => @presence[seat] == :here) }
+
+pub fn Game.set_presence(edit self, seat: Seat, presence: Presence) { @presence[seat] = presence }
+
+pub fn Game.waits_for(self, seat: Seat) -> Bool {
+  @presence[seat] == :here and @stage is :playing(current) and current.waits_for(seat)
+}
+
+pub fn Game.prompt(self, seat: Seat) -> Prompt? {
+  if @presence[seat] == :here and @stage is :playing(current) { current.prompt(seat) } else { none }
+}
+
+// Takes a line as the reply to this player's prompt. Returns false if it isn't one.
+pub fn Game.reply(edit self, seat: Seat, line: Str) -> Bool {
+  if edit @stage is :playing(current) { current.reply(seat, line) } else { false }
+}
+
+// Whether it's time to call `advance`.
+pub fn Game.is_due(self, now: MonotonicTime) -> Bool {
+  match @stage {
+    :playing(_) => now >= @deadline or not @seats().any(seat => @waits_for(seat))
+    :searching => now >= @deadline or @players_here().size >= min_players
+    :opening | :resting | :sheltering | :listening => now >= @deadline
+    :over => false
+  }
+}
+
+// Goes on to the next phase or stage. Returns the players who were too slow, and are now astray.
+pub fn Game.advance(edit self, now: MonotonicTime) -> List<Seat> {
+  too_slow = @seats().filter(seat => @waits_for(seat))
+  for seat in too_slow { @presence[seat] = :astray }
+
+  match @stage {
+    :playing(current) => @end_phase(current)
+    :opening | :resting if @outcomes.size == @pieces.size => @stage = :sheltering
+    :opening | :resting | :searching if @players_here().size >= min_players => @deal()
+    :opening | :resting => @stage = :searching
+    :searching => @abandon()
+    :sheltering => @stage = :listening
+    :listening | :over => @stage = :over
+  }
+
+  @deadline = now + time_allowed(@stage, @timing)
+  too_slow
+}
+
+fn time_allowed(stage: Stage, timing: Timing) -> Duration {
+  match stage {
+    :playing(current) => if current.phase == Phase.answering {
+      timing.turn * 2
+    } else {
+      timing.turn
+    }
+    :searching => timing.turn
+    :opening | :resting | :sheltering | :listening | :over => timing.pause
+  }
+}
+
+// How many rounds have been finished.
+pub fn Game.round_count(self) -> Size { @outcomes.size / @names.size }
+
+fn Game.deal(edit self) {
+  start = @outcomes.size
+  layer = @pieces[start..start + @names.size]
+  @stage = :playing(Round.deal(@round_count(), @players_here(), layer, @suggestions[start..]))
+}
+
+fn Game.end_phase(edit self, take current: Round) {
+  if current.next_phase() {
+    @stage = :playing(current)
+  } else {
+    @outcomes.append(current.finish())
+    @stage = :resting
+  }
+}
+
+// The wind takes whatever still stands.
+fn Game.abandon(edit self) {
+  @outcomes.append(@pieces[@outcomes.size..].map(piece => Outcome { piece }))
+  @stage = :sheltering
+}
