@@ -1,0 +1,52 @@
+// What a game's outcomes add up to: the two tents, the voices in one of them, and the scores.
+import ./errand { Seat, Tent }
+import ./ger { Piece }
+import ./round { Outcome }
+
+pub const guess_points = 1
+
+// More than a guess, so that lying well is tempting, and a friend would rather be recognized.
+pub const impersonation_points = 2
+
+pub fn pieces_in(tent: Tent, outcomes: [Outcome]) -> List<Piece> {
+  outcomes.filter(outcome => outcome.tent() == tent).map(outcome => outcome.piece)
+}
+
+// Between them, the tents hold each piece as many times as it came down.
+pub proof fn tents_share_out_the_pieces(outcomes: [Outcome], piece: Piece) {
+  claim pieces_in(:ours, outcomes).count(each => each == piece)
+      + pieces_in(:other, outcomes).count(each => each == piece)
+    == outcomes.count(outcome => outcome.piece == piece)
+}
+
+// A false answer that was believed, and the piece that it cost.
+pub data Lie { text: Text, voice: Seat, author: Seat, piece: Piece }
+
+fn believed_lie(outcome: Outcome) -> Lie? {
+  claim if result is not none { outcome.tent() == :other }
+
+  handoff = try outcome.handoff
+  if handoff.verdict != :fooled { return none }
+  Lie {
+    text: handoff.false_answer else panic("a caller is only fooled by an answer"),
+    voice: handoff.cast.friend,
+    author: handoff.cast.wind,
+    piece: outcome.piece,
+  }
+}
+
+pub fn believed_lies(outcomes: [Outcome]) -> List<Lie> { outcomes.filter_map(believed_lie) }
+
+pub data Score { guesses: Size, pieces_taken: List<Piece> }
+
+pub fn Score.points(self) -> Int {
+  @guesses * guess_points + @pieces_taken.size * impersonation_points
+}
+
+pub fn score(seat: Seat, outcomes: [Outcome]) -> Score {
+  handoffs = outcomes.filter_map(outcome => outcome.handoff)
+  Score {
+    guesses: handoffs.count(each => each.verdict == :recognized and each.cast.caller == seat),
+    pieces_taken: believed_lies(outcomes).filter(lie => lie.author == seat).map(lie => lie.piece),
+  }
+}
