@@ -1,0 +1,89 @@
+// The narration of the storm. `names` always has the players' names, by seat.
+import ./errand { Prompt }
+import ./ger { Layer }
+import ./reckoning { guess_points, impersonation_points }
+import ./round { Outcome }
+
+pub const rules = """
+  Each round you hold a piece of the ger, and call a question to a friend. Two answers come back. One is theirs. The other is by a player who is secretly lending the wind a voice. Hand your piece toward one of them.
+
+    Know your friend's voice, and the piece is saved. You score {guess_points}.
+    Be believed as the wind, and the piece is lost. You score {impersonation_points}.
+  """
+
+pub const opening = """
+
+  By noon the west has gone brown. By one you cannot see your own hands. The ger has to come down before the wind takes it whole.
+
+  {rules}
+  """
+
+pub const searching = "\nIt takes three to go on. You call into the dust, and wait."
+
+table scene(layer: Layer) -> Str {
+  :hearth => "First, what is inside. Someone opens the door, and the day comes in."
+  :cover  => "The ropes and the canvas. The knots are full of grit."
+  :felt   => "The felt. It comes away warm."
+  :roof   => "The roof. There is no more inside."
+  :walls  => "The walls. There seem to be more hands than before."
+}
+
+pub fn round_heading(layer: Layer) -> Text {
+  "\n--- Round {Int(layer) + 1} of {Layer.all.size} ---\n{scene(layer)}"
+}
+
+pub fn ask(prompt: Prompt, names: [Text], time_left: Duration) -> Text {
+  clock = "[{(time_left + 500ms).seconds()}s]"
+  match prompt {
+    :call(piece, friend, suggestion) => """
+
+      You are holding {piece.label}.
+      Call a question to {names[friend]}, or press Enter to call this one. {clock}
+        "{suggestion}"
+      """
+    :answer(caller, question) => """
+
+      {names[caller]} calls to you:
+        "{question}"
+      Answer as yourself. One more question will follow. {clock}
+      """
+    :impersonate(caller, friend, question) => """
+
+      Now you are the wind. {names[caller]} calls to {names[friend]}:
+        "{question}"
+      Answer as {names[friend]} would. {clock}
+      """
+    :choose(piece, friend, question, first, second) => """
+
+      You called to {names[friend]}:
+        "{question}"
+      Two answers come back in {names[friend]}'s voice.
+        1. "{first}"
+        2. "{second}"
+      Hand {piece.label} toward 1 or 2. {clock}
+      """
+  }
+}
+
+// Tells everyone how a round went, but not who lent the wind a voice.
+pub fn results(outcomes: [Outcome], names: [Text]) -> Text {
+  "\nThe dust thins for a moment.\n\n{outcomes.map(outcome => result(outcome, names)).join("\n\n")}"
+}
+
+fn result(outcome: Outcome, names: [Text]) -> Text {
+  piece = outcome.piece.label
+  handoff = outcome.handoff else return "Nobody was holding {piece}. LOST."
+  caller = names[handoff.cast.caller]
+  friend = names[handoff.cast.friend]
+
+  var text = "  {caller} called: \"{handoff.question}\"\n"
+  if handoff.true_answer is some(truth) { text.add("  {friend} said: \"{truth}\"\n") }
+  if handoff.false_answer is some(lie) { text.add("  The wind said: \"{lie}\"\n") }
+  text + match handoff.verdict {
+    :recognized => "{caller} handed {piece} to {friend}. SAVED."
+    :fooled => "{caller} handed {piece} to the wind. LOST."
+    :undecided => "{caller} stood too long, and the wind took {piece}. LOST."
+    :unopposed => "The wind found no words, and {friend} took {piece}. SAVED."
+    :unanswered => "{friend} never answered, and the wind took {piece}. LOST."
+  }
+}

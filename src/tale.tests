@@ -1,0 +1,27 @@
+import ./errand { Cast, Handoff, Verdict }
+
+const names: List<Text> = ["Ann", "Bat", "Cid"]
+
+test "a choice shows both answers alike" {
+  expect ask(:choose(:stove, 1, "Tea?", "yes", "no"), names, 59.9s) == """
+
+    You called to Bat:
+      "Tea?"
+    Two answers come back in Bat's voice.
+      1. "yes"
+      2. "no"
+    Hand the iron stove toward 1 or 2. [60s]
+    """
+}
+
+test "the results name the piece's true tent, and never the wind's author" {
+  cast = Cast { caller: 0, friend: 1, wind: 2 }
+  verdict = each(Verdict.all)
+  handoff = Handoff { cast, question: "Tea?", true_answer: "yes", false_answer: "no", verdict }
+  text = results([Outcome { piece: :stove, handoff }], names)
+  expect text.contains("Ann called: \"Tea?\"\n  Bat said: \"yes\"\n  The wind said: \"no\"\n")
+  expect text.contains("the iron stove") and not text.contains("Cid")
+  expect text.ends_with(if verdict.tent == :ours { "SAVED." } else { "LOST." })
+}
+
+expect results([Outcome { piece: :door }], names).ends_with("holding the orange door. LOST.")
