@@ -1,0 +1,129 @@
+// The narration of the night after the storm. `names` always has the players' names, by seat.
+import ./ger { Layer, Piece }
+import ./reckoning { Lie, Score }
+import ./round { Outcome }
+
+pub fn shelter(outcomes: [Outcome]) -> Text {
+  saved = reckoning.pieces_in(:ours, outcomes)
+  lost = reckoning.pieces_in(:other, outcomes)
+  heading = "\n--- Night ---\nThe storm drops at dusk."
+  if saved.is_empty() {
+    return "{heading} You saved nothing. You sit close together on the grass."
+  }
+
+  """
+    {heading} You put up what you saved.
+
+    {ger.draw(saved)}
+
+    You have {list(saved)}.
+
+    {comforts(saved, lost).join(" ")}
+    """
+}
+
+// What the night is like.
+fn comforts(saved: [Piece], lost: [Piece]) -> List<Text> {
+  var lines = List<Text>()
+  for layer in Layer.all.reversed() {
+    has_some = saved.any(piece => piece.layer == layer)
+    lacks_some = lost.any(piece => piece.layer == layer)
+    if comfort(layer, has_some, lacks_some) is some(line) { lines.push(line) }
+  }
+
+  lines.push(if saved.has(:stove) { "The stove takes." } else { "There is no fire." })
+  lines.push(if saved.has(:door) { "You shut the door." } else { "There is no door to shut." })
+  lines
+}
+
+table comfort(layer: Layer, has_some: Bool, lacks_some: Bool) -> Str? {
+  :walls            | false | _     => "You have no walls."
+  :walls            | true  | true  => "The walls do not quite meet."
+  :walls            | true  | false => "The walls close their circle."
+  :roof             | false | _     => "Your roof is the sky."
+  :roof             | true  | true  => "The roof leans, and stars show through it."
+  :roof             | true  | false => "The roof holds."
+  :felt             | false | _     => "The cold comes straight in."
+  :felt             | true  | true  => "You take turns on the cold side."
+  :felt             | true  | false => "The felt keeps the night out."
+  :cover or :hearth | _     | _     => none
+}
+
+pub fn other_tent(outcomes: [Outcome], names: [Text]) -> Text {
+  lost = reckoning.pieces_in(:other, outcomes)
+  if lost.is_empty() {
+    return "\nAcross the steppe there is a ring of flattened grass, just the size of a ger. The wind goes around and around it, with nothing to build."
+  }
+
+  """
+
+    Across the steppe stands a second ger.
+
+    {ger.draw(lost)}
+
+    It is made of {list(lost)}.
+
+    {murmur(reckoning.believed_lies(outcomes), names)}
+    """
+}
+
+fn murmur(lies: [Lie], names: [Text]) -> Text {
+  if lies.is_empty() {
+    return "You believed nothing that it said, so it has nothing to say."
+  }
+
+  var text = "Inside, someone is talking quietly.\n", last_voice: Int? = none
+  for at, lie in conversation(lies) {
+    cue = if last_voice == lie.voice { "goes on" } else { cues[at % cues.size] }
+    text.add("\n  {names[lie.voice]}'s voice {cue}: \"{lie.text}\"")
+    last_voice = lie.voice
+  }
+
+  closing = if lies.size == 1 { "It waits for an answer." } else { "They sound happy there." }
+  "{text}\n\n{closing} Nobody goes to look."
+}
+
+const cues: List<Text> = [
+  "says", "answers", "says, lower", "agrees", "says, much later", "whispers",
+]
+
+// Orders the lies so that each is answered by another voice, while there is one.
+fn conversation(lies: [Lie]) -> List<Lie> {
+  var unsaid = copy lies, said = List<Lie>()
+  while not unsaid.is_empty() {
+    next = unsaid.find_where(lie => said.last()?.voice != lie.voice) else 0
+    said.push(unsaid.remove(next))
+  }
+
+  said
+}
+
+pub fn morning(outcomes: [Outcome], names: [Text]) -> Text {
+  scores = List
+    .filled_by(names.size, seat => (names[seat], reckoning.score(seat, outcomes)))
+    .sorted_by(((_, score)) => -score.points())
+  saved_count = reckoning.pieces_in(:ours, outcomes).size
+  """
+
+    --- Morning ---
+    There is only grass. The family kept {saved_count} of its {outcomes.size} pieces. One by one, you own up.
+
+    {scores.map(((name, score)) => confession(name, score)).join("\n")}
+
+    That is the end of an invented tale.
+    """
+}
+
+fn confession(name: Str, score: Score) -> Text {
+  guesses = "Knew {score.guesses.with_noun("voice", "voices")}."
+  taken = if score.pieces_taken.is_empty() { "nothing" } else { list(score.pieces_taken) }
+  "  {name}: {score.points().with_noun("point", "points")}. {guesses} As the wind, took {taken}."
+}
+
+fn list(pieces: [Piece]) -> Text {
+  require not pieces.is_empty()
+
+  labels = pieces.map(piece => piece.label)
+  last = labels.size - 1
+  if last == 0 { labels[0] } else { "{labels[..last].join(", ")} and {labels[last]}" }
+}
