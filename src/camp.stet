@@ -1,16 +1,29 @@
-// A camp is one group of friends. Its methods never wait, and add what they have to say to `post`.
-import ./game { max_players }
+// A camp is one group of friends, and the game that they're playing. Its methods never wait, and
+// add what they have to say to `post`.
+import ./ending
+import ./errand { Seat }
+import ./game { Game, Timing, max_players }
 import ./post { Letter, Session }
+import ./reckoning
+import ./round { min_players }
+import ./tale
 import ./typed
+
+const commands = """
+  /start  begin, once three or more are in camp
+  /who    see who is in camp
+  /help   see the rules, and what you were last asked
+  /quit   leave
+  """
 
 data Member { session: Session, name: Text }
 
-pub type Camp { members: List<Member> = [] }
+pub type Camp { timing: Timing, members: List<Member> = [], game: Game? = none }
   claim @members.size <= max_players
 
 pub type Refusal = name_taken | camp_full
 
-pub fn Camp.new() -> Camp { Camp {} }
+pub fn Camp.new(timing: Timing) -> Camp { Camp { timing } }
 
 pub fn Camp.is_empty(self) -> Bool { @members.is_empty() }
 
@@ -19,25 +32,151 @@ pub fn Camp.join(edit self, edit post: List<Letter>, session: Session, name: Str
   if @members.size >= max_players { fail Refusal.camp_full }
   @announce(edit post, "{name} comes in out of the wind.")
   @members.push(Member { session, name })
-  post.push(Letter { to: session, text: "\n{@roll_call()}" })
+  advice: Str = if @game is none {
+    "Type to talk, /start when everyone is here, or /help."
+  } else {
+    "They are already at work. You can watch, and play in the next game."
+  }
+
+  post.push(Letter { to: session, text: "\n{@roll_call()}\n{advice}" })
 }
 
-pub fn Camp.leave(edit self, edit post: List<Letter>, session: Session) {
+pub fn Camp.leave(edit self, edit post: List<Letter>, session: Session, now: MonotonicTime) {
   at = @members.find_where(member => member.session == session) else return
   member = @members.remove(at)
+  if edit @game is some(current) and seat_of(member, current) is some(seat) {
+    current.set_presence(seat, :gone)
+  }
+
   @announce(edit post, "{member.name} is gone into the dust.")
+  @move_on(edit post, now)
 }
 
 // Acts on a cleaned line from a member.
-pub fn Camp.hear(edit self, edit post: List<Letter>, session: Session, line: Str) {
+pub fn Camp.hear(
+  edit self,
+  edit post: List<Letter>,
+  session: Session,
+  line: Str,
+  now: MonotonicTime,
+) {
   speaker = @members.first_where(member => member.session == session) else return
-  if line.lower_ascii() == "/who" { return post.push(Letter { to: session, text: @roll_call() }) }
+  response: Text? = match line.lower_ascii() {
+    "/start" => @start(edit post, now)
+    "/who" => @roll_call()
+    "/help" => "\n{tale.rules}\n\n{commands}{@prompt_for(speaker, now) else ""}"
+    _ if line.starts_with("/") => "The commands are /start, /who, /help and /quit."
+    _ if @game?.is_ending() == false => @play(speaker, line, now)
+    else => {
+      @chat(edit post, speaker, line)
+      none
+    }
+  }
+
+  if response is some(text) { post.push(Letter { to: session, text }) }
+  @move_on(edit post, now)
+}
+
+// Returns the reason if a game can't start.
+fn Camp.start(edit self, edit post: List<Letter>, now: MonotonicTime) -> Text? {
+  if @game is not none { return "A game is already under way." }
+  if @members.size < min_players { return "It takes three to bring down a ger. {@roll_call()}" }
+  @game = Game(@members.map(member => member.name), @timing, now)
+  @announce(edit post, tale.opening)
+  none
+}
+
+fn Camp.chat(self, edit post: List<Letter>, speaker: Member, line: Str) {
   if line.is_empty() { return }
   for member in @members {
-    if member.session != session {
+    if member != speaker {
       post.push(Letter { to: member.session, text: "  <{speaker.name}> {line}" })
     }
   }
+}
+
+// Returns what the speaker is told. Nobody else hears anything, since a friend who could talk
+// could say which answer is theirs, and even "Bat has answered" would be a clue.
+fn Camp.play(edit self, speaker: Member, line: Str, now: MonotonicTime) -> Text {
+  too_loud = "The wind is too loud for talk."
+  edit current = @game else panic("only called during a game")
+  seat = seat_of(speaker, current) else return too_loud
+
+  // The line that finds a player again may be a late reply to an earlier prompt, so it's dropped.
+  if current.presence[seat] == :astray {
+    current.set_presence(seat, :here)
+    return "You find the others again.{@prompt_for(speaker, now) else ""}"
+  }
+
+  if not current.waits_for(seat) { return too_loud }
+  _ = current.reply(seat, line)  // If the line wasn't a reply, the same prompt is shown again.
+  @prompt_for(speaker, now) else "You wait in the dust."
+}
+
+pub fn Camp.is_due(self, now: MonotonicTime) -> Bool { @game?.is_due(now) == true }
+
+// Advances the game until it has something to wait for.
+pub fn Camp.move_on(edit self, edit post: List<Letter>, now: MonotonicTime) {
+  while @is_due(now) {
+    edit current = @game else panic("only a game is ever due")
+    too_slow = current.advance(now)
+    for member in @members {
+      post.extend(@narration(member, too_slow, now)
+        .map(text => Letter { to: member.session, text }))
+    }
+
+    if @game?.stage is some(:over) { @game = none }
+  }
+}
+
+// What a member is told as the game enters its present stage.
+fn Camp.narration(self, member: Member, too_slow: [Seat], now: MonotonicTime) -> List<Text> {
+  current = @game else return []
+  seat = seat_of(member, current)
+  var passages = List<Text>()
+  match current.stage {
+    :opening => {}
+    :playing(round) => {
+      if round.phase == :calling { passages.push(tale.round_heading(round.pieces[0].layer)) }
+      if @prompt_for(member, now) is some(prompt) {
+        passages.push(prompt)
+      } else if round.phase == :choosing and seat is some(own) and current.presence[own] == :here {
+        passages.push("\nYou listen, but no pair of voices comes for you.")
+      }
+    }
+    :resting => {
+      passages.push(tale.results(current.outcomes.last_items(current.names.size), current.names))
+      if seat is some(own) {
+        points = reckoning.score(own, current.outcomes).points()
+        passages.push("\nYou have {points.with_noun("point", "points")}. Nobody else is told.")
+      }
+    }
+    :searching => passages.push(tale.searching)
+    :sheltering => passages.push(ending.shelter(current.outcomes))
+    :listening => passages.push(ending.other_tent(current.outcomes, current.names))
+    :over => {
+      passages.push(ending.morning(current.outcomes, current.names))
+      passages.push("Type to talk, or /start to play again.")
+    }
+  }
+
+  if seat is some(own) and current.presence[own] == :astray and not current.is_ending() {
+    lead: Str = if too_slow.has(own) { "Your time ran out, and you" } else { "You" }
+    passages.push("\n{lead} have strayed in the dust. Press Enter to find the others.")
+  }
+
+  passages
+}
+
+fn Camp.prompt_for(self, member: Member, now: MonotonicTime) -> Text? {
+  current = try @game
+  prompt = try current.prompt(try seat_of(member, current))
+  tale.ask(prompt, current.names, current.deadline - now)
+}
+
+// A member who came after the game began has no seat.
+fn seat_of(member: Member, current: Game) -> Seat? {
+  current.names.find_where(name => typed.is_same_name(name, member.name))
 }
 
 fn Camp.roll_call(self) -> Text { "In camp: {@members.map(member => member.name).join(", ")}." }

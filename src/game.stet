@@ -65,6 +65,8 @@ pub fn Game.reply(edit self, seat: Seat, line: Str) -> Bool {
   if edit @stage is :playing(current) { current.reply(seat, line) } else { false }
 }
 
+pub fn Game.is_ending(self) -> Bool { @stage is :sheltering | :listening | :over }
+
 // Whether it's time to call `advance`.
 pub fn Game.is_due(self, now: MonotonicTime) -> Bool {
   match @stage {

@@ -4,18 +4,26 @@ import cli
 import net
 import tasks
 import server/listener
+import ./game { Timing }
 import ./steppe { Shared }
 import ./talk
 
 // Serves The Other Tent, a game for three to eight friends.
 data Options is cli.Cli {
-  listen: net.Address,  // where players connect, as HOST:PORT
+  listen: net.Address,    // where players connect, as HOST:PORT
+  turn: Duration = 60s,   // how long a player has to type each line
+  pause: Duration = 10s,  // how long the story rests between its passages
 }
 
 // The exit code is 2 for a bad option, and 1 for any other failure.
 fn main() {
-  Options { listen: address } = cli.read<Options>("other-tent")
-  with Shared = steppe.new() {
+  Options { listen: address, turn, pause } = cli.read<Options>("other-tent")
+  if turn <= 0s {
+    fail cli.invalid("other-tent", "--turn has to be more than 0s")
+  }
+
+  if pause < 0s { fail cli.invalid("other-tent", "--pause can't be negative") }
+  with Shared = steppe.new(Timing { turn, pause }) {
     has_listened = listener.serve(
       address.host,
       address.port,
@@ -23,6 +31,7 @@ fn main() {
       port => Console.line("listening on {address.line_with_port(port)}"),
       connection => talk.handle_connection(edit connection),
       talk.send_goodbye,
+      background: steppe.keep_time,
     )
     if not has_listened { tasks.quit(1) }
   }

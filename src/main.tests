@@ -1,6 +1,6 @@
 // These tests run the real main on a simulated network and clock.
 import tasks
-import server/scenarios { checkpoint, close, send_sigterm, write_bytes }
+import server/scenarios { checkpoint, close, send_sigterm, wait, write_bytes }
 
 fn with_server(scenario: fn()) {
   scenarios.run(main, settings: ["--listen", "127.0.0.1:8090"], scenario)
@@ -89,5 +89,103 @@ test "a shutdown says goodbye, and doesn't wait for players" with scenarios {
     expect since.exit_codes() == [0]
     expect checkpoint().at - since.at < 1000
     expect receive("Ann") == "The server is shutting down."
+  })
+}
+
+const trio: List<Text> = ["Ann", "Bat", "Cid"]
+
+// Leaves the players at their first prompt.
+fn begin_game(names: [Text]) {
+  for name in names { _ = join(name) }
+  expect send(names[0], "/start").contains("By noon")
+  wait(10s)
+  for name in names { expect receive(name).contains("Call a question to") }
+}
+
+// The players all act at once. Each then gets back what they were sent meanwhile.
+fn all_send(names: [Text], line_for: concurrent fn(Str) -> Text) -> List<Text> {
+  replies = tasks.map(names, name => send(name, line_for(name)))
+  List.filled_by(names.size, at => "{replies[at]} {receive(names[at])}")
+}
+
+test "three friends play a whole game, in which Ann is always fooled" with scenarios {
+  with_server(() => {
+    begin_game(trio)
+    for number in 1..=5 {
+      _ = all_send(trio, name => "question by {name}")
+      prompts = all_send(trio, name => "truth by {name}\nlie {number} by {name}")
+      for at, name in trio {
+        wanted = if name == "Ann" { "1. \"lie" } else { "1. \"truth" }
+        _ = send(name, if prompts[at].contains(wanted) { "1" } else { "2" })
+      }
+
+      results = receive("Ann")
+      expect results.count("SAVED.") == 2 and results.count("to the wind. LOST.") == 1
+      wait(10s)
+    }
+
+    wait(20s)
+    night = receive("Ann")
+    expect night.contains("You put up what you saved.")
+    expect night.contains(
+      "Bat's voice says: \"lie 1 by Cid\" Cid's voice answers: \"lie 2 by Bat\""
+    )
+    expect night.contains("The family kept 10 of its 15 pieces.")
+    expect night.contains("Cid: 11 points.") and night.contains("Bat: 9 points.")
+    expect night.contains("Ann: 0 points.")
+    expect send("Bat", "/start").contains("By noon")
+  })
+}
+
+test "a game takes three, and starts once" with scenarios {
+  with_server(() => {
+    _ = join("Ann")
+    _ = join("Bat")
+    expect send("Bat", "/start").contains("It takes three")
+    _ = join("Cid")
+    replies = simulate(only: [], () => all_send(trio, _ => "/start"))
+    expect replies.all(reply => reply.count("By noon") == 1)
+    expect replies.count(reply => reply.contains("already under way")) == 2
+  })
+}
+
+test "the round goes on the moment that the last player awaited drops" with scenarios {
+  with_server(() => {
+    begin_game(trio)
+    _ = all_send(["Ann", "Bat"], _ => "Tea?")
+    close("Cid")
+    expect receive("Ann").contains("Cid is gone into the dust. Cid calls to you:")
+    for heard in all_send(["Ann", "Bat"], _ => "mine\nnot mine") {
+      expect heard.contains("The wind found no words, and Bat took")
+      expect heard.contains("Cid never answered") and heard.contains("Cid stood too long")
+    }
+
+    wait(10s)
+    expect receive("Ann").contains("It takes three to go on.")
+    wait(80s)
+    expect receive("Ann").contains("The family kept 1 of its 15 pieces.")
+  })
+}
+
+test "a line that comes too late isn't taken as the next reply" with scenarios {
+  with_server(() => {
+    begin_game(trio)
+    _ = all_send(["Ann", "Bat"], _ => "Tea?")
+    wait(60s)
+    expect receive("Ann").contains("Cid calls to you:")
+    expect receive("Cid").contains("Your time ran out")
+    expect send("Cid", "my late question").contains("Bat calls to you: \"Tea?\" Answer as yourself")
+  })
+}
+
+test "nobody can talk during a round, and a latecomer only watches" with scenarios {
+  with_server(() => {
+    begin_game(trio)
+    expect join("Dee").contains("You can watch")
+    _ = send("Ann", "Tea?")
+    expect send("Ann", "mine will be short") == "The wind is too loud for talk."
+    expect send("Dee", "hello") == "The wind is too loud for talk."
+    expect receive("Bat") == "Dee comes in out of the wind."
+    expect send("Bat", "/help").contains("Call a question to Cid")
   })
 }

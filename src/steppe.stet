@@ -2,11 +2,13 @@
 import shared_state { SharedState, Table, Tx, Visitor }
 import tasks
 import ./camp { Camp }
+import ./game { Timing }
 import ./post { Letter, Session }
 
 // A player who falls further behind than this is disconnected, and never waited for.
 pub const max_outbox_size = 256 << 10
 
+const tick = 100ms
 const mail_added = tasks.Notify.new()
 
 pub shared port Shared = SharedState<Steppe>
@@ -15,6 +17,7 @@ pub shared port Shared = SharedState<Steppe>
 pub data Outbox { text: Text = "", is_last: Bool = false }
 
 pub type Steppe {
+  timing: Timing,
   camps: Table<Text, Camp> = Table(),
   outboxes: Table<Session, Outbox> = Table(),
   session_count: Int = 0,
@@ -25,7 +28,9 @@ fn Steppe.visit_tables(edit self, edit visitor: Visitor) {
   @outboxes.visit(edit visitor)
 }
 
-pub fn new() -> SharedState<Steppe> { shared_state.new(Steppe {}, Steppe.visit_tables) }
+pub fn new(timing: Timing) -> SharedState<Steppe> {
+  shared_state.new(Steppe { timing }, Steppe.visit_tables)
+}
 
 pub fn mail_signal(session: Session) -> tasks.Notify { mail_added.derive(Int(session)) }
 
@@ -34,7 +39,7 @@ pub fn Steppe.join(edit self, edit tx: Tx, camp_key: Str, name: Str) -> Session 
   @session_count += 1
   session = Session(@session_count)
   var letters = List<Letter>()
-  @camps.get_or_insert(camp_key, Camp.new()).join(edit letters, session, name)
+  @camps.get_or_insert(camp_key, Camp(@timing)).join(edit letters, session, name)
   @outboxes.put(session, Outbox {})
   @deliver(edit tx, letters)
   session
@@ -45,7 +50,7 @@ pub fn Steppe.leave(edit self, edit tx: Tx, camp_key: Str, session: Session) {
   @outboxes.remove(session)
   edit home = @camps.get_to_edit(camp_key) else return
   var letters = List<Letter>()
-  home.leave(edit letters, session)
+  home.leave(edit letters, session, Clock.monotonic())
   if home.is_empty() { @camps.remove(camp_key) }
   @deliver(edit tx, letters)
 }
@@ -53,7 +58,29 @@ pub fn Steppe.leave(edit self, edit tx: Tx, camp_key: Str, session: Session) {
 pub fn Steppe.hear(edit self, edit tx: Tx, camp_key: Str, session: Session, line: Str) {
   edit home = @camps.get_to_edit(camp_key) else return
   var letters = List<Letter>()
-  home.hear(edit letters, session, line)
+  home.hear(edit letters, session, line, Clock.monotonic())
+  @deliver(edit tx, letters)
+}
+
+// Moves each camp on as its time runs out, until the server stops.
+pub fn keep_time() {
+  while tasks.sleep(tick) is :woke {
+    now = Clock.monotonic()
+    due = shared_state.read(Shared, state => state.camps.keys_where((_, home) => home.is_due(now)))
+    for camp_key in due {
+      tasks.isolated(
+        () => shared_state.change(Shared, (state, tx) => state.move_on(edit tx, camp_key))
+      ) catch why {
+        Log.line("a camp couldn't move on: {why}")
+      }
+    }
+  }
+}
+
+fn Steppe.move_on(edit self, edit tx: Tx, camp_key: Str) {
+  edit home = @camps.get_to_edit(camp_key) else return
+  var letters = List<Letter>()
+  home.move_on(edit letters, Clock.monotonic())
   @deliver(edit tx, letters)
 }
 
