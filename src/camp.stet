@@ -2,7 +2,7 @@
 // add what they have to say to `post`.
 import ./ending
 import ./errand { Seat }
-import ./game { Game, Timing, max_players }
+import ./game { Game, Presence, Timing, max_players }
 import ./post { Letter, Session }
 import ./reckoning
 import ./round { min_players }
@@ -27,27 +27,47 @@ pub fn Camp.new(timing: Timing) -> Camp { Camp { timing } }
 
 pub fn Camp.is_empty(self) -> Bool { @members.is_empty() }
 
-pub fn Camp.join(edit self, edit post: List<Letter>, session: Session, name: Str) {
-  if @members.any(member => typed.is_same_name(member.name, name)) { fail Refusal.name_taken }
-  if @members.size >= max_players { fail Refusal.camp_full }
+// A player who was cut off from a game gets their seat back by giving the same name.
+pub fn Camp.join(
+  edit self,
+  edit post: List<Letter>,
+  session: Session,
+  name: Str,
+  now: MonotonicTime,
+) {
+  // A connection can die without a word, so a player who's astray may come back on a new one.
+  if @members.find_where(member => typed.is_same_name(member.name, name)) is some(at) {
+    if @presence_of(name) != :astray { fail Refusal.name_taken }
+    text = "You have come back on another connection."
+    post.push(Letter { to: @members.remove(at).session, text, is_last: true })
+  }
+
+  has_seat = @presence_of(name) is not none
+  kept_count: Size = @game.map(current => current.presence.count(each => each == :gone)) else 0
+  if @members.size + (if has_seat { 0 } else { kept_count }) >= max_players {
+    fail Refusal.camp_full
+  }
+
   @announce(edit post, "{name} comes in out of the wind.")
-  @members.push(Member { session, name })
-  advice: Str = if @game is none {
+  member = Member { session, name }
+  @members.push(member)
+  @set_presence(name, :here)
+  advice: Text = if @game is none {
     "Type to talk, /start when everyone is here, or /help."
+  } else if has_seat {
+    @welcome_back(member, now)
   } else {
     "They are already at work. You can watch, and play in the next game."
   }
 
   post.push(Letter { to: session, text: "\n{@roll_call()}\n{advice}" })
+  @move_on(edit post, now)
 }
 
 pub fn Camp.leave(edit self, edit post: List<Letter>, session: Session, now: MonotonicTime) {
   at = @members.find_where(member => member.session == session) else return
   member = @members.remove(at)
-  if edit @game is some(current) and seat_of(member, current) is some(seat) {
-    current.set_presence(seat, :gone)
-  }
-
+  @set_presence(member.name, :gone)
   @announce(edit post, "{member.name} is gone into the dust.")
   @move_on(edit post, now)
 }
@@ -100,12 +120,12 @@ fn Camp.chat(self, edit post: List<Letter>, speaker: Member, line: Str) {
 fn Camp.play(edit self, speaker: Member, line: Str, now: MonotonicTime) -> Text {
   too_loud = "The wind is too loud for talk."
   edit current = @game else panic("only called during a game")
-  seat = seat_of(speaker, current) else return too_loud
+  seat = seat_of(speaker.name, current) else return too_loud
 
   // The line that finds a player again may be a late reply to an earlier prompt, so it's dropped.
   if current.presence[seat] == :astray {
     current.set_presence(seat, :here)
-    return "You find the others again.{@prompt_for(speaker, now) else ""}"
+    return @welcome_back(speaker, now)
   }
 
   if not current.waits_for(seat) { return too_loud }
@@ -132,7 +152,7 @@ pub fn Camp.move_on(edit self, edit post: List<Letter>, now: MonotonicTime) {
 // What a member is told as the game enters its present stage.
 fn Camp.narration(self, member: Member, too_slow: [Seat], now: MonotonicTime) -> List<Text> {
   current = @game else return []
-  seat = seat_of(member, current)
+  seat = seat_of(member.name, current)
   var passages = List<Text>()
   match current.stage {
     :opening => {}
@@ -170,13 +190,28 @@ fn Camp.narration(self, member: Member, too_slow: [Seat], now: MonotonicTime) ->
 
 fn Camp.prompt_for(self, member: Member, now: MonotonicTime) -> Text? {
   current = try @game
-  prompt = try current.prompt(try seat_of(member, current))
+  prompt = try current.prompt(try seat_of(member.name, current))
   tale.ask(prompt, current.names, current.deadline - now)
 }
 
+fn Camp.welcome_back(self, member: Member, now: MonotonicTime) -> Text {
+  "You find the others again.{@prompt_for(member, now) else ""}"
+}
+
+fn Camp.presence_of(self, name: Str) -> Presence? {
+  current = try @game
+  current.presence[try seat_of(name, current)]
+}
+
+fn Camp.set_presence(edit self, name: Str, presence: Presence) {
+  if edit @game is some(current) and seat_of(name, current) is some(seat) {
+    current.set_presence(seat, presence)
+  }
+}
+
 // A member who came after the game began has no seat.
-fn seat_of(member: Member, current: Game) -> Seat? {
-  current.names.find_where(name => typed.is_same_name(name, member.name))
+fn seat_of(name: Str, current: Game) -> Seat? {
+  current.names.find_where(seated => typed.is_same_name(seated, name))
 }
 
 fn Camp.roll_call(self) -> Text { "In camp: {@members.map(member => member.name).join(", ")}." }

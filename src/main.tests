@@ -189,3 +189,29 @@ test "nobody can talk during a round, and a latecomer only watches" with scenari
     expect send("Bat", "/help").contains("Call a question to Cid")
   })
 }
+
+test "a player who was cut off comes back to their seat, which was kept for them" with scenarios {
+  with_server(() => {
+    begin_game(trio)
+    close("Cid")
+    for i in 0..5 { expect join("watcher {i}").contains("You can watch") }
+    expect join("Dee").contains("That camp is full.")
+    expect join("cid").contains("You find the others again. You are holding")
+    expect all_send(["Ann", "Bat", "cid"], _ => "Tea?").all(heard => heard.contains("calls to you"))
+  })
+}
+
+test "a seat can be taken from a silent connection, but not from a live one" with scenarios {
+  with_server(() => {
+    begin_game(trio)
+    _ = all_send(["Ann", "Bat"], _ => "Tea?")
+    expect join("CID").contains("already has that name")
+    wait(60s)
+    expect join("CID").contains("You find the others again. Bat calls to you:")
+
+    last_words = write_bytes("Cid", "", 1s)
+    expect last_words.bytes().contains("on another connection") and last_words.is_closed()
+    expect not receive("Ann").contains("is gone")
+    expect send("CID", "yes").contains("Now you are the wind.")
+  })
+}

@@ -7,7 +7,8 @@ const width = 78
 // Identifies one connection. A player who reconnects has a new one.
 pub type Session = distinct Int
 
-pub data Letter { to: Session, text: Text }
+// If `is_last` is set, the connection ends once the letter has been sent.
+pub data Letter { to: Session, text: Text, is_last: Bool = false }
 
 // Wraps long lines, and ends every line as telnet expects.
 pub fn lay_out(text: Str) -> Text {
@@ -20,7 +21,7 @@ pub fn lay_out(text: Str) -> Text {
 }
 
 // The later rows of an indented line are indented further. Players' words are always in such a
-// line, so they can't be padded until they pass for the narrator's, or for a second answer.
+// line, so a long answer can't run on into what looks like narration, or a second answer.
 fn wrap(line: Str) -> List<Text> {
   if unicode.display_width(line) <= width { return [line] }
   indent = line.size - line.trim_start().size

@@ -39,7 +39,7 @@ pub fn Steppe.join(edit self, edit tx: Tx, camp_key: Str, name: Str) -> Session 
   @session_count += 1
   session = Session(@session_count)
   var letters = List<Letter>()
-  @camps.get_or_insert(camp_key, Camp(@timing)).join(edit letters, session, name)
+  @camps.get_or_insert(camp_key, Camp(@timing)).join(edit letters, session, name, Clock.monotonic())
   @outboxes.put(session, Outbox {})
   @deliver(edit tx, letters)
   session
@@ -95,8 +95,9 @@ fn Steppe.deliver(edit self, edit tx: Tx, letters: [Letter]) {
     edit outbox = @outboxes.at_to_edit(letter.to)
     if outbox.is_last { continue }
     text = post.lay_out(letter.text)
-    outbox.is_last = outbox.text.size + text.size > max_outbox_size
-    outbox.text.add(if outbox.is_last { post.lay_out("You fell too far behind.") } else { text })
+    is_full = outbox.text.size + text.size > max_outbox_size
+    outbox.is_last = is_full or letter.is_last
+    outbox.text.add(if is_full { post.lay_out("You fell too far behind.") } else { text })
     tx.wake_all(mail_signal(letter.to))
   }
 }
