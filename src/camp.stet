@@ -133,10 +133,27 @@ fn Camp.play(edit self, speaker: Member, line: Str, now: MonotonicTime) -> Text 
   @prompt_for(speaker, now) else "You wait in the dust."
 }
 
-pub fn Camp.is_due(self, now: MonotonicTime) -> Bool { @game?.is_due(now) == true }
+// Whether `tick` has anything to do.
+pub fn Camp.needs_tick(self, now: MonotonicTime) -> Bool {
+  @game is some(current) and (current.is_due(now) or current.is_reminder_due(now))
+}
+
+pub fn Camp.tick(edit self, edit post: List<Letter>, now: MonotonicTime) {
+  @move_on(edit post, now)
+  if edit @game is some(current) and current.is_reminder_due(now) {
+    current.mark_reminded()
+    for member in @members {
+      if seat_of(member.name, current) is some(seat) and current.waits_for(seat) {
+        post.push(Letter { to: member.session, text: tale.reminder(current.deadline - now) })
+      }
+    }
+  }
+}
+
+fn Camp.is_due(self, now: MonotonicTime) -> Bool { @game?.is_due(now) == true }
 
 // Advances the game until it has something to wait for.
-pub fn Camp.move_on(edit self, edit post: List<Letter>, now: MonotonicTime) {
+fn Camp.move_on(edit self, edit post: List<Letter>, now: MonotonicTime) {
   while @is_due(now) {
     edit current = @game else panic("only a game is ever due")
     too_slow = current.advance(now)

@@ -31,6 +31,7 @@ pub type Game {
   pub readonly deadline: MonotonicTime,
   suggestions: List<Text>,
   timing: Timing,
+  has_reminded: Bool = false,
 }
 
 pub fn Game.new(names: [Text], timing: Timing, now: MonotonicTime) -> Game {
@@ -93,8 +94,16 @@ pub fn Game.advance(edit self, now: MonotonicTime) -> List<Seat> {
   }
 
   @deadline = now + time_allowed(@stage, @timing)
+  @has_reminded = false
   too_slow
 }
+
+// Once in each phase, when a quarter of a turn is left, those who are still typing are reminded.
+pub fn Game.is_reminder_due(self, now: MonotonicTime) -> Bool {
+  @stage is :playing(_) and not @has_reminded and now >= @deadline - @timing.turn / 4
+}
+
+pub fn Game.mark_reminded(edit self) { @has_reminded = true }
 
 fn time_allowed(stage: Stage, timing: Timing) -> Duration {
   match stage {

@@ -215,3 +215,15 @@ test "a seat can be taken from a silent connection, but not from a live one" wit
     expect send("CID", "yes").contains("Now you are the wind.")
   })
 }
+
+test "only a player who's still typing is told to hurry, and only once" with scenarios {
+  with_server(() => {
+    begin_game(trio)
+    _ = all_send(["Ann", "Bat"], _ => "Tea?")
+    wait(40s)
+    expect receive("Cid") == ""
+    wait(10s)
+    expect receive("Cid") == "The wind is rising. Hurry. [15s]"
+    expect receive("Ann") == ""
+  })
+}

@@ -8,7 +8,7 @@ import ./post { Letter, Session }
 // A player who falls further behind than this is disconnected, and never waited for.
 pub const max_outbox_size = 256 << 10
 
-const tick = 100ms
+const tick_interval = 100ms
 const mail_added = tasks.Notify.new()
 
 pub shared port Shared = SharedState<Steppe>
@@ -64,12 +64,15 @@ pub fn Steppe.hear(edit self, edit tx: Tx, camp_key: Str, session: Session, line
 
 // Moves each camp on as its time runs out, until the server stops.
 pub fn keep_time() {
-  while tasks.sleep(tick) is :woke {
+  while tasks.sleep(tick_interval) is :woke {
     now = Clock.monotonic()
-    due = shared_state.read(Shared, state => state.camps.keys_where((_, home) => home.is_due(now)))
+    due = shared_state.read(
+      Shared,
+      state => state.camps.keys_where((_, home) => home.needs_tick(now)),
+    )
     for camp_key in due {
       tasks.isolated(
-        () => shared_state.change(Shared, (state, tx) => state.move_on(edit tx, camp_key))
+        () => shared_state.change(Shared, (state, tx) => state.tick(edit tx, camp_key))
       ) catch why {
         Log.line("a camp couldn't move on: {why}")
       }
@@ -77,10 +80,10 @@ pub fn keep_time() {
   }
 }
 
-fn Steppe.move_on(edit self, edit tx: Tx, camp_key: Str) {
+fn Steppe.tick(edit self, edit tx: Tx, camp_key: Str) {
   edit home = @camps.get_to_edit(camp_key) else return
   var letters = List<Letter>()
-  home.move_on(edit letters, Clock.monotonic())
+  home.tick(edit letters, Clock.monotonic())
   @deliver(edit tx, letters)
 }
 

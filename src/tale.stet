@@ -32,8 +32,12 @@ pub fn round_heading(layer: Layer) -> Text {
   "\n--- Round {Int(layer) + 1} of {Layer.all.size} ---\n{scene(layer)}"
 }
 
+fn countdown(time_left: Duration) -> Text { "[{(time_left + 500ms).seconds()}s]" }
+
+pub fn reminder(time_left: Duration) -> Text { "The wind is rising. Hurry. {countdown(time_left)}" }
+
 pub fn ask(prompt: Prompt, names: [Text], time_left: Duration) -> Text {
-  clock = "[{(time_left + 500ms).seconds()}s]"
+  clock = countdown(time_left)
   match prompt {
     :call(piece, friend, suggestion) => """
 
