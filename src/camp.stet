@@ -35,6 +35,8 @@ pub fn Camp.join(
   name: Str,
   now: MonotonicTime,
 ) {
+  claim if succeeds { not @is_due(now) }
+
   // A connection can die without a word, so a player who's astray may come back on a new one.
   if @members.find_where(member => typed.is_same_name(member.name, name)) is some(at) {
     if @presence_of(name) != :astray { fail Refusal.name_taken }
@@ -65,6 +67,8 @@ pub fn Camp.join(
 }
 
 pub fn Camp.leave(edit self, edit post: List<Letter>, session: Session, now: MonotonicTime) {
+  claim if (old @members).any(member => member.session == session) { not @is_due(now) }
+
   at = @members.find_where(member => member.session == session) else return
   member = @members.remove(at)
   @set_presence(member.name, :gone)
@@ -80,6 +84,8 @@ pub fn Camp.hear(
   line: Str,
   now: MonotonicTime,
 ) {
+  claim if (old @members).any(member => member.session == session) { not @is_due(now) }
+
   speaker = @members.first_where(member => member.session == session) else return
   response: Text? = match line.lower_ascii() {
     "/start" => @start(edit post, now)
@@ -139,6 +145,8 @@ pub fn Camp.needs_tick(self, now: MonotonicTime) -> Bool {
 }
 
 pub fn Camp.tick(edit self, edit post: List<Letter>, now: MonotonicTime) {
+  claim not @is_due(now)
+
   @move_on(edit post, now)
   if edit @game is some(current) and current.is_reminder_due(now) {
     current.mark_reminded()
@@ -150,6 +158,7 @@ pub fn Camp.tick(edit self, edit post: List<Letter>, now: MonotonicTime) {
   }
 }
 
+// Every change to a camp claims that this is false afterward, so no wait outlasts its reason.
 fn Camp.is_due(self, now: MonotonicTime) -> Bool { @game?.is_due(now) == true }
 
 // Advances the game until it has something to wait for.

@@ -2,6 +2,7 @@
 import ./errand { Prompt, Seat }
 import ./ger { Piece }
 import ./questions
+import ./reckoning
 import ./round { Outcome, Phase, Round, min_players }
 
 pub const max_players = 8
@@ -33,6 +34,31 @@ pub type Game {
   timing: Timing,
   has_reminded: Bool = false,
 }
+  claim @presence.size == @names.size
+  // The pieces come down in order, each of them once, and by nightfall they're all down.
+  claim @outcomes.size <= @pieces.size
+  claim every at in 0..@outcomes.size { @outcomes[at].piece == @pieces[at] }
+  claim if @stage is :playing(current) { holds_next(current, @pieces, @outcomes.size) }
+  claim if @stage is :sheltering | :listening | :over { @outcomes.size == @pieces.size }
+  claim every method { @pieces == old @pieces }
+
+spec fn holds_next(current: Round, pieces: [Piece], start: Int) -> Bool {
+  0 < current.pieces.size
+    and 0 <= start
+    and start + current.pieces.size <= pieces.size
+    and every at in 0..current.pieces.size { current.pieces[at] == pieces[start + at] }
+}
+
+// At nightfall, the two tents have each piece just as often as the ger did.
+pub proof fn every_piece_has_one_tent(game: Game, piece: Piece) {
+  require game.is_ending()
+  claim reckoning.pieces_in(:ours, game.outcomes).count(each => each == piece)
+      + reckoning.pieces_in(:other, game.outcomes).count(each => each == piece)
+    == game.pieces.count(each => each == piece)
+
+  reckoning.tents_share_out_the_pieces(game.outcomes, piece)
+  prove game.outcomes.map(outcome => outcome.piece) == game.pieces
+}
 
 pub fn Game.new(names: [Text], timing: Timing, now: MonotonicTime) -> Game {
   require min_players <= names.size <= max_players
@@ -51,7 +77,11 @@ pub fn Game.seats(self) -> List<Seat> { List.filled_by(@names.size, seat => seat
 
 fn Game.players_here(self) -> List<Seat> { @seats().filter(seat => @presence[seat] == :here) }
 
-pub fn Game.set_presence(edit self, seat: Seat, presence: Presence) { @presence[seat] = presence }
+pub fn Game.set_presence(edit self, seat: Seat, presence: Presence) {
+  claim @deadline == old @deadline and @steps_left() == (old self).steps_left()
+
+  @presence[seat] = presence
+}
 
 pub fn Game.waits_for(self, seat: Seat) -> Bool {
   @presence[seat] == :here and @stage is :playing(current) and current.waits_for(seat)
@@ -63,6 +93,8 @@ pub fn Game.prompt(self, seat: Seat) -> Prompt? {
 
 // Takes a line as the reply to this player's prompt. Returns false if it isn't one.
 pub fn Game.reply(edit self, seat: Seat, line: Str) -> Bool {
+  claim @deadline == old @deadline and @steps_left() == (old self).steps_left()
+
   if edit @stage is :playing(current) { current.reply(seat, line) } else { false }
 }
 
@@ -70,6 +102,12 @@ pub fn Game.is_ending(self) -> Bool { @stage is :sheltering | :listening | :over
 
 // Whether it's time to call `advance`.
 pub fn Game.is_due(self, now: MonotonicTime) -> Bool {
+  // A game waits only until its deadline, and a round only for someone who's here to reply.
+  claim result or @stage is :over or now < @deadline
+  claim if not result and @stage is :playing(current) {
+    any seat in 0..@names.size { @presence[seat] == :here and current.waits_for(seat) }
+  }
+
   match @stage {
     :playing(_) => now >= @deadline or not @seats().any(seat => @waits_for(seat))
     :searching => now >= @deadline or @players_here().size >= min_players
@@ -80,11 +118,14 @@ pub fn Game.is_due(self, now: MonotonicTime) -> Bool {
 
 // Goes on to the next phase or stage. Returns the players who were too slow, and are now astray.
 pub fn Game.advance(edit self, now: MonotonicTime) -> List<Seat> {
+  claim (old @stage) is :over or @steps_left() < (old self).steps_left()
+  claim @deadline == now + time_allowed(@stage, @timing)
+
   too_slow = @seats().filter(seat => @waits_for(seat))
   for seat in too_slow { @presence[seat] = :astray }
 
   match @stage {
-    :playing(current) => @end_phase(current)
+    :playing(_) => @end_phase()
     :opening | :resting if @outcomes.size == @pieces.size => @stage = :sheltering
     :opening | :resting | :searching if @players_here().size >= min_players => @deal()
     :opening | :resting => @stage = :searching
@@ -104,6 +145,22 @@ pub fn Game.is_reminder_due(self, now: MonotonicTime) -> Bool {
 }
 
 pub fn Game.mark_reminded(edit self) { @has_reminded = true }
+
+// A bound on how many more times a game can advance before it's over.
+spec fn Game.steps_left(self) -> Int {
+  6 * (@pieces.size - @outcomes.size) + match @stage {
+    :opening | :resting => 5
+    :searching => 4
+    :playing(current) => match current.phase {
+      :calling => 3
+      :answering => 2
+      :choosing => 1
+    }
+    :sheltering => 2
+    :listening => 1
+    :over => 0
+  }
+}
 
 fn time_allowed(stage: Stage, timing: Timing) -> Duration {
   match stage {
@@ -126,10 +183,8 @@ fn Game.deal(edit self) {
   @stage = :playing(Round.deal(@round_count(), @players_here(), layer, @suggestions[start..]))
 }
 
-fn Game.end_phase(edit self, take current: Round) {
-  if current.next_phase() {
-    @stage = :playing(current)
-  } else {
+fn Game.end_phase(edit self) {
+  if edit @stage is :playing(current) and not current.next_phase() {
     @outcomes.append(current.finish())
     @stage = :resting
   }
