@@ -1,20 +1,61 @@
-// Tries the built server over real sockets. PROGRAM is its path, and PORT is a free port.
+// Plays whole games on the built server, over real sockets: many full camps at once, with the
+// longest lines allowed. PROGRAM is the server's path, and PORT is a free port.
 import exec
 import net
 import settings
+import tasks
+
+const camp_count = 25
+const camp_size = 8
 
 fn main() {
   program = Env.get("PROGRAM") else panic("PROGRAM isn't set")
   port = settings.port("PORT") else panic("PORT isn't set")
-  command = exec.any_program(program, ["--listen", "127.0.0.1:{port}"])
+
+  // A turn is far longer than the script may take, so no round can be ended by its deadline.
+  command =
+    exec.any_program(program, ["--listen", "127.0.0.1:{port}", "--turn", "1h", "--pause", "0s"])
   :started(server) = exec.start(command, exec.Start { output: :pipe, error: :inherit })
     else panic("the server didn't start")
   if Exec.stream(server, :output)?.next() is none { panic("the server didn't start") }
 
-  client = net.connect("127.0.0.1", port)
-  client.add("Ann\ngobi\n".bytes)
-  var heard = List<u8>()
-  while not heard.contains("In camp: Ann.") { heard.extend(client.next() else panic("cut off")) }
+  tasks.limit_waits(50s, () => {
+    _ = tasks.map_index(camp_count * camp_size, i => {
+      play(net.connect("127.0.0.1", port), i / camp_size, i % camp_size)
+    })
+  })
 
   if exec.stop(server, :term, 10s) is not :exited(0) { panic("the server didn't stop cleanly") }
+}
+
+// In every other camp, one player hangs up instead of giving their first answer.
+fn play(take socket: net.Conn, camp: Int, number: Int) {
+  longest_line = "{"салхи ".repeat(45)}12345\r\n"
+  has_deserter = camp % 2 == 1
+  socket.add("p{number}\r\ncamp {camp}\r\n".bytes)
+
+  var unread = List<u8>(), fate_count = 0
+  loop {
+    end = unread.find('\n') else {
+      unread.extend(socket.next() else panic("the server hung up"))
+      continue
+    }
+
+    line = unread[..end].utf8_lossy()
+    unread.remove_range(0, end + 1)
+    if line.contains("SAVED.") or line.contains("LOST.") { fate_count += 1 }
+    if line.starts_with("Answer as") and has_deserter and number == 0 { return }
+    if line.starts_with("In camp:") and line.count(",") == camp_size - 1 {
+      socket.add("/start\n".bytes)
+    }
+
+    if line.starts_with("Call a question") or line.starts_with("Answer as") {
+      socket.add(longest_line.bytes)
+    }
+
+    if line.contains("toward 1 or 2") { socket.add("1\n".bytes) }
+    if line.starts_with("That is the end") { break }
+  }
+
+  if fate_count != 5 * camp_size { panic("{fate_count} pieces came down") }
 }
