@@ -197,7 +197,7 @@ fn Camp.narration(self, member: Member, too_slow: [Seat], now: MonotonicTime) ->
         passages.push("\nYou have {points.with_noun("point", "points")}. Nobody else is told.")
       }
     }
-    :searching => passages.push(tale.searching)
+    :searching => passages.push(tale.searching(current.deadline - now))
     :sheltering => passages.push(ending.shelter(current.outcomes))
     :listening => passages.push(ending.other_tent(current.outcomes, current.names))
     :over => {
@@ -208,7 +208,7 @@ fn Camp.narration(self, member: Member, too_slow: [Seat], now: MonotonicTime) ->
 
   if seat is some(own) and current.presence[own] == :astray and not current.is_ending() {
     lead: Str = if too_slow.has(own) { "Your time ran out, and you" } else { "You" }
-    passages.push("\n{lead} have strayed in the dust. Press Enter to find the others.")
+    passages.push("\n{lead} have strayed in the dust.\nPress Enter to find the others.")
   }
 
   passages
@@ -221,7 +221,7 @@ fn Camp.prompt_for(self, member: Member, now: MonotonicTime) -> Text? {
 }
 
 fn Camp.welcome_back(self, member: Member, now: MonotonicTime) -> Text {
-  "You find the others again.{@prompt_for(member, now) else ""}"
+  "You find the others again.\n{@prompt_for(member, now) else "Wait for your turn."}"
 }
 
 fn Camp.presence_of(self, name: Str) -> Presence? {

@@ -31,7 +31,7 @@ fn comforts(saved: [Piece], lost: [Piece]) -> List<Text> {
     if comfort(layer, has_some, lacks_some) is some(line) { lines.push(line) }
   }
 
-  lines.push(if saved.has(:stove) { "The stove takes." } else { "There is no fire." })
+  lines.push(if saved.has(:stove) { "Someone lights the stove." } else { "There is no fire." })
   lines.push(if saved.has(:door) { "You shut the door." } else { "There is no door to shut." })
   lines
 }
@@ -59,9 +59,9 @@ pub fn other_tent(outcomes: [Outcome], names: [Text]) -> Text {
 
     Across the steppe stands a second ger.
 
-    {ger.draw(lost)}
+    {ger.draw(lost, has_dust: true)}
 
-    It is made of {list(lost)}.
+    It is made of dust, and of {list(lost)}.
 
     {murmur(reckoning.believed_lies(outcomes), names)}
     """
@@ -106,7 +106,8 @@ pub fn morning(outcomes: [Outcome], names: [Text]) -> Text {
   """
 
     --- Morning ---
-    There is only grass. The family kept {saved_count} of its {outcomes.size} pieces. One by one, you own up.
+    There is only grass. The family kept {saved_count} of its {outcomes.size} pieces.
+    One by one, you own up.
 
     {scores.map(((name, score)) => confession(name, score)).join("\n")}
 

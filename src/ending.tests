@@ -53,7 +53,8 @@ test "a family may save everything, or nothing" {
 
 test "the morning ranks the players, and unmasks the wind" {
   expect morning(outcomes_of([:fooled, :recognized, :undecided, :fooled]), names).contains("""
-    The family kept 1 of its 15 pieces. One by one, you own up.
+    The family kept 1 of its 15 pieces.
+    One by one, you own up.
 
       Cid: 4 points. Knew 0 voices. As the wind, took the iron stove and the white canvas.
       Bat: 1 point. Knew 1 voice. As the wind, took nothing.

@@ -83,17 +83,22 @@ const marks: List<Text> = [
   `nnpwwwMMMMMtttttttttttttLLLLLLLtttttttttttttMMMMMxxxpoo`,
 ]
 
-// Draws just these pieces, each in its place, and leaves out the empty sky above them.
-pub fn draw(pieces: [Piece]) -> Text {
+// Draws just these pieces, each in its place. With `has_dust`, dust fills in the rest of the
+// outline, so that even a few pieces have the shape of a ger.
+pub fn draw(pieces: [Piece], has_dust: Bool = false) -> Text {
   var rows = List<Text>()
   for y, row in picture {
     var drawn = "    "
     for x, mark in marks[y].bytes {
-      drawn.push_char(if pieces.any(piece => piece.mark == mark) { Char(row[x]) } else { ' ' })
+      is_drawn = pieces.any(piece => piece.mark == mark)
+      is_dust = has_dust and outline.any(piece => piece.mark == mark)
+      drawn.push_char(if is_drawn { Char(row[x]) } else if is_dust { '.' } else { ' ' })
     }
 
-    if not (rows.is_empty() and drawn.is_blank()) { rows.push(drawn.trim_end()) }
+    rows.push(drawn.trim_end())
   }
 
-  rows.join("\n")
+  rows.join("\n").trim_chars("\n")
 }
+
+const outline: List<Piece> = [:canvas, :belt_rope, :crown, :door]

@@ -12,4 +12,5 @@ test "every piece can be seen, and all of them make the whole picture" {
 }
 
 expect draw([]) == ""
+expect draw([], has_dust: true).lines()[0].trim() == "... ......... ..."
 expect draw([:crown]).trim() == "(=======)"

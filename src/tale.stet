@@ -18,7 +18,13 @@ pub const opening = """
   {rules}
   """
 
-pub const searching = "\nIt takes three to go on. You call into the dust, and wait."
+pub fn searching(time_left: Duration) -> Text {
+  """
+
+    It takes three to go on. You call into the dust.
+    If nobody comes back, the wind will take the rest. {countdown(time_left)}
+    """
+}
 
 table scene(layer: Layer) -> Str {
   :hearth => "First, what is inside. Someone opens the door, and the day comes in."
