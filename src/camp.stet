@@ -27,6 +27,8 @@ pub fn Camp.new(timing: Timing) -> Camp { Camp { timing } }
 
 pub fn Camp.is_empty(self) -> Bool { @members.is_empty() }
 
+pub fn Camp.sessions(self) -> List<Session> { @members.map(member => member.session) }
+
 // A player who was cut off from a game gets their seat back by giving the same name.
 pub fn Camp.join(
   edit self,

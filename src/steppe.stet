@@ -74,7 +74,8 @@ pub fn keep_time() {
       tasks.isolated(
         () => shared_state.change(Shared, (state, tx) => state.tick(edit tx, camp_key))
       ) catch why {
-        Log.line("a camp couldn't move on: {why}")
+        Log.line("a camp couldn't move on, and was disbanded: {why}")
+        shared_state.change(Shared, (state, tx) => state.disband(edit tx, camp_key))
       }
     }
   }
@@ -85,6 +86,14 @@ fn Steppe.tick(edit self, edit tx: Tx, camp_key: Str) {
   var letters = List<Letter>()
   home.tick(edit letters, Clock.monotonic())
   @deliver(edit tx, letters)
+}
+
+// A camp whose tick panics would do so every time, and keep its players waiting for good.
+fn Steppe.disband(edit self, edit tx: Tx, camp_key: Str) {
+  sessions = @camps.get(camp_key)?.sessions() else return
+  @camps.remove(camp_key)
+  text = "The server has hit a fault, and this game is lost."
+  @deliver(edit tx, sessions.map(to => Letter { to, text, is_last: true }))
 }
 
 pub fn Steppe.has_mail(self, session: Session) -> Bool { @outboxes.at(session) != Outbox {} }
