@@ -19,3 +19,24 @@
 5. I score for a good guess or a good impersonation, and for nothing else.
 6. The voices in the other tent are the false answers we believed: all of them, and no others.
 7. The haunting is presented as an invented tale.
+
+## Other rules
+- A ger has five pieces for each player who starts. An absent player's piece goes to the wind, and
+  is one of the least needed in that round.
+- A caller who asks nothing calls the suggested question. One who never chooses loses the piece, and
+  nobody scores.
+- Answering has two turns' time, for both answers. A phase ends early once everyone present has
+  replied, and those still typing are reminded when a quarter of a turn is left.
+- A player whose time runs out is astray, and isn't waited for or dealt in until they type again.
+  That line is dropped, since it may be a late reply to the earlier prompt.
+- Both answers are shown to everyone after each round. Until morning you're told only your own score.
+- If the two answers are the same, both are shown, and only the friend's counts.
+- Players can talk before a game and once night falls, but not in between.
+- A camp holds eight, counting the seats of players who were cut off. Latecomers watch.
+- Anyone who gives the name and camp of a player who's gone or astray gets that seat. An astray
+  player's old connection is then closed.
+- A camp, and its game, ends when its last player leaves.
+- A name has up to 20 characters: letters and digits, with any spaces, hyphens or apostrophes. Case
+  doesn't matter. A line has up to 500 bytes, and one that begins with `/` is a command.
+- A connection is closed after 5 silent minutes outside a camp or 2 hours inside one, or if it falls
+  256 KB behind in reading.
