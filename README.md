@@ -47,7 +47,8 @@ Proved:
 - Of two different answers, picking the friend's saves the piece, and picking the wind's loses it.
 - After each arrival, departure, line or tick of the clock, a round is still open only if its
   deadline is ahead and a player who's counted as present has something to type. Each step brings
-  the game nearer to its end. Noticing who's present, and the clock itself, are only tested.
+  the game nearer to its end. Noticing who's present, working out and sending their prompts, and
+  the clock itself are only tested.
 
 Checked at run time: the caller, the friend and the wind are three different players.
 

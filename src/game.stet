@@ -56,8 +56,8 @@ pub proof fn every_piece_has_one_tent(game: Game, piece: Piece) {
       + reckoning.pieces_in(:other, game.outcomes).count(each => each == piece)
     == game.pieces.count(each => each == piece)
 
+  // Game's claims make the outcomes match the pieces, and this splits the outcomes in two.
   reckoning.tents_share_out_the_pieces(game.outcomes, piece)
-  prove game.outcomes.map(outcome => outcome.piece) == game.pieces
 }
 
 pub fn Game.new(names: [Text], timing: Timing, now: MonotonicTime) -> Game {
