@@ -2,7 +2,7 @@
 import ./camp { Camp }
 import ./errand { Seat }
 import ./game { Timing }
-import ./ger
+import ./ger { Piece }
 import ./post { Letter, Session }
 
 pub data Player {
@@ -10,14 +10,31 @@ pub data Player {
   session: Session? = none,
   heard: List<Text> = [],
   prompt: Text = "",  // The last thing asked of them, until they reply or are told they've strayed.
-  points: Int = 0,
 }
+
+// What the players know of one piece, from the prompts that they got and the lines that they typed.
+pub data Call {
+  piece: Piece,
+  caller: Seat,
+  friend: Seat,
+  question: Text,
+  truth: Text? = none,
+  lie: Text? = none,
+  wind: Seat? = none,
+  picked: Text? = none,
+}
+
+fn Call.was_recognized(self) -> Bool { @picked is not none and @picked == @truth }
+
+fn Call.was_fooled(self) -> Bool { @picked is not none and @picked == @lie }
+
+fn Call.is_saved(self) -> Bool { @was_recognized() or (@truth is not none and @lie is none) }
 
 pub data Party {
   camp: Camp = Camp(Timing { turn: 60s, pause: 8s }),
   now: MonotonicTime,
   players: List<Player> = [],
-  believed: List<Text> = [],
+  calls: List<Call> = [],
   serial: Int = 0,
 }
 
@@ -34,16 +51,44 @@ pub fn Party.new(size: Size) -> Party {
 }
 
 fn Party.deliver(edit self, post: [Letter]) {
-  for letter in post {
-    edit player =
-      @players.first_where(each => each.session == letter.to) else panic("no such player")
-    player.heard.push(letter.text)
-    if letter.text.contains("s]") and not letter.text.contains("Hurry") {
-      player.prompt = letter.text
+  for Letter { to, text, .. } in post {
+    seat = @players.find_where(each => each.session == to) else panic("no such player")
+    @players[seat].heard.push(text)
+    if text.contains("s]") and not text.contains("Hurry") { @players[seat].prompt = text }
+    if text.contains("strayed") { @players[seat].prompt = "" }
+    if text.contains("Call a question") { @note_call(seat, text) }
+    if text.contains("Nobody else is told") {
+      expect between(text, "You have ", " point") == "{@points(seat)}"
     }
-
-    if letter.text.contains("strayed") { player.prompt = "" }
   }
+}
+
+// A prompt may be shown more than once, and its suggestion stands until the caller asks.
+fn Party.note_call(edit self, caller: Seat, prompt: Str) {
+  label = between(prompt, "You are holding ", ".")
+  piece = Piece.all.first_where(each => each.label == label) else panic("no such piece")
+  if @calls.first_where(call => call.piece == piece) is some(known) {
+    expect known.caller == caller
+    return
+  }
+
+  friend = @seat_of(between(prompt, "Call a question to ", ","))
+  expect friend != caller
+  @calls.push(Call { piece, caller, friend, question: between(prompt, `"`, `"`) })
+}
+
+fn Party.seat_of(self, name: Str) -> Seat {
+  @players.find_where(player => player.name == name) else panic("nobody is called {name}")
+}
+
+fn Party.points(self, seat: Seat) -> Int {
+  guesses = @calls.count(call => call.caller == seat and call.was_recognized())
+  guesses + 2 * @calls.count(call => call.wind == seat and call.was_fooled())
+}
+
+fn between(text: Str, start: Str, end: Str) -> Text {
+  rest = text.cut_text(start).1 else panic("`{start}` isn't in {text}")
+  rest.cut_text(end).0
 }
 
 pub fn Party.connect(edit self, seat: Seat) {
@@ -76,31 +121,39 @@ pub fn Party.pass_time(edit self, time: Duration) {
   @deliver(post)
 }
 
-// Each answer says what it is, who wrote it and which question it's for.
+// Checks a player's prompt against what the others were told and typed, and replies to it.
 pub fn Party.reply(edit self, seat: Seat, picks_first: Bool) {
-  @serial += 1
   Player { name, prompt, .. } = copy @players[seat]
-  line: Text = match prompt.split('"').list() {
-    [_, _, _] if prompt.contains("Call a question") => "q{@serial}"
-    [_, question, _] if prompt.contains("as yourself") => "true {name} {question}"
-    [_, question, _] => "false {name} {question}"
-    [lead, question, _, first, _, second, _] => {
-      friend = lead.cut_text("You called to ").1?.cut(':').0 else panic("no friend")
-      truth = "true {friend} {question}"
-      expect first == truth or second == truth
-      lie = if first == truth { second } else { first }
-      wind = @players.find_where(each => lie == "false {each.name} {question}") else panic("{lie}")
-      expect wind != seat and @players[wind].name != friend
-      if picks_first == (first == truth) {
-        @players[seat].points += 1
-      } else {
-        @players[wind].points += 2
-        @believed.push(lie)
-      }
+  quoted = prompt.split('"').list()
+  question = quoted.get(1) else return @say(seat, "")
+  at = @calls.find_where(call => call.question == question) else panic("nobody asked {question}")
+  edit call = @calls[at]
+  (caller, friend) = (@players[call.caller].name, @players[call.friend].name)
 
-      if picks_first { "1" } else { "2" }
-    }
-    else => ""
+  var line = ""
+  if prompt.contains("Call a question") {
+    line = "q{at}"
+    call.question = line
+  } else if prompt.contains("Answer as yourself") {
+    expect seat == call.friend and call.truth is none and prompt.contains("{caller} calls to you:")
+    line = "true {name} {question}"
+    call.truth = line
+  } else if prompt.contains("you are the wind") {
+    expect seat != call.caller and seat != call.friend and call.lie is none
+    expect prompt.contains("{caller} calls to {friend}:")
+    expect prompt.contains("Answer as {friend} would.")
+    line = "false {name} {question}"
+    call.lie = line
+    call.wind = seat
+  } else {
+    [_, _, _, first, _, second, _] = quoted else panic("not a choice: {prompt}")
+    expect seat == call.caller and call.picked is none
+    expect prompt.contains("You called to {friend}:") and prompt.contains("in {friend}'s voice")
+    expect prompt.contains("Hand {call.piece.label} toward")
+    expect (call.truth == first and call.lie == second)
+      or (call.lie == first and call.truth == second)
+    line = if picks_first { "1" } else { "2" }
+    call.picked = if picks_first { first } else { second }
   }
 
   @say(seat, line)
@@ -108,20 +161,30 @@ pub fn Party.reply(edit self, seat: Seat, picks_first: Bool) {
 
 fn Player.passage(self, phrase: Str) -> Text? { @heard.first_where(text => text.contains(phrase)) }
 
+// The first player has to have been connected all along.
 pub fn Party.check_ending(self) {
   witness = @players[0]
   ours = witness.passage("--- Night") else panic("no shelter")
   other = witness.passage("Across the steppe") else panic("no other tent")
   morning = witness.passage("--- Morning") else panic("no morning")
   for piece in ger.for_family(@players.size) {
-    expect ours.count(piece.label) + other.count(piece.label) == 1
+    is_saved = @calls.any(call => call.piece == piece and call.is_saved())
+    expect (ours.count(piece.label), other.count(piece.label))
+      == if is_saved { (1, 0) } else { (0, 1) }
   }
 
   voices = other.lines()
     .filter(line => line.contains("'s voice"))
-    .filter_map(line => line.split('"').get(1))
-  expect voices.sorted().join("\n") == @believed.sorted().join("\n")
-  for player in @players {
-    expect morning.contains("{player.name}: {player.points} point")
+    .map(line => (between(line, "  ", "'s voice"), between(line, `"`, `"`)))
+  believed = @calls
+    .filter(call => call.was_fooled())
+    .map(call => (@players[call.friend].name, call.lie else panic("no lie")))
+  expect voices.sorted() == believed.sorted()
+  for seat, player in @players {
+    expect morning.contains("{player.name}: {@points(seat)} point")
   }
+
+  // Each round's results come with the player's own score, which `deliver` checked.
+  expect witness.heard.count(text => text.contains("Nobody else is told"))
+    == witness.heard.count(text => text.contains("--- Round"))
 }
