@@ -31,6 +31,78 @@ test "each piece is told of once, and only believed lies speak" (verdicts: [Verd
   expect not other.contains("truth")
 }
 
+// The pieces that were saved, and those that were lost.
+fn split(verdicts: [Verdict]) -> (List<Piece>, List<Piece>) {
+  var saved = List<Piece>(), lost = List<Piece>()
+  for at, piece in ger.for_family(3) {
+    if verdicts[at] is :recognized | :unopposed { saved.push(piece) } else { lost.push(piece) }
+  }
+
+  (saved, lost)
+}
+
+test "each tent's picture is of its own pieces" (verdicts: [Verdict; 15]) {
+  outcomes = outcomes_of(verdicts)
+  (saved, lost) = split(verdicts)
+  if not saved.is_empty() {
+    expect shelter(outcomes).contains("what you saved.\n\n{ger.draw(saved)}\n\nYou have the")
+  }
+
+  if not lost.is_empty() {
+    picture = ger.draw(lost, has_dust: true)
+    expect other_tent(outcomes, names).contains("a second ger.\n\n{picture}\n\nIt is made")
+  }
+}
+
+test "the night has just the comforts that were saved" (verdicts: [Verdict; 15]) {
+  (saved, _) = split(verdicts)
+  night = shelter(outcomes_of(verdicts))
+  if saved.is_empty() {
+    expect night.ends_with("You saved nothing. You sit close together on the grass.")
+    return
+  }
+
+  expected: List<Str> = [
+    match saved.count(piece => piece.layer == :walls) {
+      0 => "You have no walls."
+      3 => "The walls close their circle."
+      else => "The walls do not quite meet."
+    },
+    match saved.count(piece => piece.layer == :roof) {
+      0 => "Your roof is the sky."
+      3 => "The roof holds."
+      else => "The roof leans, and stars show through it."
+    },
+    match saved.count(piece => piece.layer == :felt) {
+      0 => "The cold comes straight in."
+      3 => "The felt keeps the night out."
+      else => "You take turns on the cold side."
+    },
+    if saved.has(:stove) { "Someone lights the stove." } else { "There is no fire." },
+    if saved.has(:door) { "You shut the door." } else { "There is no door to shut." },
+  ]
+
+  expect night.lines().last() == expected.join(" ")
+}
+
+test "a lie that was believed twice is heard twice" {
+  var outcomes = outcomes_of(List.filled(15, Verdict.fooled))
+  for edit outcome in outcomes {
+    if edit outcome.handoff is some(handoff) { handoff.false_answer = "yes" }
+  }
+
+  expect other_tent(outcomes, names).count(`"yes"`) == 15
+}
+
+test "the night doesn't say who lent the wind a voice" (verdicts: [Verdict; 15]) {
+  var outcomes = outcomes_of(each(verdicts, [Verdict.fooled; 15]))
+  for edit outcome in outcomes {
+    if edit outcome.handoff is some(handoff) { handoff.cast = Cast { ..handoff.cast, wind: 3 } }
+  }
+
+  expect not other_tent(outcomes, names + ["Dee"]).contains("Dee")
+}
+
 test "the lies take turns, in the voices that they borrowed" {
   outcomes = outcomes_of([:fooled, :recognized, :recognized, :fooled, :fooled, :unopposed, :fooled])
   expect other_tent(outcomes, names).contains("""

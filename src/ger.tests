@@ -14,3 +14,16 @@ test "every piece can be seen, and all of them make the whole picture" {
 expect draw([]) == ""
 expect draw([], has_dust: true).lines()[0].trim() == "... ......... ..."
 expect draw([:crown]).trim() == "(=======)"
+
+// A picture's characters in order of their codes, without those that are blank or might be dust.
+fn ink(drawing: Str) -> List<u8> {
+  drawing.bytes.filter(c => c is not ' ' | '\n' | '.').sorted()
+}
+
+test "a picture shows the pieces that it's given, and no others" (
+  is_given: [Bool; 40],
+  has_dust: Bool,
+) {
+  pieces = Piece.all.filter(piece => is_given[Int(piece)])
+  expect ink(draw(pieces, has_dust)) == pieces.flat_map(piece => ink(draw([piece]))).sorted()
+}
