@@ -63,3 +63,41 @@ test "nobody is sent anything that shows who answered first" {
 
   expect forward.players.map(player => player.heard) == backward.players.map(player => player.heard)
 }
+
+// Tries a line from each player who hasn't been asked anything, without changing the party.
+fn expect_talk(party: Party, is_heard: Bool) {
+  for speaker, player in party.players {
+    if player.prompt != "" { continue }
+    var tried = copy party
+    tried.say(speaker, "psst")
+    for seat, listener in tried.players {
+      expected: Text? = if is_heard and seat != speaker { "  <{player.name}> psst" } else { none }
+      expect listener.passage("psst") == expected
+    }
+  }
+}
+
+// P3 watches. If P2 falls silent, the game has to search for a third player.
+test "players can talk before a game and once night falls, and at no time in between" {
+  active_count = each(2, 3)
+  var party = Party.gathered(3)
+  expect_talk(party, is_heard: true)
+  party.say(0, "/start")
+  party.add_player()
+  while party.players[0].passage("--- Night") is none {
+    expect_talk(party, is_heard: false)
+    if party.players[..active_count].find_where(player => player.prompt != "") is some(seat) {
+      party.reply(seat, true)
+    } else {
+      party.pass_time(4s)
+    }
+  }
+
+  expect (party.players[0].passage("It takes three to go on") is not none) == (active_count == 2)
+  for _ in 0..3 {
+    expect_talk(party, is_heard: true)
+    party.pass_time(8s)
+  }
+
+  expect party.camp.game is none
+}

@@ -38,16 +38,25 @@ pub data Party {
   serial: Int = 0,
 }
 
-pub fn Party.new(size: Size) -> Party {
+// A camp whose game hasn't started.
+pub fn Party.gathered(size: Size) -> Party {
   var party = Party { now: Clock.monotonic() }
-  for seat in 0..size {
-    party.players.push(Player { name: "P{seat}" })
-    party.connect(seat)
-  }
+  for _ in 0..size { party.add_player() }
+  party
+}
 
+// A game at its first prompt.
+pub fn Party.new(size: Size) -> Party {
+  var party = Party.gathered(size)
   party.say(0, "/start")
   party.pass_time(8s)
   party
+}
+
+// One who's added during a game only watches.
+pub fn Party.add_player(edit self) {
+  @players.push(Player { name: "P{@players.size}" })
+  @connect(@players.size - 1)
 }
 
 fn Party.deliver(edit self, post: [Letter]) {
@@ -159,7 +168,9 @@ pub fn Party.reply(edit self, seat: Seat, picks_first: Bool) {
   @say(seat, line)
 }
 
-fn Player.passage(self, phrase: Str) -> Text? { @heard.first_where(text => text.contains(phrase)) }
+pub fn Player.passage(self, phrase: Str) -> Text? {
+  @heard.first_where(text => text.contains(phrase))
+}
 
 // The first player has to have been connected all along.
 pub fn Party.check_ending(self) {
