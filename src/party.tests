@@ -21,6 +21,8 @@ pub data Call {
   truth: Text? = none,
   lie: Text? = none,
   wind: Seat? = none,
+  was_truth_quicker: Bool = false,
+  was_truth_shown_first: Bool = false,
   picked: Text? = none,
 }
 
@@ -147,6 +149,7 @@ pub fn Party.reply(edit self, seat: Seat, picks_first: Bool) {
     expect seat == call.friend and call.truth is none and prompt.contains("{caller} calls to you:")
     line = "true {name} {question}"
     call.truth = line
+    call.was_truth_quicker = call.lie is none
   } else if prompt.contains("you are the wind") {
     expect seat != call.caller and seat != call.friend and call.lie is none
     expect prompt.contains("{caller} calls to {friend}:")
@@ -162,6 +165,7 @@ pub fn Party.reply(edit self, seat: Seat, picks_first: Bool) {
     expect (call.truth == first and call.lie == second)
       or (call.lie == first and call.truth == second)
     line = if picks_first { "1" } else { "2" }
+    call.was_truth_shown_first = call.truth == first
     call.picked = if picks_first { first } else { second }
   }
 
