@@ -118,6 +118,11 @@ pub fn Party.disconnect(edit self, seat: Seat) {
   @deliver(post)
 }
 
+pub fn Party.reconnect(edit self, seat: Seat) {
+  @disconnect(seat)
+  @connect(seat)
+}
+
 pub fn Party.say(edit self, seat: Seat, line: Str) {
   @players[seat].prompt = ""
   var post = List<Letter>()

@@ -1,6 +1,8 @@
 // Tests that nothing a player is sent, or can ask for, is a clue to which answer is real.
 import random
+import ./errand { Seat }
 import ./party { Call, Party }
+import ./post { Letter, Session }
 
 // Plays all five rounds, with the players replying in any order.
 fn played_calls(size: Size, edit rng: random.Rng) -> List<Call> {
@@ -58,4 +60,145 @@ test "in whole games, the real answer is first about half of the time, whatever 
   })
 
   expect telling == []
+}
+
+// Something that a player can ask for or bring about, in the hope of a clue.
+type Probe =
+  | say(Text)
+  | come_back
+  | send_away(Seat)
+  | claim_name(Seat)
+  | bring_friend
+  | wait(Duration)
+
+// These all leave the phase open, as long as `holdout` has yet to reply.
+fn probes(party: Party, seat: Seat, holdout: Seat) -> List<Probe> {
+  // The commands are read from /help, so that a new one is tried too.
+  var helped = copy party
+  helped.say(seat, "/help")
+  help = helped.players[seat].passage("/who") else panic("no help")
+  var all =
+    help.lines().filter(line => line.starts_with("/")).map(line => Probe.say(line.cut(' ').0))
+  expect all.has(:say("/who"))
+
+  all.append([:say("/other"), :bring_friend, :wait(59s)])
+  if party.players[holdout].prompt.contains("[120s]") { all.push(:wait(119s)) }
+  if seat != holdout { all.append([:say(""), :say("1"), :say("psst"), :come_back]) }
+  for other in 0..party.players.size {
+    all.push(:claim_name(other))
+    if other != seat and other != holdout { all.push(:send_away(other)) }
+  }
+
+  all
+}
+
+// All that a player has been told, once they've tried a probe.
+fn told_after(party: Party, seat: Seat, probe: Probe) -> List<Text> {
+  var tried = copy party
+  match probe {
+    :say(line) => tried.say(seat, line)
+    :come_back => tried.reconnect(seat)
+    :send_away(other) => tried.reconnect(other)
+    :bring_friend => tried.add_player()
+    :wait(time) => tried.pass_time(time)
+    :claim_name(other) => {
+      var post = List<Letter>()
+      tried.camp.join(edit post, Session(0), party.players[other].name, party.now) catch refusal {
+        return ["{refusal}"]
+      }
+
+      return post.filter(letter => letter.to == Session(0)).map(letter => letter.text)
+    }
+  }
+
+  tried.players[seat].heard
+}
+
+fn expect_same_to(seat: Seat, one: Party, another: Party, holdout: Seat) {
+  for probe in probes(one, seat, holdout) {
+    expect (probe, told_after(one, seat, probe)) == (probe, told_after(another, seat, probe))
+  }
+}
+
+fn Party.reply_to_all(edit self, seats: [Seat]) {
+  for seat in seats { @reply(seat, true) }
+}
+
+type Setting = calling | answering | answering_while_astray | choosing
+
+// A game that has just come to this point of a round, with one more player watching.
+fn party_at(setting: Setting, size: Size, rounds_played: Size) -> Party {
+  var party = Party(size)
+  seats = List.filled_by(size, seat => seat)
+  party.add_player()
+  for _ in 0..rounds_played {
+    for _ in 0..4 { party.reply_to_all(seats) }
+    party.pass_time(8s)
+  }
+
+  match setting {
+    :calling => {}
+    :answering => party.reply_to_all(seats)
+    :answering_while_astray => {
+      party.reply_to_all(seats[1..])
+      party.pass_time(60s)
+    }
+    :choosing => for _ in 0..3 { party.reply_to_all(seats) }
+  }
+
+  party
+}
+
+// P0 is as far on in both worlds, and the last player holds the phase open. Those between them have
+// typed nothing in one world, and in the other, any number of lines.
+test "nothing that a player can ask for or bring about depends on who else has replied" {
+  size = each(3, 4)
+  holdout = size - 1
+  var quiet = party_at(each(Setting.all), size, rounds_played: each(0, 4))
+  for _ in 0..each(0..=2) { quiet.reply(0, true) }
+
+  var busy = copy quiet
+  for seat in 1..holdout {
+    for _ in 0..each(0..=2) { busy.reply(seat, each(true, false)) }
+  }
+
+  watcher = size
+  for seat in [0, holdout, watcher] { expect_same_to(seat, quiet, busy, holdout) }
+}
+
+// Draws the same lots every time, except that each toss of a coin can be turned over.
+shared type FixedLots { rng: random.Rng = random.new(1), turns_coins: Bool }
+
+FixedLots is Random {
+  fn below(edit self, n: Int) -> Int {
+    drawn = @rng.below(n)
+    if n == 2 and @turns_coins { 1 - drawn } else { drawn }
+  }
+
+  forward bytes
+}
+
+// A game at its choice. Every friend said "this" and every wind "that", or the other way around.
+fn party_choosing(size: Size, is_this_real: Bool) -> Party {
+  with Random = FixedLots { turns_coins: is_this_real } {
+    var party = party_at(:answering, size, rounds_played: 0)
+    for seat in 0..size {
+      party.say(seat, if is_this_real { "this" } else { "that" })
+      party.say(seat, if is_this_real { "that" } else { "this" })
+    }
+
+    party
+  }
+}
+
+test "until the choosing ends, nothing that a player can try depends on which answer is real" {
+  size = each(3, 4)
+  var one = party_choosing(size, is_this_real: true)
+  var another = party_choosing(size, is_this_real: false)
+  for _ in 0..each(0, 1) {
+    one.say(0, "1")
+    another.say(0, "1")
+  }
+
+  for seat in 0..=size { expect_same_to(seat, one, another, holdout: size - 1) }
 }
