@@ -41,3 +41,17 @@ test "the real answer is first about half of the time" {
 
   expect 850 < firsts < 1150
 }
+
+test "if the answers are the same, both are shown, and only the friend's counts" {
+  (true_side, line, verdict): (Side, Str, Verdict) = each(
+    (:first, "1", :recognized),
+    (:first, "2", :fooled),
+    (:second, "1", :fooled),
+    (:second, "2", :recognized),
+  )
+  var errand = Errand { ..new_errand(), true_side }
+  expect errand.accept(:answer, "yes") and errand.accept(:impersonate, "yes")
+  expect errand.prompt(:choose) == :choose(:stove, 1, "Tea?", "yes", "yes")
+  expect errand.accept(:choose, line)
+  expect errand.finish().verdict == verdict
+}

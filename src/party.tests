@@ -68,8 +68,9 @@ fn Party.deliver(edit self, post: [Letter]) {
     if text.contains("s]") and not text.contains("Hurry") { @players[seat].prompt = text }
     if text.contains("strayed") { @players[seat].prompt = "" }
     if text.contains("Call a question") { @note_call(seat, text) }
+    if text.contains("The dust thins") { @check_results(text) }
     if text.contains("Nobody else is told") {
-      expect between(text, "You have ", " point") == "{@points(seat)}"
+      expect text == "\nYou have {@points(seat).with_noun("point", "points")}. Nobody else is told."
     }
   }
 }
@@ -86,6 +87,30 @@ fn Party.note_call(edit self, caller: Seat, prompt: Str) {
   friend = @seat_of(between(prompt, "Call a question to ", ","))
   expect friend != caller
   @calls.push(Call { piece, caller, friend, question: between(prompt, `"`, `"`) })
+}
+
+// The results tell of each call in the round just played, and nothing more about it.
+fn Party.check_results(self, results: Str) {
+  layer = @calls.last()?.piece.layer else panic("no round was played")
+  calls = @calls.filter(call => call.piece.layer == layer)
+  passages = results.split_text("\n\n").filter(passage => passage.contains(" called: "))
+  expect passages.map(passage => copy passage).sorted()
+    == calls.map(call => @result_of(call)).sorted()
+}
+
+fn Party.result_of(self, call: Call) -> Text {
+  (caller, friend) = (@players[call.caller].name, @players[call.friend].name)
+  piece = call.piece.label
+  var text = "  {caller} called: \"{call.question}\"\n"
+  if call.truth is some(truth) { text.add("  {friend} said: \"{truth}\"\n") }
+  if call.lie is some(lie) { text.add("  The wind said: \"{lie}\"\n") }
+  text + match (call.truth, call.lie, call.picked) {
+    (none, _, _) => "{friend} never answered, and the wind took {piece}. LOST."
+    (_, none, _) => "The wind found no words, and {friend} took {piece}. SAVED."
+    (_, _, none) => "{caller} stood too long, and the wind took {piece}. LOST."
+    _ if call.was_fooled() => "{caller} handed {piece} to the wind. LOST."
+    else => "{caller} handed {piece} to {friend}. SAVED."
+  }
 }
 
 fn Party.seat_of(self, name: Str) -> Seat {
