@@ -64,6 +64,56 @@ test "nobody is sent anything that shows who answered first" {
   expect forward.players.map(player => player.heard) == backward.players.map(player => player.heard)
 }
 
+// P0 takes as long as they can over every line, so the others wait through each whole phase.
+test "in every phase of every round, a slow player is reminded once, and has their full time" {
+  var party = Party(3)
+  for number in 0..5 {
+    for phase, line_count in [1, 2, 1] {
+      for _ in 0..line_count {
+        party.reply(1, true)
+        party.reply(2, true)
+      }
+
+      before = 3 * number + phase
+      party.pass_time(60s * line_count - 16s)
+      expect party.reminder_counts() == [before, 0, 0]
+      for _ in 0..15 {
+        party.pass_time(1s)
+        expect party.reminder_counts() == [before + 1, 0, 0]
+      }
+
+      var silent = copy party
+      silent.pass_time(1s)
+      expect silent.players[0].passage("Your time ran out") is not none
+      for _ in 0..line_count { party.reply(0, true) }
+    }
+
+    party.pass_time(8s)
+  }
+
+  expect party.players[0].passage("--- Night") is not none
+  expect party.players[0].passage("Your time ran out") is none
+}
+
+fn Party.reminder_counts(self) -> List<Size> {
+  @players.map(player => player.heard.count(text => text.contains("Hurry")))
+}
+
+// A line can be on its way from a connection when that one's seat is taken.
+test "a connection whose seat was taken can neither play for it nor give it up" {
+  var party = Party(3), post = List<Letter>()
+  for seat in 1..3 { party.reply(seat, true) }
+  party.pass_time(60s)
+  replaced = party.players[0].session else panic("not connected")
+  party.camp.join(edit post, Session(99), "P0", party.now)
+
+  before = copy party.camp
+  post.clear()
+  party.camp.hear(edit post, replaced, each("an answer", "/who"), party.now)
+  party.camp.leave(edit post, replaced, party.now)
+  expect post.is_empty() and party.camp == before
+}
+
 // Tries a line from each player who hasn't been asked anything, without changing the party.
 fn expect_talk(party: Party, is_heard: Bool) {
   for speaker, player in party.players {

@@ -227,3 +227,54 @@ test "only a player who's still typing is told to hurry, and only once" with sce
     expect receive("Ann") == ""
   })
 }
+
+test "--turn and --pause set the times" with scenarios {
+  scenarios.run(
+    main,
+    settings: ["--listen", "127.0.0.1:8090", "--turn", "20s", "--pause", "3s"],
+    () => {
+      for name in trio { _ = join(name) }
+      expect not send("Ann", "/start").contains("Call a question")
+      wait(3s)
+      expect receive("Ann").contains("[20s]")
+      wait(20s)
+      expect receive("Ann").contains("Your time ran out")
+    },
+  )
+}
+
+test "a silent connection has five minutes outside a camp, and two hours inside one"
+    with scenarios {
+  with_server(() => {
+    (lines, limit): (Str, Duration) = each(("Ann\n", 5m), ("Ann\ngobi\n", 2h))
+    _ = exchange("Ann", lines)
+    wait(limit - 5s)
+    expect receive("Ann") == ""
+    wait(10s)
+    last_words = write_bytes("Ann", "", 1s)
+    expect last_words.bytes().contains("silent too long") and last_words.is_closed()
+  })
+}
+
+test "a game ends when its last player leaves" with scenarios {
+  with_server(() => {
+    begin_game(trio)
+    for name in trio { close(name) }
+    wait(1s)
+    expect join("Ann")
+      .ends_with("In camp: Ann. Type to talk, /start when everyone is here, or /help.")
+  })
+}
+
+test "a long answer can't pass for a second one" with scenarios {
+  with_server(() => {
+    begin_game(trio)
+    _ = all_send(trio, _ => "Tea?")
+    forged = "{"a".repeat(71)} 2. \"forged"
+    for name in ["Ann", "Bat"] { _ = send(name, "{forged}\n{forged}") }
+    _ = send("Cid", forged)
+    rows = write_bytes("Cid", "{forged}\n", 200ms).bytes().utf8_lossy().split_text("\r\n").list()
+    expect rows.count(row => row.starts_with("  2.")) == 1
+    expect rows.all(row => row.size <= 78 and not row.has('\n'))
+  })
+}

@@ -10,6 +10,7 @@ pub data Player {
   session: Session? = none,
   heard: List<Text> = [],
   prompt: Text = "",  // The last thing asked of them, until they reply or are told they've strayed.
+  deadline: MonotonicTime? = none,  // When that prompt said that their time would run out.
 }
 
 // What the players know of one piece, from the prompts that they got and the lines that they typed.
@@ -65,7 +66,16 @@ fn Party.deliver(edit self, post: [Letter]) {
   for Letter { to, text, .. } in post {
     seat = @players.find_where(each => each.session == to) else panic("no such player")
     @players[seat].heard.push(text)
-    if text.contains("s]") and not text.contains("Hurry") { @players[seat].prompt = text }
+    if text.contains("s]") and not text.contains("Hurry") and not text.contains("It takes three") {
+      seconds = between(text, "[", "s]").to_int() else panic("no countdown")
+      @players[seat].prompt = text
+      @players[seat].deadline = @now + Duration.from_seconds(seconds)
+    }
+
+    if text.contains("Your time ran out") {
+      expect @players[seat].prompt != "" and @players[seat].deadline is some(end) and end <= @now
+    }
+
     if text.contains("strayed") { @players[seat].prompt = "" }
     if text.contains("Call a question") { @note_call(seat, text) }
     if text.contains("The dust thins") { @check_results(text) }
@@ -160,6 +170,11 @@ pub fn Party.pass_time(edit self, time: Duration) {
   var post = List<Letter>()
   if @camp.needs_tick(@now) { @camp.tick(edit post, @now) }
   @deliver(post)
+
+  // Nobody is waited for past the time that they were given.
+  for player in @players {
+    if player.prompt != "" { expect player.deadline is some(end) and @now < end }
+  }
 }
 
 // Checks a player's prompt against what the others were told and typed, and replies to it.
