@@ -37,6 +37,12 @@ pub type Errand {
 pub fn Errand.new(piece: Piece, cast: Cast, suggestion: Str) -> Errand {
   claim result.piece == piece and result.cast == cast
 
+  // The real answer's side is one toss of a coin, whatever the piece and whoever the players.
+  claim Random.below.calls.size == 1
+  claim any Random.below(sides) returned toss {
+    sides == 2 and (result.true_side == :first) == (toss == 0)
+  }
+
   true_side: Side = if Random.below(2) == 0 { :first } else { :second }
   Errand { piece, cast, question: suggestion, true_side }
 }

@@ -184,6 +184,9 @@ fn Game.deal(edit self) {
 }
 
 fn Game.end_phase(edit self) {
+  claim before Round.finish(finished) { finished.phase == :choosing }
+  claim if Round.finish called { @stage is :resting }
+
   if edit @stage is :playing(current) and not current.next_phase() {
     @outcomes.append(current.finish())
     @stage = :resting

@@ -4,9 +4,16 @@ import cli
 import net
 import tasks
 import server/listener
+import ./errand
 import ./game { Timing }
+import ./round
 import ./steppe { Shared }
 import ./talk
+
+// Outside errand.stet, only `finish` can tell which answer is real. It's called in one place, once
+// the choosing has ended.
+claim never uses errand.Errand.finish except [round.Round.finish]
+claim never uses round.Round.finish except [game.Game.end_phase]
 
 // Serves The Other Tent, a game for three to eight friends.
 data Options is cli.Cli {
