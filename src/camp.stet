@@ -1,5 +1,7 @@
 // A camp is one group of friends, and the game that they're playing. Its methods never wait, and
 // add what they have to say to `post`.
+part proofs/camp
+
 import ./ending
 import ./errand { Seat }
 import ./game { Game, Presence, Timing, max_players }
@@ -39,6 +41,11 @@ pub fn Camp.join(
 ) {
   claim if succeeds { not @is_due(now) }
 
+  @admit(edit post, session, name, now)
+  @move_on(edit post, now)
+}
+
+fn Camp.admit(edit self, edit post: List<Letter>, session: Session, name: Str, now: MonotonicTime) {
   // A connection can die without a word, so a player who's astray may come back on a new one.
   if @members.find_where(member => typed.is_same_name(member.name, name)) is some(at) {
     if @presence_of(name) != :astray { fail Refusal.name_taken }
@@ -65,17 +72,20 @@ pub fn Camp.join(
   }
 
   post.push(Letter { to: session, text: "\n{@roll_call()}\n{advice}" })
-  @move_on(edit post, now)
 }
 
 pub fn Camp.leave(edit self, edit post: List<Letter>, session: Session, now: MonotonicTime) {
   claim if (old @members).any(member => member.session == session) { not @is_due(now) }
 
   at = @members.find_where(member => member.session == session) else return
+  @dismiss(edit post, at)
+  @move_on(edit post, now)
+}
+
+fn Camp.dismiss(edit self, edit post: List<Letter>, at: Size) {
   member = @members.remove(at)
   @set_presence(member.name, :gone)
   @announce(edit post, "{member.name} is gone into the dust.")
-  @move_on(edit post, now)
 }
 
 // Acts on a cleaned line from a member.
@@ -89,6 +99,33 @@ pub fn Camp.hear(
   claim if (old @members).any(member => member.session == session) { not @is_due(now) }
 
   speaker = @members.first_where(member => member.session == session) else return
+  @respond(edit post, speaker, line, now)
+  @move_on(edit post, now)
+}
+
+fn Camp.respond(
+  edit self,
+  edit post: List<Letter>,
+  speaker: Member,
+  line: Str,
+  now: MonotonicTime,
+) {
+  // From the start of a game until nightfall, nobody but the speaker is sent anything.
+  claim if (old @game)?.stage is some(:opening | :playing(_) | :resting | :searching) {
+    post.size == old post.size + 1
+      and post[..old post.size] == old post
+      and post[old post.size].to == speaker.session
+  }
+
+  // In a round, a command changes nothing, and any other line is left to `play`.
+  claim if (old @game)?.stage is some(:playing(_)) {
+    if is_command(line) {
+      self == old self
+    } else {
+      (self, post[old post.size].text) == (old self).after_play(speaker, line, now)
+    }
+  }
+
   response: Text? = match line.lower_ascii() {
     "/start" => @start(edit post, now)
     "/who" => @roll_call()
@@ -101,8 +138,7 @@ pub fn Camp.hear(
     }
   }
 
-  if response is some(text) { post.push(Letter { to: session, text }) }
-  @move_on(edit post, now)
+  if response is some(text) { post.push(Letter { to: speaker.session, text }) }
 }
 
 // Returns the reason if a game can't start.
@@ -165,6 +201,11 @@ fn Camp.is_due(self, now: MonotonicTime) -> Bool { @game?.is_due(now) == true }
 
 // Advances the game until it has something to wait for.
 fn Camp.move_on(edit self, edit post: List<Letter>, now: MonotonicTime) {
+  claim not @is_due(now)
+
+  // While a phase is open, this sends nothing.
+  claim (old self).is_due(now) or (self == old self and post == old post)
+
   while @is_due(now) {
     edit current = @game else panic("only a game is ever due")
     too_slow = current.advance(now)
@@ -245,5 +286,7 @@ fn seat_of(name: Str, current: Game) -> Seat? {
 fn Camp.roll_call(self) -> Text { "In camp: {@members.map(member => member.name).join(", ")}." }
 
 fn Camp.announce(self, edit post: List<Letter>, text: Str) {
+  claim post == old post + @members.map(member => Letter { to: member.session, text })
+
   for member in @members { post.push(Letter { to: member.session, text }) }
 }

@@ -94,6 +94,7 @@ pub fn Game.prompt(self, seat: Seat) -> Prompt? {
 // Takes a line as the reply to this player's prompt. Returns false if it isn't one.
 pub fn Game.reply(edit self, seat: Seat, line: Str) -> Bool {
   claim @deadline == old @deadline and @steps_left() == (old self).steps_left()
+  claim every other: Seat { other == seat or @looks_like(old self, other) }
 
   if edit @stage is :playing(current) { current.reply(seat, line) } else { false }
 }
@@ -197,4 +198,16 @@ fn Game.end_phase(edit self) {
 fn Game.abandon(edit self) {
   @outcomes.append(@pieces[@outcomes.size..].map(piece => Outcome { piece }))
   @stage = :sheltering
+}
+
+// Whether two games are at the same point, apart from what their round hides from a player.
+pub spec fn Game.looks_like(self, other: Game, seat: Seat) -> Bool {
+  @names == other.names
+    and @presence == other.presence
+    and @outcomes == other.outcomes
+    and @deadline == other.deadline
+    and match (@stage, other.stage) {
+      (:playing(one), :playing(another)) => one.looks_like(another, seat)
+      else => @stage == other.stage
+    }
 }

@@ -1,5 +1,7 @@
 // A round takes down one layer of the ger. Everyone calls at once, then everyone answers twice,
 // once as themselves and once as the wind, and then everyone chooses.
+part proofs/round
+
 import random
 import ./errand { Cast, Errand, Handoff, Prompt, Seat, Step, Tent }
 import ./ger { Piece }
@@ -68,12 +70,25 @@ pub fn shuffled<T: Copy>(items: [T]) -> List<T> {
 // The errand and the step that this player has to do next.
 fn Round.task(self, seat: Seat) -> (Int, Step)? {
   claim if result is some((at, step)) { @errands[at].waits_for(step) == seat }
+  claim result == match @phase {
+    :calling => @first_task(seat, :call)
+    :answering => @first_task(seat, :answer) else @first_task(seat, :impersonate)
+    :choosing => @first_task(seat, :choose)
+  }
 
   for step in steps_of(@phase) {
     if @errands.find_where(each => each.waits_for(step) == seat) is some(at) { return (at, step) }
   }
 
   none
+}
+
+spec fn Round.first_task(self, seat: Seat, step: Step) -> (Int, Step)? {
+  if @errands.find_where(each => each.waits_for(step) == seat) is some(at) {
+    (at, step)
+  } else {
+    none
+  }
 }
 
 pub fn Round.waits_for(self, seat: Seat) -> Bool { @task(seat) is not none }
@@ -88,6 +103,9 @@ pub fn Round.reply(edit self, seat: Seat, line: Str) -> Bool {
   // Nobody's line is ever taken as someone else's.
   claim before Errand.accept(target, step, _) { target.waits_for(step) == seat }
   claim @pieces == old @pieces and @phase == old @phase
+
+  // Nor does it make any difference to what another player is asked.
+  claim every other: Seat { other == seat or @looks_like(old self, other) }
 
   (at, step) = @task(seat) else return false
   @errands[at].accept(step, line)
@@ -113,4 +131,22 @@ pub fn Round.finish(self) -> List<Outcome> {
     piece: @pieces[at],
     handoff: @errands.get(at).map(each => each.finish()),
   })
+}
+
+// Whether two rounds have the same things left to ask of a player in this phase. They may differ in
+// who else has replied, in what they said, and in which answers are real.
+pub spec fn Round.looks_like(self, other: Round, seat: Seat) -> Bool {
+  @phase == other.phase and @errands.size == other.errands.size and every at in 0..@errands.size {
+    match @phase {
+      :calling => asks_alike(@errands[at], other.errands[at], seat, :call)
+      :answering => asks_alike(@errands[at], other.errands[at], seat, :answer)
+        and asks_alike(@errands[at], other.errands[at], seat, :impersonate)
+      :choosing => asks_alike(@errands[at], other.errands[at], seat, :choose)
+    }
+  }
+}
+
+spec fn asks_alike(one: Errand, another: Errand, seat: Seat, step: Step) -> Bool {
+  (one.waits_for(step) == seat) == (another.waits_for(step) == seat)
+    and (one.waits_for(step) != seat or one.prompt(step) == another.prompt(step))
 }

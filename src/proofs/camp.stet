@@ -1,0 +1,129 @@
+// Proves that a player can't find out, during a phase, who else has replied or which answer is
+// real. Each function here does the same thing in two camps that differ only in that, and compares
+// all that they send. Nothing calls them.
+part of camp
+
+// Whether two camps differ only in what their round hides from the player at this seat.
+spec fn Camp.looks_like(self, other: Camp, seat: Seat) -> Bool {
+  @members == other.members
+    and @game is some(one)
+    and other.game is some(another)
+    and one.looks_like(another, seat)
+}
+
+// Any seat will do for someone who only watches, as they're asked nothing.
+fn Camp.may_sit(self, member: Member, seat: Seat) -> Bool {
+  @game is some(current) and (seat_of(member.name, current) else seat) == seat
+}
+
+fn is_command(line: Str) -> Bool {
+  line.starts_with("/") or line.lower_ascii() is "/start" | "/who" | "/help"
+}
+
+proof fn same_prompt(one: Camp, another: Camp, member: Member, seat: Seat, now: MonotonicTime) {
+  require one.looks_like(another, seat), one.may_sit(member, seat)
+  claim one.prompt_for(member, now) == another.prompt_for(member, now)
+  claim one.roll_call() == another.roll_call()
+  claim one.welcome_back(member, now) == another.welcome_back(member, now)
+
+  if one.game?.stage is some(:playing(a)) and another.game?.stage is some(:playing(b)) {
+    round.same_prompt(a, b, seat)
+  }
+}
+
+pub fn command_betrays_nothing(
+  edit one: Camp,
+  edit another: Camp,
+  speaker: Member,
+  seat: Seat,
+  line: Str,
+  now: MonotonicTime,
+) -> ProofOnly<Bool> {
+  proved require one.looks_like(another, seat), one.may_sit(speaker, seat)
+  proved require one.game?.stage is some(:playing(_)), is_command(line)
+  claim result
+
+  proof same_prompt(one, another, speaker, seat, now)
+  var one_post = List<Letter>(), another_post = List<Letter>()
+  one.respond(edit one_post, speaker, line, now)
+  another.respond(edit another_post, speaker, line, now)
+  proof_only(one_post == another_post and one.looks_like(another, seat))
+}
+
+fn Camp.after_play(self, speaker: Member, line: Str, now: MonotonicTime) -> (Camp, Text) {
+  var after = self
+  text = after.play(speaker, line, now)
+  (after, text)
+}
+
+// This covers any line that isn't a command: a reply, a stray line, or the way back from astray.
+// `respond` claims to send just this text for one.
+pub fn play_betrays_nothing(
+  one: Camp,
+  another: Camp,
+  speaker: Member,
+  seat: Seat,
+  line: Str,
+  now: MonotonicTime,
+) -> ProofOnly<Bool> {
+  proved require one.looks_like(another, seat), one.may_sit(speaker, seat)
+  claim result
+
+  proof if one.game?.stage is some(:playing(a)) and another.game?.stage is some(:playing(b)) {
+    round.same_prompt(a, b, seat)
+    round.alike_after_reply(a, b, seat, line)
+  }
+
+  (one_after, one_text) = one.after_play(speaker, line, now)
+  (another_after, another_text) = another.after_play(speaker, line, now)
+  prove one_after.looks_like(another_after, seat)
+  proof same_prompt(one_after, another_after, speaker, seat, now)
+  proof_only(one_text == another_text and one_after.looks_like(another_after, seat))
+}
+
+pub fn leaving_betrays_nothing(
+  edit one: Camp,
+  edit another: Camp,
+  seat: Seat,
+  at: Size,
+) -> ProofOnly<Bool> {
+  proved require one.looks_like(another, seat)
+  claim result
+
+  var one_post = List<Letter>(), another_post = List<Letter>()
+  one.dismiss(edit one_post, at)
+  another.dismiss(edit another_post, at)
+  proof_only(one_post == another_post and one.looks_like(another, seat))
+}
+
+fn Camp.refusal(
+  edit self,
+  edit post: List<Letter>,
+  member: Member,
+  now: MonotonicTime,
+) -> Refusal? {
+  @admit(edit post, member.session, member.name, now) catch refusal { return refusal }
+  none
+}
+
+// This covers a newcomer, a return to a seat, and a refusal.
+pub fn joining_betrays_nothing(
+  edit one: Camp,
+  edit another: Camp,
+  member: Member,
+  seat: Seat,
+  now: MonotonicTime,
+) -> ProofOnly<Bool> fails nothing {
+  proved require one.looks_like(another, seat), one.may_sit(member, seat)
+  claim result
+
+  var one_post = List<Letter>(), another_post = List<Letter>()
+  one_refusal = one.refusal(edit one_post, member, now)
+  another_refusal = another.refusal(edit another_post, member, now)
+  prove one_refusal == another_refusal
+  prove one.looks_like(another, seat)
+  proof same_prompt(one, another, member, seat, now)
+  proof_only(
+    one_refusal == another_refusal and one_post == another_post and one.looks_like(another, seat)
+  )
+}
