@@ -220,6 +220,11 @@ fn Camp.move_on(edit self, edit post: List<Letter>, now: MonotonicTime) {
 
 // What a member is told as the game enters its present stage.
 fn Camp.narration(self, member: Member, too_slow: [Seat], now: MonotonicTime) -> List<Text> {
+  // Until morning, the only score that's worked out for a member is their own.
+  claim before reckoning.score(scored, _) {
+    @game is some(current) and (current.stage is :over or seat_of(member.name, current) == scored)
+  }
+
   current = @game else return []
   seat = seat_of(member.name, current)
   var passages = List<Text>()

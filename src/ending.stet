@@ -4,6 +4,10 @@ import ./reckoning { Lie, Score }
 import ./round { Outcome }
 
 pub fn shelter(outcomes: [Outcome]) -> Text {
+  // Whatever is drawn or listed here is exactly what was saved.
+  claim before ger.draw(drawn, _) { drawn == reckoning.pieces_in(:ours, outcomes) }
+  claim before list(listed) { listed == reckoning.pieces_in(:ours, outcomes) }
+
   saved = reckoning.pieces_in(:ours, outcomes)
   lost = reckoning.pieces_in(:other, outcomes)
   heading = "\n--- Night ---\nThe storm drops at dusk."
@@ -50,6 +54,11 @@ table comfort(layer: Layer, has_some: Bool, lacks_some: Bool) -> Str? {
 }
 
 pub fn other_tent(outcomes: [Outcome], names: [Text]) -> Text {
+  // Whatever is drawn, listed or heard here is exactly what was lost or believed.
+  claim before ger.draw(drawn, _) { drawn == reckoning.pieces_in(:other, outcomes) }
+  claim before list(listed) { listed == reckoning.pieces_in(:other, outcomes) }
+  claim before conversation(lies) { lies == reckoning.believed_lies(outcomes) }
+
   lost = reckoning.pieces_in(:other, outcomes)
   if lost.is_empty() {
     return "\nAcross the steppe there is a ring of flattened grass, just the size of a ger. The wind goes around and around it, with nothing to build."
@@ -89,8 +98,12 @@ const cues: List<Text> = [
 
 // Orders the lies so that each is answered by another voice, while there is one.
 fn conversation(lies: [Lie]) -> List<Lie> {
+  claim is_permutation(result, lies)
+
   var unsaid = copy lies, said = List<Lie>()
   while not unsaid.is_empty() {
+    invariant is_permutation(said + unsaid, lies)
+
     next = unsaid.find_where(lie => said.last()?.voice != lie.voice) else 0
     said.push(unsaid.remove(next))
   }

@@ -124,6 +124,19 @@ pub data Handoff {
 }
 
 pub fn Errand.finish(self) -> Handoff {
+  claim result.cast == @cast
+    and result.true_answer == @true_answer
+    and result.false_answer == @false_answer
+
+  // A caller only counts as right, or as fooled, if they chose between two answers.
+  spec has_both = @true_answer is not none and @false_answer is not none
+  claim (result.verdict == :recognized) == (has_both and @choice == @true_side)
+  claim (result.verdict == :fooled) == (has_both and @choice is some(side) and side != @true_side)
+
+  // The only other way to save a piece is for the friend alone to answer.
+  claim (result.verdict.tent == :ours)
+    == (result.verdict == :recognized or (@true_answer is not none and @false_answer is none))
+
   Handoff {
     cast: @cast,
     question: @question,

@@ -35,6 +35,7 @@ pub type Game {
   has_reminded: Bool = false,
 }
   claim @presence.size == @names.size
+  claim every piece: Piece { @pieces.count_of(piece) <= 1 }
   // The pieces come down in order, each of them once, and by nightfall they're all down.
   claim @outcomes.size <= @pieces.size
   claim every at in 0..@outcomes.size { @outcomes[at].piece == @pieces[at] }
@@ -58,6 +59,15 @@ pub proof fn every_piece_has_one_tent(game: Game, piece: Piece) {
 
   // Game's claims make the outcomes match the pieces, and this splits the outcomes in two.
   reckoning.tents_share_out_the_pieces(game.outcomes, piece)
+}
+
+// So each of the ger's pieces is in one tent, and never in both.
+pub proof fn no_piece_is_in_both_tents(game: Game, piece: Piece) {
+  require game.is_ending(), game.pieces.has(piece)
+  claim reckoning.pieces_in(:ours, game.outcomes).has(piece)
+    != reckoning.pieces_in(:other, game.outcomes).has(piece)
+
+  every_piece_has_one_tent(game, piece)
 }
 
 pub fn Game.new(names: [Text], timing: Timing, now: MonotonicTime) -> Game {

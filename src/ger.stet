@@ -50,9 +50,17 @@ pub table Piece | layer: Layer | mark: u8 | label: Str {
 
 // The whole ger of a family of this size, in the order that it comes down.
 pub fn for_family(size: Size) -> List<Piece> {
-  Layer.all.flat_map(
-    layer => copy Piece.all.filter(piece => piece.layer == layer).first_items(size)
-  )
+  claim every piece: Piece { result.count_of(piece) <= 1 }
+
+  Layer.all.flat_map(layer => most_needed(layer, size))
+}
+
+fn most_needed(layer: Layer, count: Size) -> List<Piece> {
+  claim every piece: Piece {
+    result.count_of(piece) <= if piece.layer == layer { 1 } else { 0 }
+  }
+
+  copy Piece.all.filter(piece => piece.layer == layer).first_items(count)
 }
 
 // A cutaway of the largest ger. Each of its characters belongs to the piece whose letter is at the

@@ -9,6 +9,14 @@ pub const guess_points = 1
 pub const impersonation_points = 2
 
 pub fn pieces_in(tent: Tent, outcomes: [Outcome]) -> List<Piece> {
+  // A piece is ours if it was handed to the friend, or the wind found no words. Any other is lost.
+  claim every piece: Piece {
+    result.has(piece) == any outcome in outcomes {
+      outcome.piece == piece
+        and (tent == :ours) == (outcome.handoff?.verdict is some(:recognized | :unopposed))
+    }
+  }
+
   outcomes.filter(outcome => outcome.tent() == tent).map(outcome => outcome.piece)
 }
 
@@ -35,18 +43,53 @@ fn believed_lie(outcome: Outcome) -> Lie? {
   }
 }
 
-pub fn believed_lies(outcomes: [Outcome]) -> List<Lie> { outcomes.filter_map(believed_lie) }
+pub fn believed_lies(outcomes: [Outcome]) -> List<Lie> {
+  // There's one for each caller who was fooled, with the wind's words in the friend's voice.
+  claim result.map(lie => (some(lie.text), some(lie.voice), some(lie.author), lie.piece))
+    == outcomes
+      .filter(outcome => outcome.handoff?.verdict == :fooled)
+      .map(
+        outcome => (
+          outcome.handoff?.false_answer,
+          outcome.handoff?.cast.friend,
+          outcome.handoff?.cast.wind,
+          outcome.piece,
+        )
+      )
+  claim every seat: Seat {
+    result.count(lie => lie.author == seat)
+      == outcomes.count(outcome => is_good_impersonation(seat, outcome))
+  }
+
+  outcomes.filter_map(believed_lie)
+}
 
 pub data Score { guesses: Size, pieces_taken: List<Piece> }
 
 pub fn Score.points(self) -> Int {
+  claim result == @guesses + 2 * @pieces_taken.size
+
   @guesses * guess_points + @pieces_taken.size * impersonation_points
 }
 
 pub fn score(seat: Seat, outcomes: [Outcome]) -> Score {
+  // Every good guess and good impersonation counts, and nothing else does.
+  claim result.guesses == outcomes.count(outcome => is_good_guess(seat, outcome))
+  claim result.pieces_taken.size == outcomes.count(outcome => is_good_impersonation(seat, outcome))
+
   handoffs = outcomes.filter_map(outcome => outcome.handoff)
   Score {
     guesses: handoffs.count(each => each.verdict == :recognized and each.cast.caller == seat),
     pieces_taken: believed_lies(outcomes).filter(lie => lie.author == seat).map(lie => lie.piece),
   }
+}
+
+spec fn is_good_guess(seat: Seat, outcome: Outcome) -> Bool {
+  outcome.handoff is some(handoff)
+    and handoff.verdict == :recognized
+    and handoff.cast.caller == seat
+}
+
+spec fn is_good_impersonation(seat: Seat, outcome: Outcome) -> Bool {
+  outcome.handoff is some(handoff) and handoff.verdict == :fooled and handoff.cast.wind == seat
 }
