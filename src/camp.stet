@@ -83,6 +83,11 @@ pub fn Camp.leave(edit self, edit post: List<Letter>, session: Session, now: Mon
 }
 
 fn Camp.dismiss(edit self, edit post: List<Letter>, at: Size) {
+  // A player who has dropped is no longer waited for.
+  claim if @game is some(current) and seat_of((old @members)[at].name, current) is some(seat) {
+    not current.waits_for(seat)
+  }
+
   member = @members.remove(at)
   @set_presence(member.name, :gone)
   @announce(edit post, "{member.name} is gone into the dust.")
@@ -179,6 +184,10 @@ fn Camp.play(edit self, speaker: Member, line: Str, now: MonotonicTime) -> Text 
 
 // Whether `tick` has anything to do.
 pub fn Camp.needs_tick(self, now: MonotonicTime) -> Bool {
+  claim if @game is some(current) and current.stage is not :over and now >= current.deadline {
+    result
+  }
+
   @game is some(current) and (current.is_due(now) or current.is_reminder_due(now))
 }
 
@@ -203,7 +212,8 @@ fn Camp.is_due(self, now: MonotonicTime) -> Bool { @game?.is_due(now) == true }
 fn Camp.move_on(edit self, edit post: List<Letter>, now: MonotonicTime) {
   claim not @is_due(now)
 
-  // While a phase is open, this sends nothing.
+  // The game only advances when it's due to, and while a phase is open, nothing is sent.
+  claim before Game.advance(advanced, _) { advanced.is_due(now) }
   claim (old self).is_due(now) or (self == old self and post == old post)
 
   while @is_due(now) {

@@ -42,6 +42,8 @@ pub type Game {
   claim if @stage is :playing(current) { holds_next(current, @pieces, @outcomes.size) }
   claim if @stage is :sheltering | :listening | :over { @outcomes.size == @pieces.size }
   claim every method { @pieces == old @pieces }
+  // Nothing that a player does buys the round more time.
+  claim every method except [advance] { @deadline == old @deadline }
 
 spec fn holds_next(current: Round, pieces: [Piece], start: Int) -> Bool {
   0 < current.pieces.size
@@ -88,6 +90,7 @@ pub fn Game.seats(self) -> List<Seat> { List.filled_by(@names.size, seat => seat
 fn Game.players_here(self) -> List<Seat> { @seats().filter(seat => @presence[seat] == :here) }
 
 pub fn Game.set_presence(edit self, seat: Seat, presence: Presence) {
+  claim @presence == (old @presence).with_item_at(seat, presence)
   claim @deadline == old @deadline and @steps_left() == (old self).steps_left()
 
   @presence[seat] = presence
@@ -119,6 +122,11 @@ pub fn Game.is_due(self, now: MonotonicTime) -> Bool {
     any seat in 0..@names.size { @presence[seat] == :here and current.waits_for(seat) }
   }
 
+  // Nor is a round cut short while someone who's here has yet to reply.
+  claim if result and now < @deadline and @stage is :playing(current) {
+    every seat in 0..@names.size { @presence[seat] != :here or not current.waits_for(seat) }
+  }
+
   match @stage {
     :playing(_) => now >= @deadline or not @seats().any(seat => @waits_for(seat))
     :searching => now >= @deadline or @players_here().size >= min_players
@@ -131,9 +139,27 @@ pub fn Game.is_due(self, now: MonotonicTime) -> Bool {
 pub fn Game.advance(edit self, now: MonotonicTime) -> List<Seat> {
   claim (old @stage) is :over or @steps_left() < (old self).steps_left()
   claim @deadline == now + time_allowed(@stage, @timing)
+  claim if @stage is :playing(_) {
+    @deadline == now + @timing.turn or @deadline == now + @timing.turn * 2
+  }
+
+  // Whoever let their time run out is no longer waited for, and nobody else is affected.
+  claim every seat in 0..@names.size {
+    @presence[seat]
+      == if (old self).waits_for(seat) { Presence.astray } else { (old @presence)[seat] }
+  }
 
   too_slow = @seats().filter(seat => @waits_for(seat))
-  for seat in too_slow { @presence[seat] = :astray }
+  for at, slow in too_slow {
+    invariant every seat in 0..@names.size {
+      @presence[seat]
+        == if too_slow[..at].has(seat) { Presence.astray } else { (old @presence)[seat] }
+    }
+
+    @presence[slow] = :astray
+  }
+
+  prove every seat in 0..@names.size { too_slow.has(seat) == (old self).waits_for(seat) }
 
   match @stage {
     :playing(_) => @end_phase()

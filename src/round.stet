@@ -94,6 +94,17 @@ spec fn Round.first_task(self, seat: Seat, step: Step) -> (Int, Step)? {
 pub fn Round.waits_for(self, seat: Seat) -> Bool { @task(seat) is not none }
 
 pub fn Round.prompt(self, seat: Seat) -> Prompt? {
+  // A player is waited for just when there's something to ask them.
+  claim (result is not none) == @waits_for(seat)
+
+  // Nobody answers their own call, or is the wind in their own name.
+  claim match result {
+    some(:call(_, friend, _) | :choose(_, friend, _, _, _)) => friend != seat
+    some(:answer(caller, _)) => caller != seat
+    some(:impersonate(caller, friend, _)) => caller != seat and friend != seat and caller != friend
+    none => true
+  }
+
   (at, step) = try @task(seat)
   @errands[at].prompt(step)
 }
