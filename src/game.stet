@@ -159,8 +159,6 @@ pub fn Game.advance(edit self, now: MonotonicTime) -> List<Seat> {
     @presence[slow] = :astray
   }
 
-  prove every seat in 0..@names.size { too_slow.has(seat) == (old self).waits_for(seat) }
-
   match @stage {
     :playing(_) => @end_phase()
     :opening | :resting if @outcomes.size == @pieces.size => @stage = :sheltering

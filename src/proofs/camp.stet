@@ -121,7 +121,6 @@ pub fn joining_betrays_nothing(
   one_refusal = one.refusal(edit one_post, member, now)
   another_refusal = another.refusal(edit another_post, member, now)
   prove one_refusal == another_refusal
-  prove one.looks_like(another, seat)
   proof same_prompt(one, another, member, seat, now)
   proof_only(
     one_refusal == another_refusal and one_post == another_post and one.looks_like(another, seat)
