@@ -76,6 +76,7 @@ fn Camp.admit(edit self, edit post: List<Letter>, session: Session, name: Str, n
 
 pub fn Camp.leave(edit self, edit post: List<Letter>, session: Session, now: MonotonicTime) {
   claim if (old @members).any(member => member.session == session) { not @is_due(now) }
+  claim if (old @members).any(member => member.session == session) { Camp.dismiss called }
 
   at = @members.find_where(member => member.session == session) else return
   @dismiss(edit post, at)

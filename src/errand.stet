@@ -166,6 +166,13 @@ pub proof fn order_betrays_nothing(errand: Errand) {
   claim errand.waits_for(:choose) == errand.mirrored().waits_for(:choose)
 }
 
+// Before the choice, the coin makes no difference to anything that anyone is asked.
+pub proof fn coin_is_unseen_until_the_choice(errand: Errand, true_side: Side, step: Step) {
+  require step != :choose
+  claim errand.prompt(step) == Errand { ..errand, true_side }.prompt(step)
+  claim errand.waits_for(step) == Errand { ..errand, true_side }.waits_for(step)
+}
+
 // An errand keeps no trace of which answer came first.
 pub fn timing_betrays_nothing(errand: Errand, truth: Str, lie: Str) -> Bool {
   claim result

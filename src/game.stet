@@ -42,6 +42,7 @@ pub type Game {
   claim if @stage is :playing(current) { holds_next(current, @pieces, @outcomes.size) }
   claim if @stage is :sheltering | :listening | :over { @outcomes.size == @pieces.size }
   claim every method { @pieces == old @pieces }
+  claim every method { (old @outcomes).is_prefix_of(@outcomes) }
   // Nothing that a player does buys the round more time.
   claim every method except [advance] { @deadline == old @deadline }
 
@@ -141,6 +142,17 @@ pub fn Game.advance(edit self, now: MonotonicTime) -> List<Seat> {
   claim @deadline == now + time_allowed(@stage, @timing)
   claim if @stage is :playing(_) {
     @deadline == now + @timing.turn or @deadline == now + @timing.turn * 2
+  }
+
+  // No phase is skipped, and what the last one decided is what's kept.
+  claim if (old @stage) is :playing(ended) {
+    match ended.phase {
+      :calling => @stage is :playing(next) and next.phase == :answering
+      :answering => @stage is :playing(next) and next.phase == :choosing
+      :choosing => any Round.finish(finished) returned decided {
+        finished == ended and @outcomes == old @outcomes + decided
+      }
+    }
   }
 
   // Whoever let their time run out is no longer waited for, and nobody else is affected.

@@ -4,6 +4,7 @@ import cli
 import net
 import tasks
 import server/listener
+import ./camp
 import ./errand
 import ./game { Timing }
 import ./round
@@ -14,6 +15,9 @@ import ./talk
 // the choosing has ended.
 claim never uses errand.Errand.finish except [round.Round.finish]
 claim never uses round.Round.finish except [game.Game.end_phase]
+
+// A game is only advanced by the function that claims to wait until it's due.
+claim never uses game.Game.advance except [camp.Camp.move_on]
 
 // Serves The Other Tent, a game for three to eight friends.
 data Options is cli.Cli {

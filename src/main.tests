@@ -174,6 +174,7 @@ test "a line that comes too late isn't taken as the next reply" with scenarios {
     wait(60s)
     expect receive("Ann").contains("Cid calls to you:")
     expect receive("Cid").contains("Your time ran out")
+    expect send("Cid", "/who") == "In camp: Ann, Bat, Cid."
     expect send("Cid", "my late question").contains("Bat calls to you: \"Tea?\" Answer as yourself")
   })
 }

@@ -137,6 +137,13 @@ pub fn Round.next_phase(edit self) -> Bool {
 
 pub fn Round.finish(self) -> List<Outcome> {
   claim result.map(outcome => outcome.piece) == @pieces
+  claim every at, outcome in result {
+    if at < @errands.size {
+      outcome.handoff == @errands[at].finish()
+    } else {
+      outcome.handoff is none
+    }
+  }
 
   List.filled_by(@pieces.size, at => Outcome {
     piece: @pieces[at],
