@@ -10,6 +10,8 @@
   third voice, so the game waits one turn's time for it, and then the wind takes what still stands.
 - **How secret is the wind?** Its authors are named only with the final scores. Three players can
   always work out who it is, and four often can, though not which answer it wrote.
+- **Should arrivals be announced during a game?** They are, so a player with a second connection can
+  pass a short message as a newcomer's name. Friends who want to cheat have easier ways.
 
 ## Rules that must always hold
 1. Every piece of our ger ends up in exactly one of the two tents.
@@ -28,7 +30,7 @@
 - Answering has two turns' time, for both answers. A phase ends early once everyone present has
   replied, and those still typing are reminded when a quarter of a turn is left.
 - A player whose time runs out is astray, and isn't waited for or dealt in until they type again.
-  That line is dropped, since it may be a late reply to the earlier prompt.
+  That line is dropped, since it may be a late reply to the earlier prompt. A command doesn't count.
 - Both answers are shown to everyone after each round. Until morning you're told only your own score.
 - If the two answers are the same, both are shown, and only the friend's counts.
 - Players can talk before a game and once night falls, but not in between.

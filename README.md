@@ -38,24 +38,49 @@ If you're cut off, come back with the same name and camp.
 
 ## How sure it is
 
-Proved:
-- By nightfall, the two tents between them hold exactly the ger's pieces. That a ger has no piece
-  twice, and that the narration lists each tent rightly, are only tested.
-- A caller is offered the same choice as if the other answer were the real one, and it doesn't depend
-  on which answer came first. That the real one's place is a fair coin toss, and that no other
-  message shows who was quicker, are only tested.
-- Of two different answers, picking the friend's saves the piece, and picking the wind's loses it.
-- After each arrival, departure, line or tick of the clock, a round is still open only if its
-  deadline is ahead and a player who's counted as present has something to type. Each step brings
-  the game nearer to its end. Noticing who's present, working out and sending their prompts, and
-  the clock itself are only tested.
+Proved, with where each proof stops:
+- **The tents.** By nightfall, each of the ger's pieces is in exactly one of the two tents. It's ours
+  if the caller picked the friend's answer, or only the friend answered. The night draws and lists
+  nothing but each tent's own pieces. That the pictures and lists do appear, how they look, and the
+  night's comforts are only tested.
+- **Order.** Each pair of answers is ordered by its own toss of a coin, which is taken to be fair. A
+  caller is offered the same choice as if the other answer were the real one, and it doesn't depend
+  on which answer came first. Putting that choice into words is only tested.
+- **Who has replied.** During a phase, the response to a command, any other line, an arrival or a
+  departure is the same whoever else has replied, and whichever answers are real. A round's results
+  can't be read before its choosing ends. The proof covers those three steps in the camp, and not
+  the code that calls them, the reminders, or how long a response takes. That a phase has ended is
+  no secret.
+- **Talk.** From `/start` until nightfall, the response to a line goes to its speaker alone. This
+  proof stops at the same place. That talk is heard at other times is only tested.
+- **Voices.** Nobody is asked to answer their own call, or to be the wind in their own name. A line
+  only counts as a reply by the player who was asked. Of two different answers, picking the friend's
+  saves the piece, and picking the wind's loses it. Matching a connection to its seat, and the names
+  in a prompt, are only tested.
+- **Scores.** A player's score is 1 for each good guess and 2 for each good impersonation, and
+  nothing else. Printing it, and telling it to them alone until morning, are only tested.
+- **The other tent.** Its voices are made from the believed lies, each once, in the friend's voice,
+  and from no others. Printing them is only tested.
+- **No stalls.** After each arrival, departure, line or tick of the clock, a round is still open only
+  if its deadline is ahead and a player who's counted as present has something to type. A phase gets
+  one or two turns, which no reply or return extends, and it's never cut short on a present player.
+  One who leaves, or lets their time run out, stops being waited for. Each step brings the game
+  nearer to its end. Noticing a closed connection, sending the prompts, and the clock itself are
+  only tested.
 
-Checked at run time: the caller, the friend and the wind are three different players.
+Checked at run time: the caller, the friend and the wind are three different players. The proofs
+above rely on that check.
 
-Only tested: the scores, the voices in the other tent, the notice that the tale is invented, coming
-back to a seat, and cleaning what players type. Generated games, with players who drop and fall
-silent, are checked against the players' own tally. test/run.stet plays 25 full camps at once on the
-built server.
+Also only tested: that everyone gets one part of each kind, that the wind's authors aren't named
+before morning, the notice that the tale is invented, coming back to a seat, the limits on
+connections, and cleaning what players type.
+
+| Tests | |
+|-|-|
+| src/camp.tests | Generated games, with players who drop and fall silent. Each prompt, deadline, result and score is checked against the players' own record, in party.tests |
+| src/secrets.tests | The real answer's place over 200 whole games, and pairs of games that differ only in a secret |
+| src/main.tests | The real server, on a simulated network and clock |
+| test/run.stet | 25 full camps at once, on the built server |
 
 ## The code
 
@@ -67,4 +92,5 @@ built server.
 | tale, ending | The narration |
 | camp | A group of friends, their commands, and who is told what |
 | steppe | All the camps, their outboxes and the clock |
+| proofs/ | That a phase gives nothing away |
 | main, talk, typed, post | Options, connections, and lines coming in and going out |
