@@ -217,6 +217,47 @@ test "a seat can be taken from a silent connection, but not from a live one" wit
   })
 }
 
+// Cid's connection dies without a word as a game begins, so the game runs out for want of a third.
+fn lose_cid_until(passage: Str) {
+  begin_game(trio)
+  _ = all_send(["Ann", "Bat"], _ => "Tea?")
+  wait(60s)
+  _ = all_send(["Ann", "Bat"], _ => "mine\nnot mine")
+  while not receive("Ann").contains(passage) { wait(1s) }
+}
+
+test "a player whose connection died in one game can come back before the next" with scenarios {
+  with_server(() => {
+    lose_cid_until("--- Morning")
+    expect join("CID")
+      .ends_with("In camp: Ann, Bat, CID. Type to talk, /start when everyone is here, or /help.")
+    expect write_bytes("Cid", "", 1s).is_closed()
+  })
+}
+
+test "a player whose connection died in one game isn't waited for in the next" with scenarios {
+  with_server(() => {
+    lose_cid_until("--- Morning")
+    _ = join("Dee")
+    _ = receive("Cid")
+    _ = send("Ann", "/start")
+    told = receive("Cid")
+    wait(10s)
+    heard = all_send(["Ann", "Bat", "Dee"], _ => "Tea?")
+    expect heard.all(text => text.contains("calls to you"))
+    expect told.ends_with("You have strayed in the dust. Press Enter to find the others.")
+  })
+}
+
+test "a player who strayed, and talks at night, can't be put out of their seat" with scenarios {
+  with_server(() => {
+    lose_cid_until("--- Night")
+    _ = send("Cid", "I'm back")
+    expect receive("Ann") == "<Cid> I'm back"
+    expect join("CID").contains("already has that name")
+  })
+}
+
 test "only a player who's still typing is told to hurry, and only once" with scenarios {
   with_server(() => {
     begin_game(trio)
