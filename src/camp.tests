@@ -38,6 +38,36 @@ test "however people come and go, the ending agrees with their own tally" (
   party.check_ending()
 }
 
+// The party also checks that nobody who's astray is asked anything.
+test "in game after game, a name can be taken just while its player is gone or astray" (
+  size: FamilySize,
+  seed: u32,
+) {
+  var party = Party.gathered(size), rng = random.new(seed)
+  for _ in 0..150 {
+    seat = rng.below(size)
+    player = copy party.players[seat]
+    match rng.below(10) {
+      0..=3 => party.pass_time(if rng.chance(0.5) { 8s } else { 60s })
+      _ if player.session is none => party.connect(seat)
+      4 => if player.is_astray { party.connect(seat) } else { party.disconnect(seat) }
+      5 | 6 if player.prompt == "" =>
+        party.say(seat, if rng.chance(0.5) { "/start" } else { "/who" })
+      else => party.reply(seat, rng.chance(0.5))
+    }
+
+    for each in party.players {
+      expect party.would_admit(each.name) == (each.session is none or each.is_astray)
+    }
+  }
+}
+
+fn Party.would_admit(self, name: Str) -> Bool {
+  var tried = copy @camp, post = List<Letter>()
+  tried.join(edit post, Session(0), name, @now) catch _ { return false }
+  true
+}
+
 test "a game that everyone ignores ends by itself" {
   var party = Party(each(3, 8))
   for _ in 0..150 { party.pass_time(1s) }

@@ -11,6 +11,7 @@ pub data Player {
   heard: List<Text> = [],
   prompt: Text = "",  // The last thing asked of them, until they reply or are told they've strayed.
   deadline: MonotonicTime? = none,  // When that prompt said that their time would run out.
+  is_astray: Bool = false,  // From when they're told that their time ran out, until they're back.
 }
 
 // What the players know of one piece, from the prompts that they got and the lines that they typed.
@@ -37,7 +38,8 @@ pub data Party {
   camp: Camp = Camp(Timing { turn: 60s, pause: 8s }),
   now: MonotonicTime,
   players: List<Player> = [],
-  calls: List<Call> = [],
+  calls: List<Call> = [],   // Those of the latest game.
+  is_stormy: Bool = false,  // From the start of a game until nightfall.
   serial: Int = 0,
 }
 
@@ -63,10 +65,23 @@ pub fn Party.add_player(edit self) {
 }
 
 fn Party.deliver(edit self, post: [Letter]) {
-  for Letter { to, text, .. } in post {
+  for Letter { to, text, is_last } in post {
+    // Only a connection that has been replaced is ever sent away.
+    if is_last {
+      expect @players.all(each => each.session != to)
+      continue
+    }
+
     seat = @players.find_where(each => each.session == to) else panic("no such player")
     @players[seat].heard.push(text)
+    if text.contains("By noon") {
+      @calls.clear()
+      @is_stormy = true
+    }
+
+    if text.contains("--- Night") { @is_stormy = false }
     if text.contains("s]") and not text.contains("Hurry") and not text.contains("It takes three") {
+      expect not @players[seat].is_astray
       seconds = between(text, "[", "s]").to_int() else panic("no countdown")
       @players[seat].prompt = text
       @players[seat].deadline = @now + Duration.from_seconds(seconds)
@@ -74,9 +89,14 @@ fn Party.deliver(edit self, post: [Letter]) {
 
     if text.contains("Your time ran out") {
       expect @players[seat].prompt != "" and @players[seat].deadline is some(end) and end <= @now
+      @players[seat].is_astray = true
     }
 
-    if text.contains("strayed") { @players[seat].prompt = "" }
+    if text.contains("strayed") {
+      expect @players[seat].is_astray
+      @players[seat].prompt = ""
+    }
+
     if text.contains("Call a question") { @note_call(seat, text) }
     if text.contains("The dust thins") { @check_results(text) }
     if text.contains("Nobody else is told") {
@@ -140,6 +160,7 @@ fn between(text: Str, start: Str, end: Str) -> Text {
 pub fn Party.connect(edit self, seat: Seat) {
   @serial += 1
   @players[seat].session = Session(@serial)
+  @players[seat].is_astray = false
   var post = List<Letter>()
   @camp.join(edit post, Session(@serial), @players[seat].name, @now) catch _ { panic("refused") }
   @deliver(post)
@@ -160,6 +181,7 @@ pub fn Party.reconnect(edit self, seat: Seat) {
 
 pub fn Party.say(edit self, seat: Seat, line: Str) {
   @players[seat].prompt = ""
+  if not (@is_stormy and line.starts_with("/")) { @players[seat].is_astray = false }
   var post = List<Letter>()
   @camp.hear(edit post, @players[seat].session else panic("not connected"), line, @now)
   @deliver(post)
