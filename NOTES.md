@@ -30,13 +30,15 @@
 - Answering has two turns' time, for both answers. A phase ends early once everyone present has
   replied, and those still typing are reminded when a quarter of a turn is left.
 - A player whose time runs out is astray, and isn't waited for or dealt in until they type again.
-  That line is dropped, since it may be a late reply to the earlier prompt. A command doesn't count.
+  Until nightfall that line is dropped, since it may be a late reply, and a command doesn't count.
+  After that any line does. One who's still astray at `/start` begins the new game astray.
 - Both answers are shown to everyone after each round. Until morning you're told only your own score.
 - If the two answers are the same, both are shown, and only the friend's counts.
 - Players can talk before a game and once night falls, but not in between.
-- A camp holds eight, counting the seats of players who were cut off. Latecomers watch.
+- A camp holds eight, counting the seats of players cut off from a game until it's over. Latecomers
+  watch.
 - Anyone who gives the name and camp of a player who's gone or astray gets that seat. An astray
-  player's old connection is then closed.
+  player's old connection is then closed, between games too.
 - A camp, and its game, ends when its last player leaves.
 - A name has up to 20 characters: letters and digits, with any spaces, hyphens or apostrophes. Case
   doesn't matter. A line has up to 500 bytes, and one that begins with `/` is a command.

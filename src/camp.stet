@@ -20,6 +20,7 @@ const commands = """
 
 data Member { session: Session, name: Text }
 
+// A game is kept after it's over, until the next one starts, since it knows who is astray.
 pub type Camp { timing: Timing, members: List<Member> = [], game: Game? = none }
   claim @members.size <= max_players
 
@@ -30,6 +31,8 @@ pub fn Camp.new(timing: Timing) -> Camp { Camp { timing } }
 pub fn Camp.is_empty(self) -> Bool { @members.is_empty() }
 
 pub fn Camp.sessions(self) -> List<Session> { @members.map(member => member.session) }
+
+pub fn Camp.is_in_game(self) -> Bool { @game is some(current) and current.stage is not :over }
 
 // A player who was cut off from a game gets their seat back by giving the same name.
 pub fn Camp.join(
@@ -54,8 +57,7 @@ fn Camp.admit(edit self, edit post: List<Letter>, session: Session, name: Str, n
   }
 
   has_seat = @presence_of(name) is not none
-  kept_count: Size = @game.map(current => current.presence.count(each => each == :gone)) else 0
-  if @members.size + (if has_seat { 0 } else { kept_count }) >= max_players {
+  if @members.size + (if has_seat { 0 } else { @kept_seat_count() }) >= max_players {
     fail Refusal.camp_full
   }
 
@@ -63,7 +65,7 @@ fn Camp.admit(edit self, edit post: List<Letter>, session: Session, name: Str, n
   member = Member { session, name }
   @members.push(member)
   @set_presence(name, :here)
-  advice: Text = if @game is none {
+  advice: Text = if not @is_in_game() {
     "Type to talk, /start when everyone is here, or /help."
   } else if has_seat {
     @welcome_back(member, now)
@@ -72,6 +74,15 @@ fn Camp.admit(edit self, edit post: List<Letter>, session: Session, name: Str, n
   }
 
   post.push(Letter { to: session, text: "\n{@roll_call()}\n{advice}" })
+}
+
+// The seats of players who were cut off are kept until the game is over.
+fn Camp.kept_seat_count(self) -> Size {
+  if @is_in_game() and @game is some(current) {
+    current.presence.count(each => each == :gone)
+  } else {
+    0
+  }
 }
 
 pub fn Camp.leave(edit self, edit post: List<Letter>, session: Session, now: MonotonicTime) {
@@ -132,6 +143,9 @@ fn Camp.respond(
     }
   }
 
+  // Once night falls, a line can't be a late reply, so any line finds a player again.
+  if @game?.is_ending() == true { @set_presence(speaker.name, :here) }
+
   response: Text? = match line.lower_ascii() {
     "/start" => @start(edit post, now)
     "/who" => @roll_call()
@@ -149,10 +163,16 @@ fn Camp.respond(
 
 // Returns the reason if a game can't start.
 fn Camp.start(edit self, edit post: List<Letter>, now: MonotonicTime) -> Text? {
-  if @game is not none { return "A game is already under way." }
+  if @is_in_game() { return "A game is already under way." }
   if @members.size < min_players { return "It takes three to bring down a ger. {@roll_call()}" }
+  strays = @members.filter(member => @presence_of(member.name) == :astray)
   @game = Game(@members.map(member => member.name), @timing, now)
   @announce(edit post, tale.opening)
+  for member in strays {
+    @set_presence(member.name, :astray)
+    post.push(Letter { to: member.session, text: tale.strayed(is_just_now: false) })
+  }
+
   none
 }
 
@@ -224,8 +244,6 @@ fn Camp.move_on(edit self, edit post: List<Letter>, now: MonotonicTime) {
       post.extend(@narration(member, too_slow, now)
         .map(text => Letter { to: member.session, text }))
     }
-
-    if @game?.stage is some(:over) { @game = none }
   }
 }
 
@@ -266,8 +284,7 @@ fn Camp.narration(self, member: Member, too_slow: [Seat], now: MonotonicTime) ->
   }
 
   if seat is some(own) and current.presence[own] == :astray and not current.is_ending() {
-    lead: Str = if too_slow.has(own) { "Your time ran out, and you" } else { "You" }
-    passages.push("\n{lead} have strayed in the dust.\nPress Enter to find the others.")
+    passages.push(tale.strayed(is_just_now: too_slow.has(own)))
   }
 
   passages

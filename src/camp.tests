@@ -12,7 +12,7 @@ test "however people come and go, the ending agrees with their own tally" (
 ) {
   var party = Party(size), rng = random.new(seed)
   started = party.now
-  while party.camp.game is not none {
+  while party.camp.is_in_game() {
     seat = rng.below(size)
     has_trouble = rng.below(2000) < trouble
     if party.players[seat].session is none {
@@ -71,7 +71,7 @@ fn Party.would_admit(self, name: Str) -> Bool {
 test "a game that everyone ignores ends by itself" {
   var party = Party(each(3, 8))
   for _ in 0..150 { party.pass_time(1s) }
-  expect party.camp.game is none
+  expect not party.camp.is_in_game()
   party.check_ending()
 }
 
@@ -179,5 +179,5 @@ test "players can talk before a game and once night falls, and at no time in bet
     party.pass_time(8s)
   }
 
-  expect party.camp.game is none
+  expect not party.camp.is_in_game()
 }

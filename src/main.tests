@@ -249,6 +249,15 @@ test "a player whose connection died in one game isn't waited for in the next" w
   })
 }
 
+test "a seat is kept only until the game is over" with scenarios {
+  with_server(() => {
+    lose_cid_until("--- Morning")
+    close("Cid")
+    for i in 0..6 { expect join("newcomer {i}").contains("Type to talk") }
+    expect join("CID").contains("That camp is full.")
+  })
+}
+
 test "a player who strayed, and talks at night, can't be put out of their seat" with scenarios {
   with_server(() => {
     lose_cid_until("--- Night")

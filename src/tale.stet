@@ -42,6 +42,11 @@ fn countdown(time_left: Duration) -> Text { "[{(time_left + 500ms).seconds()}s]"
 
 pub fn reminder(time_left: Duration) -> Text { "The wind is rising. Hurry. {countdown(time_left)}" }
 
+pub fn strayed(is_just_now: Bool) -> Text {
+  lead: Str = if is_just_now { "Your time ran out, and you" } else { "You" }
+  "\n{lead} have strayed in the dust.\nPress Enter to find the others."
+}
+
 pub fn ask(prompt: Prompt, names: [Text], time_left: Duration) -> Text {
   clock = countdown(time_left)
   match prompt {
