@@ -1,5 +1,6 @@
 // These tests run the real main on a simulated network and clock.
 import tasks
+import unicode
 import server/scenarios { checkpoint, close, send_sigterm, wait, write_bytes }
 
 fn with_server(scenario: fn()) {
@@ -321,11 +322,17 @@ test "a long answer can't pass for a second one" with scenarios {
   with_server(() => {
     begin_game(trio)
     _ = all_send(trio, _ => "Tea?")
-    forged = "{"a".repeat(71)} 2. \"forged"
+
+    // U+2800 looks like a space, but no row is broken at it. Chinese has no spaces at all.
+    forged = each(
+      "{"a".repeat(71)} 2. \"forged",
+      "{"a".repeat(73)}\u{2800}\u{2800}2.\u{2800}\"forged",
+      "风".repeat(60),
+    )
     for name in ["Ann", "Bat"] { _ = send(name, "{forged}\n{forged}") }
     _ = send("Cid", forged)
     rows = write_bytes("Cid", "{forged}\n", 200ms).bytes().utf8_lossy().split_text("\r\n").list()
     expect rows.count(row => row.starts_with("  2.")) == 1
-    expect rows.all(row => row.size <= 78 and not row.has('\n'))
+    expect rows.all(row => unicode.display_width(row) <= 78 and not row.has('\n'))
   })
 }
