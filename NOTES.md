@@ -42,5 +42,6 @@
 - A camp, and its game, ends when its last player leaves.
 - A name has up to 20 characters: letters and digits, with any spaces, hyphens or apostrophes. Case
   doesn't matter. A line has up to 500 bytes, and one that begins with `/` is a command.
+- Text is wrapped at 78 columns, and a word that's wider than a row is cut to fit.
 - A connection is closed after 5 silent minutes outside a camp or 2 hours inside one, or if it falls
   256 KB behind in reading.

@@ -52,7 +52,8 @@ test "a bad name or a long line can be typed again" with scenarios {
     _ = join("Bat")
     expect send("Bat", "a".repeat(501)).contains("too long")
     expect send("Bat", "b".repeat(500)) == ""
-    expect receive("Ann") == "Bat comes in out of the wind. <Bat> {"b".repeat(500)}"
+    rows = "{"b".repeat(72)} ".repeat(6) + "b".repeat(68)
+    expect receive("Ann") == "Bat comes in out of the wind. <Bat> {rows}"
   })
 }
 

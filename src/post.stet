@@ -26,8 +26,10 @@ fn wrap(line: Str) -> List<Text> {
   if unicode.display_width(line) <= width { return [line] }
   indent = line.size - line.trim_start().size
   hanging = if indent == 0 { 0 } else { indent + 4 }
-  var rows =
-    wrapping.at_spaces(line, F64(width - hanging), word => F64(unicode.display_width(word)))
+  columns = width - hanging
+  var rows = wrapping
+    .at_spaces(line, F64(columns), word => F64(unicode.display_width(word)))
+    .flat_map(row => cut_to_fit(row, columns))
   for at, edit row in rows {
     row.insert(0, " ".repeat(if at == 0 { indent } else { hanging }))
   }
@@ -35,6 +37,21 @@ fn wrap(line: Str) -> List<Text> {
   rows
 }
 
+// Cuts up a word that's wider than a row, which a terminal would carry on at its left edge. It goes
+// by Chars, since a single grapheme can be that wide too.
+fn cut_to_fit(text: Str, columns: Int) -> List<Text> {
+  if unicode.display_width(text) <= columns { return [text] }
+  var rows = List<Text>(), row = ""
+  for c in text.chars {
+    if unicode.display_width("{row}{c}") > columns { rows.push(replace(edit row, "")) }
+    row.push_char(c)
+  }
+
+  rows.push(row)
+  rows
+}
+
 expect lay_out("\n  a  b") == "\r\n  a  b\r\n"
 expect lay_out("{"a".repeat(77)} b") == "{"a".repeat(77)}\r\nb\r\n"
 expect lay_out("  1. {"a".repeat(69)} 2. no") == "  1. {"a".repeat(69)}\r\n      2. no\r\n"
+expect lay_out("a".repeat(79)) == "{"a".repeat(78)}\r\na\r\n"
