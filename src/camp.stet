@@ -227,14 +227,25 @@ pub fn Camp.tick(edit self, edit post: List<Letter>, now: MonotonicTime) {
 }
 
 // Every change to a camp claims that this is false afterward, so no wait outlasts its reason.
-fn Camp.is_due(self, now: MonotonicTime) -> Bool { @game?.is_due(now) == true }
+fn Camp.is_due(self, now: MonotonicTime) -> Bool {
+  // A camp only waits for a deadline that's ahead, and in a round, for someone who's here to reply.
+  claim if not result and @game is some(current) {
+    current.stage is :over or now < current.deadline
+  }
+
+  claim if not result and @game is some(current) and current.stage is :playing(round) {
+    any seat in 0..current.names.size { current.presence[seat] == :here and round.waits_for(seat) }
+  }
+
+  @game?.is_due(now) == true
+}
 
 // Advances the game until it has something to wait for.
 fn Camp.move_on(edit self, edit post: List<Letter>, now: MonotonicTime) {
   claim not @is_due(now)
 
   // The game only advances when it's due to, and while a phase is open, nothing is sent.
-  claim before Game.advance(advanced, _) { advanced.is_due(now) }
+  claim before Game.advance(advanced, at) { advanced.is_due(now) and at == now }
   claim (old self).is_due(now) or (self == old self and post == old post)
 
   while @is_due(now) {
