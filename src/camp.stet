@@ -265,6 +265,12 @@ fn Camp.narration(self, member: Member, too_slow: [Seat], now: MonotonicTime) ->
     @game is some(current) and (current.stage is :over or seat_of(member.name, current) == scored)
   }
 
+  // The night and the scores are told from all of this game's outcomes, and from nothing else.
+  claim before ending.shelter(outcomes) { @game?.outcomes == outcomes }
+  claim before ending.other_tent(outcomes, _) { @game?.outcomes == outcomes }
+  claim before ending.morning(outcomes, _) { @game?.outcomes == outcomes }
+  claim before reckoning.score(_, outcomes) { @game?.outcomes == outcomes }
+
   current = @game else return []
   seat = seat_of(member.name, current)
   var passages = List<Text>()

@@ -337,3 +337,17 @@ test "a long answer can't pass for a second one" with scenarios {
     expect rows.all(row => unicode.display_width(row) <= 78 and not row.has('\n'))
   })
 }
+
+test "the longest question and answers reach the caller whole" with scenarios {
+  with_server(() => {
+    begin_game(trio)
+    question = "{"Why, ".repeat(99)}then?"
+    truth = "{"True ".repeat(99)}words"
+    lie = "{"Fake ".repeat(99)}words"
+    _ = all_send(trio, _ => question)
+    for prompt in all_send(trio, _ => "{truth}\n{lie}") {
+      choice = prompt.cut_text("You called to").1 else panic("no choice")
+      expect [question, truth, lie].all(line => choice.contains("\"{line}\""))
+    }
+  })
+}
