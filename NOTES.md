@@ -10,8 +10,21 @@
   third voice, so the game waits one turn's time for it, and then the wind takes what still stands.
 - **How secret is the wind?** Its authors are named only with the final scores. Three players can
   always work out who it is, and four often can, though not which answer it wrote.
-- **Should arrivals be announced during a game?** They are, so a player with a second connection can
-  pass a short message as a newcomer's name. Friends who want to cheat have easier ways.
+- **Should arrivals be announced during a game?** They are, and `/who` lists watchers. So a friend
+  can tell a caller which answer is real by arriving as "mine says tea", on a second connection or
+  by leaving and coming back. Hiding watchers until nightfall would stop such messages.
+- **Should it take more than a name to get a seat back?** It doesn't, so a caller can take the seat
+  of a wind who has dropped, and write the false answer to their own call, against rule 4. A word
+  given to each player on arrival would stop that, but they'd have to keep it.
+- **Should a new connection replace one that seems alive?** It doesn't, or anyone could throw a
+  player out. So one whose connection dies unnoticed is refused their name until they go astray, or
+  the connection is found dead. With that same word, they could come back at once.
+- **Should a game outlast its last connection?** It doesn't, so friends who are all disconnected at
+  once lose their game. It could be kept for a turn.
+- **Does a player who's still astray belong in the next game?** They get a seat, so that they can
+  join in late. If they never do, their five pieces are lost. They could watch instead.
+- **Should two answers that are the same cost the piece?** They can: the caller has to guess, and
+  only the friend's counts. Either could count as the friend's.
 
 ## Rules that must always hold
 1. Every piece of our ger ends up in exactly one of the two tents.
@@ -40,7 +53,8 @@
 - Anyone who gives the name and camp of a player who's gone or astray gets that seat. An astray
   player's old connection is then closed, between games too.
 - A camp, and its game, ends when its last player leaves.
-- A name has up to 20 characters: letters and digits, with any spaces, hyphens or apostrophes. Case
+- A name has up to 20 characters: letters and digits, with any spaces, `-` or `'`. A curly
+  apostrophe is refused, and so is an invisible mark, such as the Mongolian vowel separator. Case
   doesn't matter. A line has up to 500 bytes, and one that begins with `/` is a command.
 - Text is wrapped at 78 columns, and a word that's wider than a row is cut to fit.
 - A connection is closed after 5 silent minutes outside a camp or 2 hours inside one, or if it falls

@@ -34,7 +34,8 @@ the wind, in someone else's name. Then this comes back:
 Know your friend, and you save the piece and score 1. Otherwise the wind gets the piece, and whoever
 spoke for it scores 2. At night you see what you saved, and what you lost, and hear who's inside it.
 
-If you're cut off, come back with the same name and camp.
+If you're cut off, come back with the same name and camp. If you're told that the name is taken, the
+server hasn't missed you yet. It will once you've let a turn run out.
 
 ## How sure it is
 
@@ -52,7 +53,8 @@ Proved, with where each proof stops:
   the code that calls them, the reminders, or how long a response takes. That a phase has ended is
   no secret.
 - **Talk.** From `/start` until nightfall, the response to a line goes to its speaker alone. This
-  proof stops at the same place. That talk is heard at other times is only tested.
+  proof stops at the same place. Arrivals and departures are still announced to everyone, by name.
+  That talk is heard at other times is only tested.
 - **Voices.** Nobody is asked to answer their own call, or to be the wind in their own name. A line
   only counts as a reply by the player who was asked. Of two different answers, picking the friend's
   saves the piece, and picking the wind's loses it. Matching a connection to its seat, and the names
@@ -65,15 +67,15 @@ Proved, with where each proof stops:
   if its deadline is ahead and a player who's counted as present has something to type. A phase gets
   one or two turns, which no reply or return extends, and it's never cut short on a present player.
   One who leaves, or lets their time run out, stops being waited for. Each step brings the game
-  nearer to its end. Noticing a closed connection, sending the prompts, and the clock itself are
-  only tested.
+  nearer to its end. Noticing a closed connection, sending the prompts, the clock itself, and not
+  waiting for the same player again in the next game are only tested.
 
 Checked at run time: the caller, the friend and the wind are three different players. The proofs
 above rely on that check.
 
 Also only tested: that everyone gets one part of each kind, that the wind's authors aren't named
 before morning, the notice that the tale is invented, coming back to a seat, the limits on
-connections, and cleaning what players type.
+connections, and cleaning and wrapping what players type.
 
 | Tests | |
 |-|-|
