@@ -35,7 +35,7 @@ Know your friend, and you save the piece and score 1. Otherwise the wind gets th
 spoke for it scores 2. At night you see what you saved, and what you lost, and hear who's inside it.
 
 If you're cut off, come back with the same name and camp. If you're told that the name is taken, the
-server hasn't missed you yet. It will once you've let a turn run out.
+server hasn't missed you yet. In a game, it will once your time to reply runs out.
 
 ## How sure it is
 
