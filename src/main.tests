@@ -351,3 +351,12 @@ test "the longest question and answers reach the caller whole" with scenarios {
     }
   })
 }
+
+test "a caller can't take their wind's seat by giving the wind's name" with scenarios {
+  with_server(() => {
+    begin_game(trio)
+    _ = all_send(trio, _ => "Tea?")
+    close("Cid")
+    expect not send("Ann again", "Cid\ngobi").contains("Tea?")
+  })
+}
