@@ -39,7 +39,7 @@ test "however people come and go, the ending agrees with their own tally" (
 }
 
 // The party also checks that nobody who's astray is asked anything.
-test "in game after game, a name can be taken just while its player is gone or astray" (
+test "a name alone gets in just between games, while its player is gone or astray" (
   size: FamilySize,
   seed: u32,
 ) {
@@ -57,7 +57,8 @@ test "in game after game, a name can be taken just while its player is gone or a
     }
 
     for each in party.players {
-      expect party.would_admit(each.name) == (each.session is none or each.is_astray)
+      is_free = not party.camp.is_in_game() and (each.session is none or each.is_astray)
+      expect party.would_admit(each.name) == is_free
     }
   }
 }
