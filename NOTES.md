@@ -13,9 +13,6 @@
 - **Should arrivals be announced during a game?** They are, and `/who` lists watchers. So a friend
   can tell a caller which answer is real by arriving as "mine says tea", on a second connection or
   by leaving and coming back. Hiding watchers until nightfall would stop such messages.
-- **Should it take more than a name to get a seat back?** It doesn't, so a caller can take the seat
-  of a wind who has dropped, and write the false answer to their own call, against rule 4. A word
-  given to each player on arrival would stop that, but they'd have to keep it.
 - **Should a new connection replace one that seems alive?** It doesn't, or anyone could throw a
   player out. So one whose connection dies unnoticed is refused their name until they go astray, or
   the connection is found dead. With that same word, they could come back at once.
@@ -34,6 +31,7 @@
 5. I score for a good guess or a good impersonation, and for nothing else.
 6. The voices in the other tent are the false answers we believed: all of them, and no others.
 7. The haunting is presented as an invented tale.
+8. During a game, nobody gets my seat without my word, and nobody else is ever sent my word.
 
 ## Other rules
 - A ger has five pieces for each player who starts. An absent player's piece goes to the wind, and
@@ -50,8 +48,13 @@
 - Players can talk before a game and once night falls, but not in between.
 - A camp holds eight, counting the seats of players cut off from a game until it's over. Latecomers
   watch.
-- Anyone who gives the name and camp of a player who's gone or astray gets that seat. An astray
-  player's old connection is then closed, between games too.
+- A player's word is one of nine million, and no two in a camp are the same. Its case, dots and
+  spaces don't matter. It stays the same while they're in the camp or hold a seat.
+- A name that's in use in a camp, or holds a seat in its game, needs its word. A wrong or empty one
+  changes nothing, and nobody there is told. A game lasts from `/start` until morning.
+- Between games, the name of a player who's gone or astray is free, and comes with a new word. An
+  astray player's old connection is then closed. If a name comes free while someone is being asked
+  for its word, they get in whatever they type, unless the camp is full.
 - A camp, and its game, ends when its last player leaves.
 - A name has up to 20 characters: letters and digits, with any spaces, `-` or `'`. A curly
   apostrophe is refused, and so is an invisible mark, such as the Mongolian vowel separator. Case

@@ -34,8 +34,10 @@ the wind, in someone else's name. Then this comes back:
 Know your friend, and you save the piece and score 1. Otherwise the wind gets the piece, and whoever
 spoke for it scores 2. At night you see what you saved, and what you lost, and hear who's inside it.
 
-If you're cut off, come back with the same name and camp. If you're told that the name is taken, the
-server hasn't missed you yet. In a game, it will once your time to reply runs out.
+On entering a camp you're given a private word, such as `brave.camel.417`, and `/help` shows it
+again. If you're cut off, come back with the same name and camp, and give your word. If you're told
+that the name is taken, the server hasn't missed you yet. Whoever loses their word must sit out the
+game, though they can watch under another name if the camp has room.
 
 ## How sure it is
 
@@ -93,6 +95,7 @@ connections, and cleaning and wrapping what players type.
 | reckoning | The tents, the believed lies and the scores |
 | tale, ending | The narration |
 | camp | A group of friends, their commands, and who is told what |
+| word | The private words |
 | steppe | All the camps, their outboxes and the clock |
 | proofs/ | That a phase gives nothing away |
 | main, talk, typed, post | Options, connections, and lines coming in and going out |

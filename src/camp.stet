@@ -10,21 +10,32 @@ import ./reckoning
 import ./round { min_players }
 import ./tale
 import ./typed
+import ./word { Word }
 
 const commands = """
   /start  begin, once three or more are in camp
   /who    see who is in camp
-  /help   see the rules, and what you were last asked
+  /help   see the rules, your word, and what you were last asked
   /quit   leave
   """
 
-data Member { session: Session, name: Text }
+data Member { session: Session, name: Text, word: Word }
 
-// A game is kept after it's over, until the next one starts, since it knows who is astray.
-pub type Camp { timing: Timing, members: List<Member> = [], game: Game? = none }
+// Someone who asks to come in. `given_word` is what they typed as their word, if anything, and
+// `new_word` is the one that they get if their name is free.
+pub data Arrival { session: Session, name: Text, given_word: Text, new_word: Word }
+
+pub type Camp {
+  timing: Timing,
+  members: List<Member> = [],
+  // A game is kept after it's over, until the next one starts, since it knows who is astray.
+  game: Game? = none,
+  // The words of that game's players, by seat, which are kept while they're cut off.
+  seat_words: List<Word> = [],
+}
   claim @members.size <= max_players
 
-pub type Refusal = name_taken | camp_full
+pub type Refusal = name_taken | wrong_word | camp_full
 
 pub fn Camp.new(timing: Timing) -> Camp { Camp { timing } }
 
@@ -34,23 +45,28 @@ pub fn Camp.sessions(self) -> List<Session> { @members.map(member => member.sess
 
 pub fn Camp.is_in_game(self) -> Bool { @game is some(current) and current.stage is not :over }
 
-// A player who was cut off from a game gets their seat back by giving the same name.
-pub fn Camp.join(
-  edit self,
-  edit post: List<Letter>,
-  session: Session,
-  name: Str,
-  now: MonotonicTime,
-) {
+// Draws a word that nobody in this camp has.
+pub fn Camp.draw_word(self) -> Word {
+  loop {
+    drawn = Word.draw()
+    if not @seat_words.has(drawn) and @members.all(member => member.word != drawn) { return drawn }
+  }
+}
+
+// A player who was cut off from a game gets their seat back by giving their name and their word.
+pub fn Camp.join(edit self, edit post: List<Letter>, arrival: Arrival, now: MonotonicTime) {
   claim if succeeds { not @is_due(now) }
 
-  @admit(edit post, session, name, now)
+  @admit(edit post, arrival, now)
   @move_on(edit post, now)
 }
 
-fn Camp.admit(edit self, edit post: List<Letter>, session: Session, name: Str, now: MonotonicTime) {
+fn Camp.admit(edit self, edit post: List<Letter>, arrival: Arrival, now: MonotonicTime) {
+  Arrival { session, name, .. } = arrival
+  member = Member { session, name, word: @word_for(arrival) }
+
   // A connection can die without a word, so a player who's astray may come back on a new one.
-  if @members.find_where(member => typed.is_same_name(member.name, name)) is some(at) {
+  if @members.find_where(each => typed.is_same_name(each.name, name)) is some(at) {
     if @presence_of(name) != :astray { fail Refusal.name_taken }
     text = "You have come back on another connection."
     post.push(Letter { to: @members.remove(at).session, text, is_last: true })
@@ -62,18 +78,38 @@ fn Camp.admit(edit self, edit post: List<Letter>, session: Session, name: Str, n
   }
 
   @announce(edit post, "{name} comes in out of the wind.")
-  member = Member { session, name }
   @members.push(member)
   @set_presence(name, :here)
   advice: Text = if not @is_in_game() {
     "Type to talk, /start when everyone is here, or /help."
   } else if has_seat {
-    @welcome_back(member, now)
+    @welcome_back(name, now)
   } else {
     "They are already at work. You can watch, and play in the next game."
   }
 
-  post.push(Letter { to: session, text: "\n{@roll_call()}\n{advice}" })
+  post.push(Letter { to: session, text: "\n{member.word_notice()}\n\n{@roll_call()}\n{advice}" })
+}
+
+// The word that an arrival is to have. Fails if their name is someone else's.
+fn Camp.word_for(self, arrival: Arrival) -> Word {
+  known = @word_of(arrival.name) else return arrival.new_word
+  if known.matches(arrival.given_word) { return known }
+  if @is_in_game() or @presence_of(arrival.name) != :astray { fail Refusal.wrong_word }
+  arrival.new_word
+}
+
+// The word of whoever has this name, if they hold a seat or are in camp.
+fn Camp.word_of(self, name: Str) -> Word? {
+  if @is_in_game() and @game is some(current) and seat_of(name, current) is some(seat) {
+    return @seat_words[seat]
+  }
+
+  @members.first_where(member => typed.is_same_name(member.name, name))?.word
+}
+
+fn Member.word_notice(self) -> Text {
+  "Your word: {@word.spell()}\nKeep it to yourself. If you are cut off, it gets you back in."
 }
 
 // The seats of players who were cut off are kept until the game is over.
@@ -149,7 +185,7 @@ fn Camp.respond(
   response: Text? = match line.lower_ascii() {
     "/start" => @start(edit post, now)
     "/who" => @roll_call()
-    "/help" => "\n{tale.rules}\n\n{commands}{@prompt_for(speaker, now) else ""}"
+    "/help" => @help(speaker, now)
     _ if line.starts_with("/") => "The commands are /start, /who, /help and /quit."
     _ if @game?.is_ending() == false => @play(speaker, line, now)
     else => {
@@ -161,12 +197,17 @@ fn Camp.respond(
   if response is some(text) { post.push(Letter { to: speaker.session, text }) }
 }
 
+fn Camp.help(self, member: Member, now: MonotonicTime) -> Text {
+  "\n{tale.rules}\n\n{member.word_notice()}\n\n{commands}{@prompt_for(member.name, now) else ""}"
+}
+
 // Returns the reason if a game can't start.
 fn Camp.start(edit self, edit post: List<Letter>, now: MonotonicTime) -> Text? {
   if @is_in_game() { return "A game is already under way." }
   if @members.size < min_players { return "It takes three to bring down a ger. {@roll_call()}" }
   strays = @members.filter(member => @presence_of(member.name) == :astray)
   @game = Game(@members.map(member => member.name), @timing, now)
+  @seat_words = @members.map(member => member.word)
   @announce(edit post, tale.opening)
   for member in strays {
     @set_presence(member.name, :astray)
@@ -195,12 +236,12 @@ fn Camp.play(edit self, speaker: Member, line: Str, now: MonotonicTime) -> Text 
   // The line that finds a player again may be a late reply to an earlier prompt, so it's dropped.
   if current.presence[seat] == :astray {
     current.set_presence(seat, :here)
-    return @welcome_back(speaker, now)
+    return @welcome_back(speaker.name, now)
   }
 
   if not current.waits_for(seat) { return too_loud }
   _ = current.reply(seat, line)  // If the line wasn't a reply, the same prompt is shown again.
-  @prompt_for(speaker, now) else "You wait in the dust."
+  @prompt_for(speaker.name, now) else "You wait in the dust."
 }
 
 // Whether `tick` has anything to do.
@@ -278,7 +319,7 @@ fn Camp.narration(self, member: Member, too_slow: [Seat], now: MonotonicTime) ->
     :opening => {}
     :playing(round) => {
       if round.phase == :calling { passages.push(tale.round_heading(round.pieces[0].layer)) }
-      if @prompt_for(member, now) is some(prompt) {
+      if @prompt_for(member.name, now) is some(prompt) {
         passages.push(prompt)
       } else if round.phase == :choosing and seat is some(own) and current.presence[own] == :here {
         passages.push("\nYou listen, but no pair of voices comes for you.")
@@ -307,14 +348,14 @@ fn Camp.narration(self, member: Member, too_slow: [Seat], now: MonotonicTime) ->
   passages
 }
 
-fn Camp.prompt_for(self, member: Member, now: MonotonicTime) -> Text? {
+fn Camp.prompt_for(self, name: Str, now: MonotonicTime) -> Text? {
   current = try @game
-  prompt = try current.prompt(try seat_of(member.name, current))
+  prompt = try current.prompt(try seat_of(name, current))
   tale.ask(prompt, current.names, current.deadline - now)
 }
 
-fn Camp.welcome_back(self, member: Member, now: MonotonicTime) -> Text {
-  "You find the others again.\n{@prompt_for(member, now) else "Wait for your turn."}"
+fn Camp.welcome_back(self, name: Str, now: MonotonicTime) -> Text {
+  "You find the others again.\n{@prompt_for(name, now) else "Wait for your turn."}"
 }
 
 fn Camp.presence_of(self, name: Str) -> Presence? {

@@ -39,7 +39,7 @@ test "however people come and go, the ending agrees with their own tally" (
 }
 
 // The party also checks that nobody who's astray is asked anything.
-test "a name alone gets in just between games, while its player is gone or astray" (
+test "without its word, a name gets in just if it has no seat, and its player is gone or astray" (
   size: FamilySize,
   seed: u32,
 ) {
@@ -56,17 +56,38 @@ test "a name alone gets in just between games, while its player is gone or astra
       else => party.reply(seat, rng.chance(0.5))
     }
 
-    for each in party.players {
-      is_free = not party.camp.is_in_game() and (each.session is none or each.is_astray)
-      expect party.would_admit(each.name) == is_free
+    for at, each in party.players {
+      holds_seat = party.camp.is_in_game() and each.has_seat
+      is_free = not holds_seat and (each.session is none or each.is_astray)
+      for given_word in ["", party.players[(at + 1) % size].word] {
+        welcome = party.welcome_for(each.name, given_word)
+        expect (welcome is not none) == is_free
+        if welcome is some(text) { expect not text.contains(each.word) }
+      }
     }
   }
 }
 
-fn Party.would_admit(self, name: Str) -> Bool {
+// What someone would be sent on getting in, or none if they'd be refused.
+fn Party.welcome_for(self, name: Str, given_word: Str) -> Text? {
   var tried = copy @camp, post = List<Letter>()
-  tried.join(edit post, Session(0), name, @now) catch _ { return false }
-  true
+  arrival = @arrival(name, given_word)
+  tried.join(edit post, arrival, @now) catch _ {
+    expect post.is_empty() and tried == @camp
+    return none
+  }
+
+  post.filter(letter => letter.to == arrival.session).map(letter => letter.text).join("\n")
+}
+
+test "a word that's taken is drawn again, even if its player is cut off" {
+  var party = Party(3)
+  party.disconnect(2)
+
+  // This repeats the draw that gave a player their word.
+  party.serial = each(0, 2)
+  drawn = party.arrival("P3", "").new_word.spell()
+  expect party.players.all(player => player.word != drawn)
 }
 
 test "a game that everyone ignores ends by itself" {
@@ -136,7 +157,7 @@ test "a connection whose seat was taken can neither play for it nor give it up" 
   for seat in 1..3 { party.reply(seat, true) }
   party.pass_time(60s)
   replaced = party.players[0].session else panic("not connected")
-  party.camp.join(edit post, Session(99), "P0", party.now)
+  party.camp.join(edit post, party.arrival("P0", party.players[0].word), party.now)
 
   before = copy party.camp
   post.clear()

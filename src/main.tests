@@ -19,6 +19,21 @@ fn receive(connection: Str) -> Text { exchange(connection, "") }
 // Each player's connection has the player's name.
 fn join(name: Str, camp: Str = "gobi") -> Text { send(name, "{name}\n{camp}") }
 
+fn word_in(text: Str) -> Text {
+  rest = text.cut_text("Your word: ").1 else panic("no word in {text}")
+  rest.cut(' ').0
+}
+
+fn word_of(connection: Str) -> Text { word_in(send(connection, "/help")) }
+
+// Opens a new connection, which has the player's name and " again".
+fn come_back(name: Str, word: Str) -> Text {
+  expect send("{name} again", "{name}\ngobi").ends_with("what is your word?")
+  send("{name} again", word)
+}
+
+const refused = "That isn't the word. If you don't have it, use another name. What is your name?"
+
 test "the greeting says that the tale is invented" with scenarios {
   with_server(() => {
     greeting = receive("Ann")
@@ -196,26 +211,30 @@ test "nobody can talk during a round, and a latecomer only watches" with scenari
 test "a player who was cut off comes back to their seat, which was kept for them" with scenarios {
   with_server(() => {
     begin_game(trio)
+    word = word_of("Cid")
     close("Cid")
     for i in 0..5 { expect join("watcher {i}").contains("You can watch") }
     expect join("Dee").contains("That camp is full.")
-    expect join("cid").contains("You find the others again. You are holding")
-    expect all_send(["Ann", "Bat", "cid"], _ => "Tea?").all(heard => heard.contains("calls to you"))
+    expect come_back("cid", word).contains("You find the others again. You are holding")
+    expect all_send(["Ann", "Bat", "cid again"], _ => "Tea?")
+      .all(heard => heard.contains("calls to you"))
   })
 }
 
-test "a seat can be taken from a silent connection, but not from a live one" with scenarios {
+test "a seat can be taken from a silent connection, but only with its word" with scenarios {
   with_server(() => {
     begin_game(trio)
+    word = word_of("Cid")
     _ = all_send(["Ann", "Bat"], _ => "Tea?")
-    expect join("CID").contains("already has that name")
+    expect come_back("CID", "") == refused
     wait(60s)
-    expect join("CID").contains("You find the others again. Bat calls to you:")
+    expect come_back("CID", "") == refused
+    expect come_back("CID", word).contains("You find the others again. Bat calls to you:")
 
     last_words = write_bytes("Cid", "", 1s)
     expect last_words.bytes().contains("on another connection") and last_words.is_closed()
     expect not receive("Ann").contains("is gone")
-    expect send("CID", "yes").contains("Now you are the wind.")
+    expect send("CID again", "yes").contains("Now you are the wind.")
   })
 }
 
@@ -355,8 +374,49 @@ test "the longest question and answers reach the caller whole" with scenarios {
 test "a caller can't take their wind's seat by giving the wind's name" with scenarios {
   with_server(() => {
     begin_game(trio)
+    (anns, cids) = (word_of("Ann"), word_of("Cid"))
     _ = all_send(trio, _ => "Tea?")
     close("Cid")
+    for name in ["Ann", "Bat"] { expect receive(name) == "Cid is gone into the dust." }
+
     expect not send("Ann again", "Cid\ngobi").contains("Tea?")
+    expect send("Ann again", each(anns, "", cids + "0", "a".repeat(501))) == refused
+    for name in ["Ann", "Bat"] { expect receive(name) == "" }
+
+    welcome = send("Ann again", "cid\ngobi\n{cids.upper_ascii()}")
+    expect welcome.contains("You find the others again. Bat calls to you:")
+    expect word_in(welcome) == cids
+  })
+}
+
+test "a word is shown on arrival and by /help, and stays the same" with scenarios {
+  with_server(() => {
+    welcomes = trio.map(name => join(name))
+    expect welcomes.all(text => text.contains("If you are cut off, it gets you back in."))
+    words = welcomes.map(text => word_in(text))
+    expect Set.of(words).size == 3 and trio.map(name => word_of(name)) == words
+
+    _ = send("Ann", "/start")
+    while not receive("Ann").contains("--- Morning") { wait(10s) }
+    expect trio.map(name => word_of(name)) == words
+  })
+}
+
+test "between games, a gone player's name is free, and comes with a new word" with scenarios {
+  with_server(() => {
+    _ = join("Ann")
+    word = word_in(join("Bat"))
+    close("Bat")
+    expect word_in(join("BAT")) != word
+    expect come_back("Bat", word) == refused
+  })
+}
+
+test "a player who's asked for their word can quit" with scenarios {
+  with_server(() => {
+    _ = join("Ann")
+    _ = join("ANN")
+    expect write_bytes("ANN", "/quit\n", 1s).is_closed()
+    expect receive("Ann") == ""
   })
 }

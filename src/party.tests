@@ -1,5 +1,6 @@
 // A camp's players, for tests. They know only what they were sent, and keep their own tally.
-import ./camp { Camp }
+import clock { FakeRandom }
+import ./camp { Arrival, Camp }
 import ./errand { Seat }
 import ./game { Timing }
 import ./ger { Piece }
@@ -8,6 +9,8 @@ import ./post { Letter, Session }
 pub data Player {
   name: Text,
   session: Session? = none,
+  word: Text = "",         // The last that they were shown.
+  has_seat: Bool = false,  // Whether they were in camp when the latest game began.
   heard: List<Text> = [],
   prompt: Text = "",  // The last thing asked of them, until they reply or are told they've strayed.
   deadline: MonotonicTime? = none,  // When that prompt said that their time would run out.
@@ -66,6 +69,11 @@ pub fn Party.add_player(edit self) {
 
 fn Party.deliver(edit self, post: [Letter]) {
   for Letter { to, text, is_last } in post {
+    // Nobody is sent another's word, and nor is a connection that has been replaced.
+    expect @players.all(
+      each => each.session == to or each.word == "" or not text.contains(each.word)
+    )
+
     // Only a connection that has been replaced is ever sent away.
     if is_last {
       expect @players.all(each => each.session != to)
@@ -74,7 +82,9 @@ fn Party.deliver(edit self, post: [Letter]) {
 
     seat = @players.find_where(each => each.session == to) else panic("no such player")
     @players[seat].heard.push(text)
+    if text.contains("Your word") { @players[seat].word = between(text, "Your word: ", "\n") }
     if text.contains("By noon") {
+      for edit player in @players { player.has_seat = player.session is not none }
       @calls.clear()
       @is_stormy = true
     }
@@ -157,12 +167,21 @@ fn between(text: Str, start: Str, end: Str) -> Text {
   rest.cut_text(end).0
 }
 
+// The next connection. Two copies of a party draw the same new word for it.
+pub fn Party.arrival(self, name: Str, given_word: Str) -> Arrival {
+  with Random = FakeRandom { seed: u64(@serial) } {
+    Arrival { session: Session(@serial), name, given_word, new_word: @camp.draw_word() }
+  }
+}
+
+// The player gives their word, if they've been shown one.
 pub fn Party.connect(edit self, seat: Seat) {
+  arrival = @arrival(@players[seat].name, @players[seat].word)
   @serial += 1
-  @players[seat].session = Session(@serial)
+  @players[seat].session = arrival.session
   @players[seat].is_astray = false
   var post = List<Letter>()
-  @camp.join(edit post, Session(@serial), @players[seat].name, @now) catch _ { panic("refused") }
+  @camp.join(edit post, arrival, @now) catch _ { panic("refused") }
   @deliver(post)
 }
 

@@ -2,7 +2,7 @@
 import random
 import ./errand { Seat }
 import ./party { Call, Party }
-import ./post { Letter, Session }
+import ./post { Letter }
 
 // Plays all five rounds, with the players replying in any order.
 fn played_calls(size: Size, edit rng: random.Rng) -> List<Call> {
@@ -103,11 +103,9 @@ fn told_after(party: Party, seat: Seat, probe: Probe) -> List<Text> {
     :wait(time) => tried.pass_time(time)
     :claim_name(other) => {
       var post = List<Letter>()
-      tried.camp.join(edit post, Session(0), party.players[other].name, party.now) catch refusal {
-        return ["{refusal}"]
-      }
-
-      return post.filter(letter => letter.to == Session(0)).map(letter => letter.text)
+      arrival = party.arrival(party.players[other].name, party.players[seat].word)
+      tried.camp.join(edit post, arrival, party.now) catch refusal { return ["{refusal}"] }
+      return post.filter(letter => letter.to == arrival.session).map(letter => letter.text)
     }
   }
 

@@ -1,7 +1,7 @@
 // The state that all connections share: every camp, and what each player has yet to be sent.
 import shared_state { SharedState, Table, Tx, Visitor }
 import tasks
-import ./camp { Camp }
+import ./camp { Arrival, Camp }
 import ./game { Timing }
 import ./post { Letter, Session }
 
@@ -35,11 +35,13 @@ pub fn new(timing: Timing) -> SharedState<Steppe> {
 pub fn mail_signal(session: Session) -> tasks.Notify { mail_added.derive(Int(session)) }
 
 // The first player to name a camp makes it.
-pub fn Steppe.join(edit self, edit tx: Tx, camp_key: Str, name: Str) -> Session {
+pub fn Steppe.join(edit self, edit tx: Tx, camp_key: Str, name: Str, given_word: Str) -> Session {
   @session_count += 1
   session = Session(@session_count)
   var letters = List<Letter>()
-  @camps.get_or_insert(camp_key, Camp(@timing)).join(edit letters, session, name, Clock.monotonic())
+  edit home = @camps.get_or_insert(camp_key, Camp(@timing))
+  arrival = Arrival { session, name, given_word, new_word: home.draw_word() }
+  home.join(edit letters, arrival, Clock.monotonic())
   @outboxes.put(session, Outbox {})
   @deliver(edit tx, letters)
   session

@@ -52,20 +52,29 @@ fn enter_camp(edit connection: listener.Connection) -> Visit? {
       try ask_for_name(edit connection, "Which camp? Friends who type the same word play together.")
 
     camp_key = unicode.name_key(camp_name)
-    session = shared_state.change(
-      Shared,
-      (state, tx) => state.join(edit tx, camp_key, name),
-    ) catch refusal {
+    return join(edit connection, camp_key, name) catch camp.Refusal(refusal) {
       say(edit connection, describe_refusal(refusal))
       continue
     }
-
-    return Visit { camp_key, session }
   }
+}
+
+// Asks for the player's word only if their name needs one. Returns none if they quit.
+fn join(edit connection: listener.Connection, camp_key: Str, name: Str) -> Visit? {
+  begin_visit(camp_key, name, given_word: "") catch :wrong_word {
+    begin_visit(camp_key, name, try ask_for_word(edit connection))
+  }
+}
+
+fn begin_visit(camp_key: Str, name: Str, given_word: Str) -> Visit {
+  session =
+    shared_state.change(Shared, (state, tx) => state.join(edit tx, camp_key, name, given_word))
+  Visit { camp_key, session }
 }
 
 table describe_refusal(refusal: camp.Refusal) -> Str {
   :name_taken => "Someone in that camp already has that name."
+  :wrong_word => "That isn't the word. If you don't have it, use another name."
   :camp_full  => "That camp is full."
 }
 
@@ -85,6 +94,22 @@ fn ask_for_name(edit connection: listener.Connection, question: Str) -> Text? {
     if typed.is_name(name) { return name }
     say(edit connection, "Use 1 to {typed.max_name_length} letters or digits.")
   }
+}
+
+// Returns none if the player quits.
+fn ask_for_word(edit connection: listener.Connection) -> Text? {
+  say(
+    edit connection,
+    "Someone in that camp already has that name. If it's you, what is your word?",
+  )
+  connection.mark_idle()
+  line = connection.read_line(max_line_size) catch :too_long {
+    connection.skip_line()
+    return ""
+  }
+
+  word = typed.clean(line)
+  if is_quit(word) { none } else { word }
 }
 
 fn carry_lines(edit connection: listener.Connection, visit: Visit) {

@@ -6,25 +6,26 @@ part of camp
 // Whether two camps differ only in what their round hides from the player at this seat.
 spec fn Camp.looks_like(self, other: Camp, seat: Seat) -> Bool {
   @members == other.members
+    and @seat_words == other.seat_words
     and @game is some(one)
     and other.game is some(another)
     and one.looks_like(another, seat)
 }
 
 // Any seat will do for someone who only watches, as they're asked nothing.
-fn Camp.may_sit(self, member: Member, seat: Seat) -> Bool {
-  @game is some(current) and (seat_of(member.name, current) else seat) == seat
+fn Camp.may_sit(self, name: Str, seat: Seat) -> Bool {
+  @game is some(current) and (seat_of(name, current) else seat) == seat
 }
 
 fn is_command(line: Str) -> Bool {
   line.starts_with("/") or line.lower_ascii() is "/start" | "/who" | "/help"
 }
 
-proof fn same_prompt(one: Camp, another: Camp, member: Member, seat: Seat, now: MonotonicTime) {
-  require one.looks_like(another, seat), one.may_sit(member, seat)
-  claim one.prompt_for(member, now) == another.prompt_for(member, now)
+proof fn same_prompt(one: Camp, another: Camp, name: Str, seat: Seat, now: MonotonicTime) {
+  require one.looks_like(another, seat), one.may_sit(name, seat)
+  claim one.prompt_for(name, now) == another.prompt_for(name, now)
   claim one.roll_call() == another.roll_call()
-  claim one.welcome_back(member, now) == another.welcome_back(member, now)
+  claim one.welcome_back(name, now) == another.welcome_back(name, now)
 
   if one.game?.stage is some(:playing(a)) and another.game?.stage is some(:playing(b)) {
     round.same_prompt(a, b, seat)
@@ -39,11 +40,11 @@ pub fn command_betrays_nothing(
   line: Str,
   now: MonotonicTime,
 ) -> ProofOnly<Bool> {
-  proved require one.looks_like(another, seat), one.may_sit(speaker, seat)
+  proved require one.looks_like(another, seat), one.may_sit(speaker.name, seat)
   proved require one.game?.stage is some(:playing(_)), is_command(line)
   claim result
 
-  proof same_prompt(one, another, speaker, seat, now)
+  proof same_prompt(one, another, speaker.name, seat, now)
   var one_post = List<Letter>(), another_post = List<Letter>()
   one.respond(edit one_post, speaker, line, now)
   another.respond(edit another_post, speaker, line, now)
@@ -66,7 +67,7 @@ pub fn play_betrays_nothing(
   line: Str,
   now: MonotonicTime,
 ) -> ProofOnly<Bool> {
-  proved require one.looks_like(another, seat), one.may_sit(speaker, seat)
+  proved require one.looks_like(another, seat), one.may_sit(speaker.name, seat)
   claim result
 
   proof if one.game?.stage is some(:playing(a)) and another.game?.stage is some(:playing(b)) {
@@ -77,7 +78,7 @@ pub fn play_betrays_nothing(
   (one_after, one_text) = one.after_play(speaker, line, now)
   (another_after, another_text) = another.after_play(speaker, line, now)
   prove one_after.looks_like(another_after, seat)
-  proof same_prompt(one_after, another_after, speaker, seat, now)
+  proof same_prompt(one_after, another_after, speaker.name, seat, now)
   proof_only(one_text == another_text and one_after.looks_like(another_after, seat))
 }
 
@@ -99,10 +100,10 @@ pub fn leaving_betrays_nothing(
 fn Camp.refusal(
   edit self,
   edit post: List<Letter>,
-  member: Member,
+  arrival: Arrival,
   now: MonotonicTime,
 ) -> Refusal? {
-  @admit(edit post, member.session, member.name, now) catch refusal { return refusal }
+  @admit(edit post, arrival, now) catch refusal { return refusal }
   none
 }
 
@@ -110,18 +111,18 @@ fn Camp.refusal(
 pub fn joining_betrays_nothing(
   edit one: Camp,
   edit another: Camp,
-  member: Member,
+  arrival: Arrival,
   seat: Seat,
   now: MonotonicTime,
 ) -> ProofOnly<Bool> fails nothing {
-  proved require one.looks_like(another, seat), one.may_sit(member, seat)
+  proved require one.looks_like(another, seat), one.may_sit(arrival.name, seat)
   claim result
 
   var one_post = List<Letter>(), another_post = List<Letter>()
-  one_refusal = one.refusal(edit one_post, member, now)
-  another_refusal = another.refusal(edit another_post, member, now)
+  one_refusal = one.refusal(edit one_post, arrival, now)
+  another_refusal = another.refusal(edit another_post, arrival, now)
   prove one_refusal == another_refusal
-  proof same_prompt(one, another, member, seat, now)
+  proof same_prompt(one, another, arrival.name, seat, now)
   proof_only(
     one_refusal == another_refusal and one_post == another_post and one.looks_like(another, seat)
   )
