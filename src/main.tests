@@ -420,3 +420,35 @@ test "a player who's asked for their word can quit" with scenarios {
     expect receive("Ann") == ""
   })
 }
+
+test "a player whose connection dies unnoticed is back at once, where they left off"
+    with scenarios {
+  with_server(() => {
+    begin_game(trio)
+    word = word_of("Bat")
+    _ = all_send(trio, _ => "Tea?")
+    _ = send("Bat", "Bat's own")
+    _ = all_send(["Ann", "Cid"], _ => "mine\nnot mine")
+    wait(30s)
+    expect send("Bat", "/help").ends_with("Answer as Ann would. [89s]")
+
+    welcome = come_back("Bat", word)
+    expect welcome.ends_with("Answer as Ann would. [88s]") and not welcome.contains("as yourself")
+    last_words = write_bytes("Bat", "", 1s)
+    expect last_words.bytes().contains("on another connection") and last_words.is_closed()
+    expect receive("Ann") == "Bat comes in out of the wind."
+    expect word_of("Bat again") == word
+
+    _ = send("Bat again", "not mine")
+    expect receive("Ann").contains("\"Bat's own\"")
+  })
+}
+
+test "a player can come back to a full camp, while their old connection is open" with scenarios {
+  with_server(() => {
+    words = List.filled_by(8, i => word_in(join("p{i}")))
+    expect word_in(come_back("p3", words[3])) == words[3]
+    expect send("p3 again", "/who") == "In camp: p0, p1, p2, p4, p5, p6, p7, p3."
+    expect write_bytes("p3", "", 1s).is_closed()
+  })
+}
