@@ -38,6 +38,19 @@ test "however people come and go, the ending agrees with their own tally" (
   party.check_ending()
 }
 
+// One step in game after game, with drops, silences, commands and replaced connections.
+fn Party.act_at_random(edit self, edit rng: random.Rng) {
+  seat = rng.below(@players.size)
+  player = copy @players[seat]
+  match rng.below(10) {
+    0..=3 => @pass_time(if rng.chance(0.5) { 8s } else { 60s })
+    _ if player.session is none => @connect(seat)
+    4 => if player.is_astray or rng.chance(0.3) { @connect(seat) } else { @disconnect(seat) }
+    5 | 6 if player.prompt == "" => @say(seat, if rng.chance(0.5) { "/start" } else { "/who" })
+    else => @reply(seat, rng.chance(0.5))
+  }
+}
+
 // The party also checks that nobody who's astray is asked anything.
 test "without its word, a name gets in just if it has no seat, and its player is gone or astray" (
   size: FamilySize,
@@ -45,17 +58,7 @@ test "without its word, a name gets in just if it has no seat, and its player is
 ) {
   var party = Party.gathered(size), rng = random.new(seed)
   for _ in 0..150 {
-    seat = rng.below(size)
-    player = copy party.players[seat]
-    match rng.below(10) {
-      0..=3 => party.pass_time(if rng.chance(0.5) { 8s } else { 60s })
-      _ if player.session is none => party.connect(seat)
-      4 => if player.is_astray { party.connect(seat) } else { party.disconnect(seat) }
-      5 | 6 if player.prompt == "" =>
-        party.say(seat, if rng.chance(0.5) { "/start" } else { "/who" })
-      else => party.reply(seat, rng.chance(0.5))
-    }
-
+    party.act_at_random(edit rng)
     for at, each in party.players {
       holds_seat = party.camp.is_in_game() and each.has_seat
       is_free = not holds_seat and (each.session is none or each.is_astray)
@@ -78,6 +81,34 @@ fn Party.welcome_for(self, name: Str, given_word: Str) -> Text? {
   }
 
   post.filter(letter => letter.to == arrival.session).map(letter => letter.text).join("\n")
+}
+
+test "whoever is in camp or holds a seat can always come back with their word, and loses nothing" (
+  size: FamilySize,
+  seed: u32,
+) {
+  var party = Party.gathered(size), rng = random.new(seed)
+  for _ in 0..150 {
+    party.act_at_random(edit rng)
+    seat = rng.below(size)
+    before = copy party.players[seat]
+    if before.session is none and not (party.camp.is_in_game() and before.has_seat) { continue }
+
+    expect party.welcome_for(before.name, before.word) is not none
+    var tried = copy party
+    tried.connect(seat)
+    after = tried.players[seat]
+    expect after.word == before.word
+    expect tried.camp.sessions().sorted_by(session => Int(session))
+      == tried.players.filter_map(player => player.session).sorted_by(session => Int(session))
+
+    // For one who was present, it's as if they had only asked to see their prompt again.
+    if before.session is not none and not before.is_astray {
+      expect tried.camp.game == party.camp.game
+      expect after.deadline == before.deadline
+      expect after.heard.last()?.contains("s]") == (before.prompt != "")
+    }
+  }
 }
 
 test "a word that's taken is drawn again, even if its player is cut off" {

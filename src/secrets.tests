@@ -66,6 +66,7 @@ test "in whole games, the real answer is first about half of the time, whatever 
 type Probe =
   | say(Text)
   | come_back
+  | change_connection(Seat)
   | send_away(Seat)
   | claim_name(Seat)
   | bring_friend
@@ -85,7 +86,7 @@ fn probes(party: Party, seat: Seat, holdout: Seat) -> List<Probe> {
   if party.players[holdout].prompt.contains("[120s]") { all.push(:wait(119s)) }
   if seat != holdout { all.append([:say(""), :say("1"), :say("psst"), :come_back]) }
   for other in 0..party.players.size {
-    all.push(:claim_name(other))
+    all.append([:claim_name(other), :change_connection(other)])
     if other != seat and other != holdout { all.push(:send_away(other)) }
   }
 
@@ -98,6 +99,7 @@ fn told_after(party: Party, seat: Seat, probe: Probe) -> List<Text> {
   match probe {
     :say(line) => tried.say(seat, line)
     :come_back => tried.reconnect(seat)
+    :change_connection(other) => tried.connect(other)
     :send_away(other) => tried.reconnect(other)
     :bring_friend => tried.add_player()
     :wait(time) => tried.pass_time(time)
