@@ -13,9 +13,6 @@
 - **Should arrivals be announced during a game?** They are, and `/who` lists watchers. So a friend
   can tell a caller which answer is real by arriving as "mine says tea", on a second connection or
   by leaving and coming back. Hiding watchers until nightfall would stop such messages.
-- **Should a new connection replace one that seems alive?** It doesn't, or anyone could throw a
-  player out. So one whose connection dies unnoticed is refused their name until they go astray, or
-  the connection is found dead. With that same word, they could come back at once.
 - **Should a game outlast its last connection?** It doesn't, so friends who are all disconnected at
   once lose their game. It could be kept for a turn.
 - **Does a player who's still astray belong in the next game?** They get a seat, so that they can
@@ -32,6 +29,7 @@
 6. The voices in the other tent are the false answers we believed: all of them, and no others.
 7. The haunting is presented as an invented tale.
 8. During a game, nobody gets my seat without my word, and nobody else is ever sent my word.
+9. Coming back, or trying to, never stalls a round or shows who has replied.
 
 ## Other rules
 - A ger has five pieces for each player who starts. An absent player's piece goes to the wind, and
@@ -52,6 +50,8 @@
   spaces don't matter. It stays the same while they're in the camp or hold a seat.
 - A name that's in use in a camp, or holds a seat in its game, needs its word. A wrong or empty one
   changes nothing, and nobody there is told. A game lasts from `/start` until morning.
+- The right word gets a player in at once, even in a full camp, and their old connection is told why
+  and closed. Their replies and their deadline stand. The others are told that they've come in.
 - Between games, the name of a player who's gone or astray is free, and comes with a new word. An
   astray player's old connection is then closed. If a name comes free while someone is being asked
   for its word, they get in whatever they type, unless the camp is full.

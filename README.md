@@ -35,9 +35,9 @@ Know your friend, and you save the piece and score 1. Otherwise the wind gets th
 spoke for it scores 2. At night you see what you saved, and what you lost, and hear who's inside it.
 
 On entering a camp you're given a private word, such as `brave.camel.417`, and `/help` shows it
-again. If you're cut off, come back with the same name and camp, and give your word. If you're told
-that the name is taken, the server hasn't missed you yet. Whoever loses their word must sit out the
-game, though they can watch under another name if the camp has room.
+again. If you're cut off, come back with the same name and camp, and give your word. You're in at
+once, even if the server hasn't missed you yet. Whoever loses their word must sit out the game,
+though they can watch under another name if the camp has room.
 
 ## How sure it is
 

@@ -35,7 +35,7 @@ pub type Camp {
 }
   claim @members.size <= max_players
 
-pub type Refusal = name_taken | wrong_word | camp_full
+pub type Refusal = wrong_word | camp_full
 
 pub fn Camp.new(timing: Timing) -> Camp { Camp { timing } }
 
@@ -53,7 +53,7 @@ pub fn Camp.draw_word(self) -> Word {
   }
 }
 
-// A player who was cut off from a game gets their seat back by giving their name and their word.
+// A player gets their place back by giving their name and their word.
 pub fn Camp.join(edit self, edit post: List<Letter>, arrival: Arrival, now: MonotonicTime) {
   claim if succeeds { not @is_due(now) }
 
@@ -64,16 +64,13 @@ pub fn Camp.join(edit self, edit post: List<Letter>, arrival: Arrival, now: Mono
 fn Camp.admit(edit self, edit post: List<Letter>, arrival: Arrival, now: MonotonicTime) {
   Arrival { session, name, .. } = arrival
   member = Member { session, name, word: @word_for(arrival) }
+  has_seat = @presence_of(name) is not none
 
-  // A connection can die without a word, so a player who's astray may come back on a new one.
+  // A connection can die unnoticed, so a new one takes its place, without the player ever leaving.
   if @members.find_where(each => typed.is_same_name(each.name, name)) is some(at) {
-    if @presence_of(name) != :astray { fail Refusal.name_taken }
     text = "You have come back on another connection."
     post.push(Letter { to: @members.remove(at).session, text, is_last: true })
-  }
-
-  has_seat = @presence_of(name) is not none
-  if @members.size + (if has_seat { 0 } else { @kept_seat_count() }) >= max_players {
+  } else if @members.size + (if has_seat { 0 } else { @kept_seat_count() }) >= max_players {
     fail Refusal.camp_full
   }
 

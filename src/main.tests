@@ -452,3 +452,18 @@ test "a player can come back to a full camp, while their old connection is open"
     expect write_bytes("p3", "", 1s).is_closed()
   })
 }
+
+test "of connections that come back together with the same word, one keeps the seat"
+    with scenarios {
+  with_server(() => {
+    begin_game(trio)
+    word = word_of("Bat")
+    replies = simulate(only: [], () => {
+      tasks.map_index(3, i => write_bytes("Bat {i}", "Bat\ngobi\n{word}\n", 1s))
+    })
+
+    expect replies.count(reply => reply.is_closed()) == 2
+    heard = send("Ann", "/who")
+    expect heard.ends_with("In camp: Ann, Cid, Bat.") and not heard.contains("is gone")
+  })
+}

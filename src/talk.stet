@@ -73,7 +73,6 @@ fn begin_visit(camp_key: Str, name: Str, given_word: Str) -> Visit {
 }
 
 table describe_refusal(refusal: camp.Refusal) -> Str {
-  :name_taken => "Someone in that camp already has that name."
   :wrong_word => "That isn't the word. If you don't have it, use another name."
   :camp_full  => "That camp is full."
 }
