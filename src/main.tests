@@ -467,3 +467,35 @@ test "of connections that come back together with the same word, one keeps the s
     expect heard.ends_with("In camp: Ann, Cid, Bat.") and not heard.contains("is gone")
   })
 }
+
+// Everyone knows their friend in round one, and is then cut off during round two's calling.
+// Returns their words.
+fn cut_everyone_off() -> List<Text> {
+  begin_game(trio)
+  _ = all_send(trio, _ => "Tea?")
+  for at, prompt in all_send(trio, _ => "truth\nlie") {
+    _ = send(trio[at], if prompt.contains("1. \"truth") { "1" } else { "2" })
+  }
+
+  wait(10s)
+  expect receive("Ann").contains("Round 2 of 5")
+  words = trio.map(name => word_of(name))
+  for name in trio { close(name) }
+  words
+}
+
+test "friends who are all cut off together can come back to their game" with scenarios {
+  with_server(() => {
+    words = cut_everyone_off()
+    wait(65s)
+    for at, name in trio {
+      expect send(name, "{name}\ngobi\n{words[at]}").contains("You find the others again.")
+    }
+
+    expect receive("Ann").contains("Round 3 of 5")
+    wait(4m)
+    night = receive("Ann")
+    expect night.contains("The family kept 3 of its 15 pieces.")
+    expect trio.all(name => night.contains("{name}: 1 point."))
+  })
+}
