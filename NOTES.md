@@ -13,8 +13,6 @@
 - **Should arrivals be announced during a game?** They are, and `/who` lists watchers. So a friend
   can tell a caller which answer is real by arriving as "mine says tea", on a second connection or
   by leaving and coming back. Hiding watchers until nightfall would stop such messages.
-- **Should a game outlast its last connection?** It doesn't, so friends who are all disconnected at
-  once lose their game. It could be kept for a turn.
 - **Does a player who's still astray belong in the next game?** They get a seat, so that they can
   join in late. If they never do, their five pieces are lost. They could watch instead.
 - **Should two answers that are the same cost the piece?** They can: the caller has to guess, and
@@ -55,7 +53,8 @@
 - Between games, the name of a player who's gone or astray is free, and comes with a new word. An
   astray player's old connection is then closed. If a name comes free while someone is being asked
   for its word, they get in whatever they type, unless the camp is full.
-- A camp, and its game, ends when its last player leaves.
+- A game goes on with nobody connected, as it does with fewer than three. A camp is forgotten once
+  it's empty and has no game under way, or at once if the last to leave typed `/quit`.
 - A name has up to 20 characters: letters and digits, with any spaces, `-` or `'`. A curly
   apostrophe is refused, and so is an invisible mark, such as the Mongolian vowel separator. Case
   doesn't matter. A line has up to 500 bytes, and one that begins with `/` is a command.

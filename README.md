@@ -39,6 +39,9 @@ again. If you're cut off, come back with the same name and camp, and give your w
 once, even if the server hasn't missed you yet. Whoever loses their word must sit out the game,
 though they can watch under another name if the camp has room.
 
+If you're all cut off together, the round in hand finishes, and the game waits one turn for three of
+you. It ends at once if the last to leave typed `/quit`.
+
 ## How sure it is
 
 Proved, with where each proof stops:

@@ -45,6 +45,9 @@ pub fn Camp.sessions(self) -> List<Session> { @members.map(member => member.sess
 
 pub fn Camp.is_in_game(self) -> Bool { @game is some(current) and current.stage is not :over }
 
+// An empty camp is still needed during a game, since its players may all come back.
+pub fn Camp.is_deserted(self) -> Bool { @is_empty() and not @is_in_game() }
+
 // Draws a word that nobody in this camp has.
 pub fn Camp.draw_word(self) -> Word {
   loop {

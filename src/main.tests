@@ -328,11 +328,13 @@ test "a silent connection has five minutes outside a camp, and two hours inside 
   })
 }
 
-test "a game ends when its last player leaves" with scenarios {
+test "a game ends when its last player quits" with scenarios {
   with_server(() => {
     begin_game(trio)
-    for name in trio { close(name) }
+    quitters = trio[each(0, 2)..]
+    for name in trio.filter(name => not quitters.has(name)) { close(name) }
     wait(1s)
+    _ = simulate(only: [], () => tasks.map(quitters, name => send(name, "/quit")))
     expect join("Ann")
       .ends_with("In camp: Ann. Type to talk, /start when everyone is here, or /help.")
   })
@@ -497,5 +499,27 @@ test "friends who are all cut off together can come back to their game" with sce
     night = receive("Ann")
     expect night.contains("The family kept 3 of its 15 pieces.")
     expect trio.all(name => night.contains("{name}: 1 point."))
+  })
+}
+
+test "a game that nobody comes back to runs out, and its camp is forgotten" with scenarios {
+  with_server(() => {
+    _ = cut_everyone_off()
+    wait(85s)
+    expect come_back("Ann", "") == refused
+    wait(10s)
+    expect join("Ann")
+      .ends_with("In camp: Ann. Type to talk, /start when everyone is here, or /help.")
+  })
+}
+
+test "a game goes on if the last to leave was cut off, though the others quit" with scenarios {
+  with_server(() => {
+    begin_game(trio)
+    word = word_of("Ann")
+    for name in ["Ann", "Bat"] { _ = send(name, "/quit") }
+    close("Cid")
+    wait(1s)
+    expect come_back("Ann", word).contains("You find the others again.")
   })
 }

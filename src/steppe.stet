@@ -47,14 +47,23 @@ pub fn Steppe.join(edit self, edit tx: Tx, camp_key: Str, name: Str, given_word:
   session
 }
 
-// The last player to leave a camp takes it with them.
+// A session that has already left, or been replaced, changes nothing in its camp.
 pub fn Steppe.leave(edit self, edit tx: Tx, camp_key: Str, session: Session) {
   @outboxes.remove(session)
   edit home = @camps.get_to_edit(camp_key) else return
   var letters = List<Letter>()
   home.leave(edit letters, session, Clock.monotonic())
-  if home.is_empty() { @camps.remove(camp_key) }
+  if home.is_deserted() { @camps.remove(camp_key) }
   @deliver(edit tx, letters)
+}
+
+// The last player takes the camp with them if they leave on purpose, even during a game.
+pub fn Steppe.quit(edit self, edit tx: Tx, camp_key: Str, session: Session) {
+  if @camps.get(camp_key)?.sessions() is some([last]) and last == session {
+    @camps.remove(camp_key)
+  }
+
+  @leave(edit tx, camp_key, session)
 }
 
 pub fn Steppe.hear(edit self, edit tx: Tx, camp_key: Str, session: Session, line: Str) {
@@ -87,6 +96,7 @@ fn Steppe.tick(edit self, edit tx: Tx, camp_key: Str) {
   edit home = @camps.get_to_edit(camp_key) else return
   var letters = List<Letter>()
   home.tick(edit letters, Clock.monotonic())
+  if home.is_deserted() { @camps.remove(camp_key) }
   @deliver(edit tx, letters)
 }
 

@@ -48,3 +48,19 @@ test "a camp is kept for just as long as it has a player or a game under way" (s
     expect state.camps.has("gobi") == (not twin.is_empty() or twin.is_in_game())
   }
 }
+
+// The line can be on its way from a connection when that one is replaced.
+test "a /quit from a replaced connection doesn't end the game" {
+  var state = new_steppe(), tx = Tx.for_test()
+  sessions = ["Ann", "Bat", "Cid"].map(name => state.join(edit tx, "gobi", name, ""))
+  state.hear(edit tx, "gobi", sessions[0], "/start")
+  welcome = state.take_mail(sessions[0]).text
+  word = welcome.cut_text("Your word: ").1?.lines()[0] else panic("no word")
+  ann = state.join(edit tx, "gobi", "Ann", word)
+  for session in [sessions[1], sessions[2], ann].first_items(each(2, 3)) {
+    state.leave(edit tx, "gobi", session)
+  }
+
+  state.quit(edit tx, "gobi", sessions[0])
+  expect state.camps.has("gobi")
+}

@@ -129,7 +129,11 @@ fn carry_lines(edit connection: listener.Connection, visit: Visit) {
     }
 
     line = typed.clean(received else continue)
-    if is_quit(line) { return say(edit connection, "You walk out into the dust.") }
+    if is_quit(line) {
+      shared_state.change(Shared, (state, tx) => state.quit(edit tx, visit.camp_key, visit.session))
+      return say(edit connection, "You walk out into the dust.")
+    }
+
     shared_state.change(
       Shared,
       (state, tx) => state.hear(edit tx, visit.camp_key, visit.session, line),
