@@ -523,3 +523,22 @@ test "a game goes on if the last to leave was cut off, though the others quit" w
     expect come_back("Ann", word).contains("You find the others again.")
   })
 }
+
+test "if the answers agree, either one saves the piece" with scenarios {
+  with_server(() => {
+    begin_game(trio)
+    _ = all_send(trio, _ => "Tea?")
+    _ = send("Bat", "Yes.\nlie")
+    _ = send("Cid", "truth\nyes")
+    prompt = send("Ann", "truth\nlie")
+    expect prompt.contains(`1. "Yes." 2. "yes"`) or prompt.contains(`1. "yes" 2. "Yes."`)
+
+    _ = send("Ann", each("1", "2"))
+    wait(4m)
+    heard = receive("Ann")
+    expect heard.contains("You have 1 point.") and heard.contains("Cid: 0 points.")
+    expect heard.contains(`The wind said: "yes" The voices agreed. Ann handed`)
+    expect heard.count("agreed") == 1 and heard.contains("The family kept 1 of its 15 pieces.")
+    expect heard.contains("so it has nothing to say.")
+  })
+}
