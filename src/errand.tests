@@ -55,3 +55,49 @@ test "if the answers are the same, both are shown, and only the friend's counts"
   expect errand.accept(:choose, line)
   expect errand.finish().verdict == verdict
 }
+
+// Each row has ways to write the same words, and no two rows are the same.
+const sayings: List<List<Text>> = [
+  ["Yes", "yes", "YES"],
+  ["Yes, very", "yes, VERY"],
+  ["Yes,", "yes,"],
+  ["...yes", "...Yes"],
+  ["y.es"],
+  ["Тийм", "ТИЙМ"],
+  ["Straße", "STRASSE"],
+  ["café", "CAFE\u{301}"],
+  ["cafe"],
+  ["🐫"],
+  [""],
+]
+
+const endings: List<Text> = ["", ".", "?", "!!", "...", " ?! ."]
+
+// Returns each answer with the row that it's from.
+fn all_answers() -> List<(Int, Text)> {
+  var answers = List<(Int, Text)>()
+  for row, spellings in sayings {
+    for words in spellings { answers.extend(endings.map(ending => (row, words + ending))) }
+  }
+
+  answers.filter(((_, answer)) => not answer.is_empty())
+}
+
+test "a caller saves the piece just when the answer that they pick agrees with their friend's" {
+  (true_side, line): (Side, Str) = (each(Side.all), each("1", "2"))
+  picks_truth = (true_side == :first) == (line == "1")
+  answers = all_answers()
+  for (true_row, truth) in answers {
+    for (false_row, lie) in answers {
+      var errand = Errand { ..new_errand(), true_side }
+      expect errand.accept(:answer, truth) and errand.accept(:impersonate, lie)
+      expect errand.finish().verdict == :undecided
+      expect errand.accept(:choose, line)
+
+      is_all_marks = sayings[true_row] == [""]
+      agrees = if is_all_marks { truth == lie } else { true_row == false_row }
+      verdict: Verdict = if picks_truth or agrees { :recognized } else { :fooled }
+      expect (truth, lie, errand.finish().verdict) == (truth, lie, verdict)
+    }
+  }
+}

@@ -26,14 +26,15 @@ pub data Call {
   truth: Text? = none,
   lie: Text? = none,
   wind: Seat? = none,
+  is_echo: Bool = false,  // Whether the wind wrote the friend's own words, in another way.
   was_truth_quicker: Bool = false,
   was_truth_shown_first: Bool = false,
   picked: Text? = none,
 }
 
-fn Call.was_recognized(self) -> Bool { @picked is not none and @picked == @truth }
+fn Call.was_recognized(self) -> Bool { @picked is not none and (@picked == @truth or @is_echo) }
 
-fn Call.was_fooled(self) -> Bool { @picked is not none and @picked == @lie }
+fn Call.was_fooled(self) -> Bool { @picked is not none and @picked == @lie and not @is_echo }
 
 fn Call.is_saved(self) -> Bool { @was_recognized() or (@truth is not none and @lie is none) }
 
@@ -144,6 +145,7 @@ fn Party.result_of(self, call: Call) -> Text {
   var text = "  {caller} called: \"{call.question}\"\n"
   if call.truth is some(truth) { text.add("  {friend} said: \"{truth}\"\n") }
   if call.lie is some(lie) { text.add("  The wind said: \"{lie}\"\n") }
+  if call.truth is not none and call.is_echo { text.add("The voices agreed.\n") }
   text + match (call.truth, call.lie, call.picked) {
     (none, _, _) => "{friend} never answered, and the wind took {piece}. LOST."
     (_, none, _) => "The wind found no words, and {friend} took {piece}. SAVED."
@@ -240,7 +242,8 @@ pub fn Party.reply(edit self, seat: Seat, picks_first: Bool) {
     expect seat != call.caller and seat != call.friend and call.lie is none
     expect prompt.contains("{caller} calls to {friend}:")
     expect prompt.contains("Answer as {friend} would.")
-    line = "false {name} {question}"
+    call.is_echo = at % 4 == 3
+    line = if call.is_echo { "TRUE {friend} {question}!" } else { "false {name} {question}" }
     call.lie = line
     call.wind = seat
   } else {
