@@ -15,8 +15,6 @@
   by leaving and coming back. Hiding watchers until nightfall would stop such messages.
 - **Does a player who's still astray belong in the next game?** They get a seat, so that they can
   join in late. If they never do, their five pieces are lost. They could watch instead.
-- **Should two answers that are the same cost the piece?** They can: the caller has to guess, and
-  only the friend's counts. Either could count as the friend's.
 
 ## Rules that must always hold
 1. Every piece of our ger ends up in exactly one of the two tents.
@@ -28,6 +26,7 @@
 7. The haunting is presented as an invented tale.
 8. During a game, nobody gets my seat without my word, and nobody else is ever sent my word.
 9. Coming back, or trying to, never stalls a round or shows who has replied.
+10. I never lose a piece by picking an answer that agrees with my friend's.
 
 ## Other rules
 - A ger has five pieces for each player who starts. An absent player's piece goes to the wind, and
@@ -40,7 +39,9 @@
   Until nightfall that line is dropped, since it may be a late reply, and a command doesn't count.
   After that any line does. One who's still astray at `/start` begins the new game astray.
 - Both answers are shown to everyone after each round. Until morning you're told only your own score.
-- If the two answers are the same, both are shown, and only the friend's counts.
+- Two answers agree if they're the same apart from case, and any `.`, `!`, `?` or spaces at the end.
+  Those that are nothing but such marks have to be identical. Both are shown as typed, and either
+  counts as the friend's. The results say that the voices agreed, even if the caller never chose.
 - Players can talk before a game and once night falls, but not in between.
 - A camp holds eight, counting the seats of players cut off from a game until it's over. Latecomers
   watch.

@@ -32,7 +32,8 @@ the wind, in someone else's name. Then this comes back:
     Hand the iron stove toward 1 or 2. [60s]
 
 Know your friend, and you save the piece and score 1. Otherwise the wind gets the piece, and whoever
-spoke for it scores 2. At night you see what you saved, and what you lost, and hear who's inside it.
+spoke for it scores 2. If the two answers agree, as "Yes." and "yes" do, either counts as your
+friend's. At night you see what you saved, and what you lost, and hear who's inside it.
 
 On entering a camp you're given a private word, such as `brave.camel.417`, and `/help` shows it
 again. If you're cut off, come back with the same name and camp, and give your word. You're in at

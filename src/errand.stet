@@ -1,6 +1,9 @@
 // One piece's way out of the ger: a question, two answers and a choice. Which answer is real stays
 // private to this module until the errand has ended.
+import unicode
 import ./ger { Piece }
+
+const closing_marks = ascii_set(".!? ")
 
 // A player's position in the game.
 pub type Seat = Int
@@ -107,8 +110,8 @@ pub type Tent = ours | other
 
 // How an errand ended, and where that puts its piece.
 pub table Verdict | tent: Tent {
-  recognized      | :ours   // The caller chose the friend's answer.
-  fooled          | :other  // The caller chose the wind's.
+  recognized      | :ours   // The caller chose the friend's answer, or one that agrees with it.
+  fooled          | :other  // The caller chose the wind's, and it doesn't agree.
   undecided       | :other  // The caller never chose.
   unopposed       | :ours   // Only the friend answered.
   unanswered      | :other  // The friend never answered.
@@ -129,9 +132,10 @@ pub fn Errand.finish(self) -> Handoff {
     and result.false_answer == @false_answer
 
   // A caller only counts as right, or as fooled, if they chose between two answers.
-  spec has_both = @true_answer is not none and @false_answer is not none
-  claim (result.verdict == :recognized) == (has_both and @choice == @true_side)
-  claim (result.verdict == :fooled) == (has_both and @choice is some(side) and side != @true_side)
+  spec has_chosen = @true_answer is not none and @false_answer is not none and @choice is not none
+  spec is_right = @choice == @true_side or answers_agree(@true_answer, @false_answer)
+  claim (result.verdict == :recognized) == (has_chosen and is_right)
+  claim (result.verdict == :fooled) == (has_chosen and not is_right)
 
   // The only other way to save a piece is for the friend alone to answer.
   claim (result.verdict.tent == :ours)
@@ -150,8 +154,19 @@ fn Errand.verdict(self) -> Verdict {
   if @true_answer is none { return :unanswered }
   if @false_answer is none { return :unopposed }
   choice = @choice else return :undecided
-  if choice == @true_side { :recognized } else { :fooled }
+  is_right = choice == @true_side or answers_agree(@true_answer, @false_answer)
+  if is_right { :recognized } else { :fooled }
 }
+
+// Whether both answers came, and are the same apart from case and any marks at the end. Answers
+// that are nothing but those marks have to be identical.
+pub fn answers_agree(true_answer: Text?, false_answer: Text?) -> Bool {
+  truth = true_answer else return false
+  lie = false_answer else return false
+  truth == lie or (wording(truth) != "" and wording(truth) == wording(lie))
+}
+
+fn wording(answer: Str) -> Text { unicode.name_key(answer.trim_end_chars(closing_marks)) }
 
 // The errand in which the friend and the wind wrote each other's answers, or kept each other's
 // silence, and the coin fell the other way.
@@ -185,9 +200,10 @@ pub fn timing_betrays_nothing(errand: Errand, truth: Str, lie: Str) -> Bool {
   friend_first == wind_first
 }
 
-// A caller is shown both answers, and saves the piece just when they pick the friend's words.
+// A caller is shown both answers, and saves the piece just when they pick the friend's words, or
+// words that agree with them.
 pub fn choice_is_judged_fairly(errand: Errand, truth: Str, lie: Str, picks_first: Bool) -> Bool {
-  require not truth.is_empty(), not lie.is_empty(), truth != lie
+  require not truth.is_empty(), not lie.is_empty()
   claim result
 
   var played = errand
@@ -199,6 +215,8 @@ pub fn choice_is_judged_fairly(errand: Errand, truth: Str, lie: Str, picks_first
   verdict = played.finish().verdict
   if picked == truth {
     passed_over == lie and verdict == :recognized and verdict.tent == :ours
+  } else if answers_agree(truth, lie) {
+    picked == lie and passed_over == truth and verdict == :recognized and verdict.tent == :ours
   } else {
     picked == lie and passed_over == truth and verdict == :fooled and verdict.tent == :other
   }

@@ -42,19 +42,15 @@ test "the real answer is first about half of the time" {
   expect 850 < firsts < 1150
 }
 
-test "if the answers are the same, both are shown, and only the friend's counts" {
-  (true_side, line, verdict): (Side, Str, Verdict) = each(
-    (:first, "1", :recognized),
-    (:first, "2", :fooled),
-    (:second, "1", :fooled),
-    (:second, "2", :recognized),
-  )
-  var errand = Errand { ..new_errand(), true_side }
+test "if the answers are the same, both are shown, and either counts as the friend's" {
+  var errand = Errand { ..new_errand(), true_side: each(Side.all) }
   expect errand.accept(:answer, "yes") and errand.accept(:impersonate, "yes")
   expect errand.prompt(:choose) == :choose(:stove, 1, "Tea?", "yes", "yes")
-  expect errand.accept(:choose, line)
-  expect errand.finish().verdict == verdict
+  expect errand.accept(:choose, each("1", "2"))
+  expect errand.finish().verdict == :recognized
 }
+
+expect not answers_agree("Yes", "Yes, very") and not answers_agree("?", "...")
 
 // Each row has ways to write the same words, and no two rows are the same.
 const sayings: List<List<Text>> = [

@@ -94,6 +94,10 @@ fn result(outcome: Outcome, names: [Text]) -> Text {
   var text = "  {caller} called: \"{handoff.question}\"\n"
   if handoff.true_answer is some(truth) { text.add("  {friend} said: \"{truth}\"\n") }
   if handoff.false_answer is some(lie) { text.add("  The wind said: \"{lie}\"\n") }
+  if errand.answers_agree(handoff.true_answer, handoff.false_answer) {
+    text.add("The voices agreed.\n")
+  }
+
   text + match handoff.verdict {
     :recognized => "{caller} handed {piece} to {friend}. SAVED."
     :fooled => "{caller} handed {piece} to the wind. LOST."
