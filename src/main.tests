@@ -542,3 +542,17 @@ test "if the answers agree, either one saves the piece" with scenarios {
     expect heard.contains("so it has nothing to say.")
   })
 }
+
+test "a question or an answer that can't be seen is an empty line" with scenarios {
+  with_server(() => {
+    begin_game(trio)
+    suggestion = send("Ann", "/help").cut_text("call this one.").1?.split('"').get(1)
+      else panic("no suggestion")
+    _ = all_send(["Bat", "Cid"], _ => "Tea?")
+    _ = send("Ann", "\u{2800}")
+    expect receive("Bat").contains("Ann calls to you: \"{suggestion}\"")
+    expect send("Bat", "\u{200b} \u{3164}").contains("Answer as yourself.")
+    expect send("Bat", "🐫").contains("Answer as Ann would.")
+    expect send("Bat", "\u{2800}").contains("Answer as Ann would.")
+  })
+}
