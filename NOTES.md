@@ -59,6 +59,7 @@
 - A name has up to 20 characters: letters and digits, with any spaces, `-` or `'`. A curly
   apostrophe is refused, and so is an invisible mark, such as the Mongolian vowel separator. Case
   doesn't matter. A line has up to 500 bytes, and one that begins with `/` is a command.
+- A line of only invisible characters is an empty line, in talk too.
 - Text is wrapped at 78 columns, and a word that's wider than a row is cut to fit.
 - A connection is closed after 5 silent minutes outside a camp or 2 hours inside one, or if it falls
   256 KB behind in reading.

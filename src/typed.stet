@@ -3,14 +3,23 @@ import unicode
 
 pub const max_name_length = 20
 
-// Drops control characters, and leaves single spaces between the words.
+// Drops control characters, and leaves single spaces between the words. A line with nothing to see
+// is empty.
 pub fn clean(line: [u8]) -> Text {
   var safe = ""
   for c in line.utf8_lossy().chars {
     if c.is_space() { safe.push(' ') } else if not c.is_unsafe_to_print() { safe.push_char(c) }
   }
 
-  safe.words().list().join(" ")
+  if safe.char_list().all(is_invisible) { "" } else { safe.words().list().join(" ") }
+}
+
+// Unicode's own list leaves out the blanks of Braille, hieroglyphs, Khitan and music, and the marks
+// that stand for notes and objects.
+fn is_invisible(c: Char) -> Bool {
+  unicode.is_default_ignorable(c)
+    or c is ' ' | '\u{2800}' | '\u{13430}'..='\u{13442}' | '\u{16fe4}' | '\u{1d159}'
+    or c is '\u{fff9}'..='\u{fffc}'
 }
 
 // Whether a cleaned line can name a player or a camp.
