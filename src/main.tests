@@ -556,3 +556,13 @@ test "a question or an answer that can't be seen is an empty line" with scenario
     expect send("Bat", "\u{2800}").contains("Answer as Ann would.")
   })
 }
+
+test "a curly apostrophe is the same as a straight one, in a player's name or a camp's"
+    with scenarios {
+  with_server(() => {
+    expect join("O’Neil", "Ann’s").contains("In camp: O’Neil.")
+    expect join("o'neil", "Ann's").ends_with("what is your word?")
+    expect join("D'Arcy", "ann's").contains("In camp: O’Neil, D'Arcy.")
+    expect join("D’Arcy", "Ann’s").ends_with("what is your word?")
+  })
+}
