@@ -23,3 +23,27 @@ test "a line is empty just if none of its characters can be seen" {
 
 // An emoji can have invisible parts, which have to stay.
 expect ["❤\u{fe0f}", "👩\u{200d}🚀"].all(emoji => clean(emoji) == emoji)
+
+type Key = letter | capital | space | hyphen | apostrophe | colon
+
+fn type_name(keys: [Key], apostrophe: Str) -> Text {
+  clean(
+    keys
+      .map(key => match key {
+        :letter => "ө"
+        :capital => "N"
+        :space => " "
+        :hyphen => "-"
+        :apostrophe => apostrophe
+        :colon => ":"
+      })
+      .join("")
+  )
+}
+
+test "which apostrophe a name is typed with makes no difference" (keys: List<Key>) {
+  (straight, curly) = (type_name(keys, "'"), type_name(keys, "’"))
+  expect is_name(curly) == is_name(straight)
+  expect is_same_name(curly, straight)
+  expect is_same_name(curly, type_name(keys, "")) == not keys.has(:apostrophe)
+}
