@@ -56,9 +56,10 @@
   for its word, they get in whatever they type, unless the camp is full.
 - A game goes on with nobody connected, as it does with fewer than three. A camp is forgotten once
   it's empty and has no game under way, or at once if the last to leave typed `/quit`.
-- A name has up to 20 characters: letters and digits, with any spaces, `-` or `'`. A curly
-  apostrophe is refused, and so is an invisible mark, such as the Mongolian vowel separator. Case
-  doesn't matter. A line has up to 500 bytes, and one that begins with `/` is a command.
+- A name has up to 20 characters: letters and digits, with any spaces, `-`, `'` or `’`. Case doesn't
+  matter, and the two apostrophes are the same. An opening quote (`‘`) is refused, and so is an
+  invisible mark, such as the Mongolian vowel separator.
+- A line has up to 500 bytes, and one that begins with `/` is a command.
 - A line of only invisible characters is an empty line, in talk too.
 - Text is wrapped at 78 columns, and a word that's wider than a row is cut to fit.
 - A connection is closed after 5 silent minutes outside a camp or 2 hours inside one, or if it falls

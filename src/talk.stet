@@ -2,7 +2,6 @@
 import net
 import shared_state
 import tasks
-import unicode
 import server/listener
 import ./camp
 import ./post { Session }
@@ -51,7 +50,7 @@ fn enter_camp(edit connection: listener.Connection) -> Visit? {
     camp_name =
       try ask_for_name(edit connection, "Which camp? Friends who type the same word play together.")
 
-    camp_key = unicode.name_key(camp_name)
+    camp_key = typed.name_key(camp_name)
     return join(edit connection, camp_key, name) catch camp.Refusal(refusal) {
       say(edit connection, describe_refusal(refusal))
       continue

@@ -28,14 +28,17 @@ pub fn is_name(text: Str) -> Bool {
   chars.size <= max_name_length and chars.any(is_letter_or_digit) and chars.all(is_name_char)
 }
 
-pub fn is_same_name(a: Str, b: Str) -> Bool { unicode.name_key(a) == unicode.name_key(b) }
+// Phones type a curly apostrophe unasked, so it's the same as a straight one.
+pub fn name_key(name: Str) -> Text { unicode.name_key(name.replace("’", "'")) }
+
+pub fn is_same_name(a: Str, b: Str) -> Bool { name_key(a) == name_key(b) }
 
 fn is_letter_or_digit(c: Char) -> Bool { unicode.is_letter(c) or unicode.is_digit(c) }
 
 fn is_name_char(c: Char) -> Bool {
   if unicode.is_default_ignorable(c) { return false }
   is_accent = unicode.category(c) is :nonspacing_mark | :spacing_mark
-  is_letter_or_digit(c) or is_accent or c is ' ' | '-' | '\''
+  is_letter_or_digit(c) or is_accent or c is ' ' | '-' | '\'' | '’'
 }
 
 expect clean("  two \t words\r") == "two words"
