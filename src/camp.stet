@@ -34,6 +34,10 @@ pub type Camp {
   seat_words: List<Word> = [],
 }
   claim @members.size <= max_players
+  claim if @game is some(current) { @seat_words.size == current.names.size }
+  claim every method {
+    if (old self).is_in_game() { @seat_words == old @seat_words }
+  }
 
 pub type Refusal = wrong_word | camp_full
 
@@ -50,6 +54,8 @@ pub fn Camp.is_deserted(self) -> Bool { @is_empty() and not @is_in_game() }
 
 // Draws a word that nobody in this camp has.
 pub fn Camp.draw_word(self) -> Word {
+  claim not @seat_words.has(result) and every member in @members { member.word != result }
+
   loop {
     drawn = Word.draw()
     if not @seat_words.has(drawn) and @members.all(member => member.word != drawn) { return drawn }
@@ -65,19 +71,54 @@ pub fn Camp.join(edit self, edit post: List<Letter>, arrival: Arrival, now: Mono
 }
 
 fn Camp.admit(edit self, edit post: List<Letter>, arrival: Arrival, now: MonotonicTime) {
+  // During a game, nobody gets a seat without its word, and the right word is never called wrong.
+  claim if (old self).is_in_game()
+      and (old @game) is some(current)
+      and seat_of(arrival.name, current) is some(seat) {
+    (fails Refusal.wrong_word) == not (old @seat_words)[seat].matches(arrival.given_word)
+  }
+
+  // Someone who's still in camp always gets in with their word, even if it's full.
+  claim if (old @members).any(each => typed.is_same_name(each.name, arrival.name))
+      and (old self).word_of(arrival.name) is some(known)
+      and known.matches(arrival.given_word) {
+    succeeds
+  }
+
+  // A refusal changes nothing, and nobody is told.
+  claim if fails { self == old self and post == old post }
+
+  // No arrival changes a reply or a deadline, or stops anyone from being waited for.
+  claim @game?.stage == (old @game)?.stage and @game?.deadline == (old @game)?.deadline
+  claim if (old @game) is some(before) and @game is some(after) {
+    every seat in 0..before.names.size {
+      if before.waits_for(seat) { after.waits_for(seat) }
+    }
+  }
+
+  // An arrival is only shown a new word or the one that they gave, and the others aren't shown it.
+  claim before Word.spell(shown) {
+    shown == arrival.new_word or shown.matches(arrival.given_word)
+  }
+
+  claim every letter in post[old post.size..] {
+    letter.to == arrival.session
+      or letter.text == replaced_notice
+      or letter.text == arrival_notice(arrival.name)
+  }
+
   Arrival { session, name, .. } = arrival
   member = Member { session, name, word: @word_for(arrival) }
   has_seat = @presence_of(name) is not none
 
   // A connection can die unnoticed, so a new one takes its place, without the player ever leaving.
   if @members.find_where(each => typed.is_same_name(each.name, name)) is some(at) {
-    text = "You have come back on another connection."
-    post.push(Letter { to: @members.remove(at).session, text, is_last: true })
+    post.push(Letter { to: @members.remove(at).session, text: replaced_notice, is_last: true })
   } else if @members.size + (if has_seat { 0 } else { @kept_seat_count() }) >= max_players {
     fail Refusal.camp_full
   }
 
-  @announce(edit post, "{name} comes in out of the wind.")
+  @announce(edit post, arrival_notice(name))
   @members.push(member)
   @set_presence(name, :here)
   advice: Text = if not @is_in_game() {
@@ -90,6 +131,10 @@ fn Camp.admit(edit self, edit post: List<Letter>, arrival: Arrival, now: Monoton
 
   post.push(Letter { to: session, text: "\n{member.word_notice()}\n\n{@roll_call()}\n{advice}" })
 }
+
+const replaced_notice = "You have come back on another connection."
+
+fn arrival_notice(name: Str) -> Text { "{name} comes in out of the wind." }
 
 // The word that an arrival is to have. Fails if their name is someone else's.
 fn Camp.word_for(self, arrival: Arrival) -> Word {
@@ -177,6 +222,12 @@ fn Camp.respond(
     } else {
       (self, post[old post.size].text) == (old self).after_play(speaker, line, now)
     }
+  }
+
+  // The only word that a line can bring is the speaker's, and then nobody else is sent anything.
+  claim before Word.spell(shown) { shown == speaker.word }
+  claim if Word.spell called {
+    post.size == old post.size + 1 and post[old post.size].to == speaker.session
   }
 
   // Once night falls, a line can't be a late reply, so any line finds a player again.

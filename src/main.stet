@@ -10,6 +10,7 @@ import ./game { Timing }
 import ./round
 import ./steppe { Shared }
 import ./talk
+import ./word
 
 // Outside errand.stet, only `finish` can tell which answer is real. It's called in one place, once
 // the choosing has ended.
@@ -18,6 +19,9 @@ claim never uses round.Round.finish except [game.Game.end_phase]
 
 // A game is only advanced by the function that claims to wait until it's due.
 claim never uses game.Game.advance except [camp.Camp.move_on]
+
+// A word is only put into text by the two functions that claim whose it is, and who gets it.
+claim never uses word.Word.spell except [camp.Camp.admit, camp.Camp.respond]
 
 // Serves The Other Tent, a game for three to eight friends.
 data Options is cli.Cli {
