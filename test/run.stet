@@ -20,21 +20,22 @@ fn main() {
   if Exec.stream(server, :output)?.next() is none { panic("the server didn't start") }
 
   tasks.limit_waits(50s, () => {
-    _ = tasks.map_index(camp_count * camp_size, i => {
-      play(net.connect("127.0.0.1", port), i / camp_size, i % camp_size)
-    })
+    _ = tasks.map_index(camp_count * camp_size, i => { play(port, i / camp_size, i % camp_size) })
   })
 
   if exec.stop(server, :term, 10s) is not :exited(0) { panic("the server didn't stop cleanly") }
 }
 
-// In every other camp, one player hangs up instead of giving their first answer.
-fn play(take socket: net.Conn, camp: Int, number: Int) {
+// In every other camp, one player hangs up instead of giving their first answer. In every camp,
+// another moves to a new connection at that point, while the old one is still open.
+fn play(port: net.Port, camp: Int, number: Int) {
   longest_line = "{"салхи ".repeat(45)}12345\r\n"
   has_deserter = camp % 2 == 1
-  socket.add("p{number}\r\ncamp {camp}\r\n".bytes)
+  name_and_camp = "p{number}\r\ncamp {camp}\r\n"
+  var socket = net.connect("127.0.0.1", port), old_socket: net.Conn? = none
+  socket.add(name_and_camp.bytes)
 
-  var unread = List<u8>(), fate_count = 0
+  var unread = List<u8>(), fate_count = 0, word = ""
   loop {
     end = unread.find('\n') else {
       unread.extend(socket.next() else panic("the server hung up"))
@@ -45,6 +46,13 @@ fn play(take socket: net.Conn, camp: Int, number: Int) {
     unread.remove_range(0, end + 1)
     if line.contains("SAVED.") or line.contains("LOST.") { fate_count += 1 }
     if line.starts_with("Answer as") and has_deserter and number == 0 { return }
+    if line.strip_prefix("Your word: ") is some(rest) { word = rest.trim() }
+    if line.starts_with("Answer as") and number == 1 and old_socket is none {
+      old_socket = replace(edit socket, net.connect("127.0.0.1", port))
+      socket.add("{name_and_camp}{word}\r\n".bytes)
+      continue
+    }
+
     if line.starts_with("In camp:") and line.count(",") == camp_size - 1 {
       socket.add("/start\n".bytes)
     }
