@@ -1,20 +1,13 @@
 # Notes
 
 ## Open questions
-- **Who names the friend?** The game does, going around the family in turn. If callers chose, one
-  player could be left with seven questions to answer and another with none.
-- **What if one of the two answers never comes?** Showing the other, or a stock line beside it,
-  would betray which is real. So the caller gets no choice and nobody scores. The piece is saved if
-  the friend answered, and lost if not.
-- **What if fewer than three players are left?** The round in hand is finished. The next needs a
-  third voice, so the game waits one turn's time for it, and then the wind takes what still stands.
-- **How secret is the wind?** Its authors are named only with the final scores. Three players can
-  always work out who it is, and four often can, though not which answer it wrote.
-- **Should arrivals be announced during a game?** They are, and `/who` lists watchers. So a friend
-  can tell a caller which answer is real by arriving as "mine says tea", on a second connection or
-  by leaving and coming back. Hiding watchers until nightfall would stop such messages.
-- **Does a player who's still astray belong in the next game?** They get a seat, so that they can
-  join in late. If they never do, their five pieces are lost. They could watch instead.
+- **Should wrong words be limited?** They aren't, so a script could guess its way into a seat. On
+  loopback it gets about 170,000 tries a second, which covers every word in a minute. A limit for
+  each seat would let anyone lock its player out, and a longer word is harder to remember.
+- **Should a watcher's `/quit` end the game?** It does if they're the last to leave, even while all
+  of the players are cut off and trying to get back. It could take a player's `/quit`.
+- **Should answers that only look the same agree?** They don't if one has an invisible character in
+  it, or a curly apostrophe where the other's is straight. The caller then has to guess.
 
 ## Rules that must always hold
 1. Every piece of our ger ends up in exactly one of the two tents.
@@ -31,22 +24,30 @@
 ## Other rules
 - A ger has five pieces for each player who starts. An absent player's piece goes to the wind, and
   is one of the least needed in that round.
+- The game names each caller's friend, going around the family in turn.
+- If one of the two answers never comes, the caller gets no choice and nobody scores. The piece is
+  saved if the friend answered, and lost if not.
+- If fewer than three players are left, the round in hand is finished. The game then waits one turn
+  for three, and after that the wind takes what still stands.
+- The wind's authors are named only with the final scores, though a small family can work them out.
 - A caller who asks nothing calls the suggested question. One who never chooses loses the piece, and
   nobody scores.
 - Answering has two turns' time, for both answers. A phase ends early once everyone present has
   replied, and those still typing are reminded when a quarter of a turn is left.
 - A player whose time runs out is astray, and isn't waited for or dealt in until they type again.
   Until nightfall that line is dropped, since it may be a late reply, and a command doesn't count.
-  After that any line does. One who's still astray at `/start` begins the new game astray.
+  After that any line does. One who's still astray at `/start` gets a seat, and begins astray.
 - Both answers are shown to everyone after each round. Until morning you're told only your own score.
 - Two answers agree if they're the same apart from case, and any `.`, `!`, `?` or spaces at the end.
   Those that are nothing but such marks have to be identical. Both are shown as typed, and either
   counts as the friend's. The results say that the voices agreed, even if the caller never chose.
-- Players can talk before a game and once night falls, but not in between.
+- Players can talk before a game and once night falls, but not in between. Arrivals and departures
+  are always announced, and `/who` lists watchers too.
 - A camp holds eight, counting the seats of players cut off from a game until it's over. Latecomers
   watch.
 - A player's word is one of nine million, and no two in a camp are the same. Its case, dots and
-  spaces don't matter. It stays the same while they're in the camp or hold a seat.
+  spaces don't matter. It stays the same while they're in the camp or hold a seat. One that a player
+  types as talk, a question or an answer is passed on like any other text.
 - A name that's in use in a camp, or holds a seat in its game, needs its word. A wrong or empty one
   changes nothing, and nobody there is told. A game lasts from `/start` until morning.
 - The right word gets a player in at once, even in a full camp, and their old connection is told why

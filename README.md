@@ -43,13 +43,16 @@ though they can watch under another name if the camp has room.
 If you're all cut off together, the round in hand finishes, and the game waits one turn for three of
 you. It ends at once if the last to leave typed `/quit`.
 
+The game can't stop friends who set out to cheat. They can bring in a second player of their own, or
+put a message in a name, such as "mine says tea", which the whole camp is shown.
+
 ## How sure it is
 
 Proved, with where each proof stops:
 - **The tents.** By nightfall, each of the ger's pieces is in exactly one of the two tents. It's ours
-  if the caller picked the friend's answer, or only the friend answered. The night draws and lists
-  nothing but each tent's own pieces. That the pictures and lists do appear, how they look, and the
-  night's comforts are only tested.
+  if the caller picked the friend's answer or one that agrees with it, or only the friend answered.
+  The night draws and lists nothing but each tent's own pieces. That the pictures and lists do
+  appear, how they look, and the night's comforts are only tested.
 - **Order.** Each pair of answers is ordered by its own toss of a coin, which is taken to be fair. A
   caller is offered the same choice as if the other answer were the real one, and it doesn't depend
   on which answer came first. Putting that choice into words is only tested.
@@ -62,9 +65,17 @@ Proved, with where each proof stops:
   proof stops at the same place. Arrivals and departures are still announced to everyone, by name.
   That talk is heard at other times is only tested.
 - **Voices.** Nobody is asked to answer their own call, or to be the wind in their own name. A line
-  only counts as a reply by the player who was asked. Of two different answers, picking the friend's
-  saves the piece, and picking the wind's loses it. Matching a connection to its seat, and the names
-  in a prompt, are only tested.
+  only counts as a reply by the player who was asked. Picking the friend's answer saves the piece,
+  and picking the wind's loses it unless the two agree. Which answers agree, matching a connection
+  to its seat, and the names in a prompt are only tested.
+- **Seats.** During a game, whoever gives a seat's name is refused unless they give its word, and
+  the seats' words don't change. A refusal changes nothing, and nobody is told. Someone who's still
+  in camp always gets in with their word. The step that lets them in changes no reply or deadline,
+  and stops nobody from being waited for. Comparing names and words, that a seat's word is the one
+  that its player was shown, and that a dropped player's place is kept are only tested.
+- **Words.** A word is only shown on an arrival, who sees a new one or the one that they gave, or in
+  response to its own player's line. It's in no letter to anyone else. Carrying letters to the right
+  connection, and how many words there are, are only tested. Nothing limits guessing.
 - **Scores.** A player's score is 1 for each good guess and 2 for each good impersonation, and
   nothing else. Printing it, and telling it to them alone until morning, are only tested.
 - **The other tent.** Its voices are made from the believed lies, each once, in the friend's voice,
@@ -80,14 +91,15 @@ Checked at run time: the caller, the friend and the wind are three different pla
 above rely on that check.
 
 Also only tested: that everyone gets one part of each kind, that the wind's authors aren't named
-before morning, the notice that the tale is invented, coming back to a seat, the limits on
-connections, and cleaning and wrapping what players type.
+before morning, the notice that the tale is invented, closing a replaced connection, keeping and
+forgetting an empty camp, the limits on connections, and cleaning and wrapping what players type.
 
 | Tests | |
 |-|-|
 | src/camp.tests | Generated games, with players who drop and fall silent. Each prompt, deadline, result and score is checked against the players' own record, in party.tests |
 | src/secrets.tests | The real answer's place over 200 whole games, and pairs of games that differ only in a secret |
 | src/main.tests | The real server, on a simulated network and clock |
+| src/steppe.tests | Generated comings and goings, to check when a camp is forgotten |
 | test/run.stet | 25 full camps at once, on the built server |
 
 ## The code
