@@ -74,8 +74,9 @@ Proved, with where each proof stops:
   and stops nobody from being waited for. Comparing names and words, that a seat's word is the one
   that its player was shown, and that a dropped player's place is kept are only tested.
 - **Words.** A word is only shown on an arrival, who sees a new one or the one that they gave, or in
-  response to its own player's line. It's in no letter to anyone else. Carrying letters to the right
-  connection, and how many words there are, are only tested. Nothing limits guessing.
+  response to its own player's line. Neither step sends it to anyone else. Carrying text to the
+  right connection, and how many words there are, are only tested. Nothing limits guessing, or stops
+  a player from typing their own word to the camp.
 - **Scores.** A player's score is 1 for each good guess and 2 for each good impersonation, and
   nothing else. Printing it, and telling it to them alone until morning, are only tested.
 - **The other tent.** Its voices are made from the believed lies, each once, in the friend's voice,
