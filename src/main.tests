@@ -566,3 +566,24 @@ test "a curly apostrophe is the same as a straight one, in a player's name or a 
     expect join("D’Arcy", "Ann’s").ends_with("what is your word?")
   })
 }
+
+test "a connection that died partway through a line is still told that it was replaced"
+    with scenarios {
+  with_server(() => {
+    word = word_in(join("Ann"))
+    _ = exchange("Ann", "a".repeat(each(1, 500, 600, 100_000)))
+    _ = come_back("Ann", word)
+    last_words = write_bytes("Ann", "", 1s)
+    expect last_words.bytes().contains("on another connection") and last_words.is_closed()
+  })
+}
+
+test "a line that's too long is refused once and dropped whole, however it's split" with scenarios {
+  with_server(() => {
+    for name in ["Ann", "Bat"] { _ = join(name) }
+    lines = "{"a".repeat(1300)}\r\nhello\r\n"
+    at = each(0, 1, 500, 502, 600, 1000, 1300, 1301, 1302, 1304)
+    expect (exchange("Bat", lines[..at]) + exchange("Bat", lines[at..])).count("too long") == 1
+    expect receive("Ann") == "Bat comes in out of the wind. <Bat> hello"
+  })
+}
