@@ -111,6 +111,7 @@ fn ask_for_word(edit connection: listener.Connection) -> Text? {
 }
 
 fn carry_lines(edit connection: listener.Connection, visit: Visit) {
+  var is_in_long_line = false
   loop {
     mail = shared_state.change(Shared, (state, _) => state.take_mail(visit.session))
     connection.send(mail.text)
@@ -122,12 +123,17 @@ fn carry_lines(edit connection: listener.Connection, visit: Visit) {
       steppe.mail_signal(visit.session),
       () => shared_state.read(Shared, state => state.has_mail(visit.session)),
     ) catch :too_long {
-      say(edit connection, too_long)
-      connection.skip_line()
+      if not is_in_long_line { say(edit connection, too_long) }
+
+      // `skip_line` would hold back the mail until the line ends, which it may never do.
+      (dropped, rest) = connection.buffered().cut('\n')
+      is_in_long_line = rest is none
+      connection.skip(if is_in_long_line { dropped.size } else { dropped.size + 1 })
       continue
     }
 
     line = typed.clean(received else continue)
+    if replace(edit is_in_long_line, false) { continue }
     if is_quit(line) {
       shared_state.change(Shared, (state, tx) => state.quit(edit tx, visit.camp_key, visit.session))
       return say(edit connection, "You walk out into the dust.")
