@@ -1,25 +1,29 @@
 # Notes
 
 ## Open questions
-- **Should wrong words be limited?** They aren't, so a script could guess its way into a seat. On
-  loopback it gets about 170,000 tries a second, which covers every word in a minute. A limit for
-  each seat would let anyone lock its player out, and a longer word is harder to remember.
-- **Should a watcher's `/quit` end the game?** It does if they're the last to leave, even while all
-  of the players are cut off and trying to get back. It could take a player's `/quit`.
-- **Should answers that only look the same agree?** They don't if one has an invisible character in
-  it, or a curly apostrophe where the other's is straight. The caller then has to guess.
+- **Should dusk wait if nobody is present?** It doesn't, since those who are astray or cut off aren't
+  waited for. So if everyone's connection drops together, dusk ends at once with the choices made so
+  far, and the ger may fall. It could wait out its time instead.
+- **Should an astray player's first line at dusk be heard?** It finds them and is dropped, as at any
+  time before nightfall, since it may be a late reply. Their next line is talk.
 
 ## Rules that must always hold
 1. Every piece of our ger ends up in exactly one of the two tents.
 2. Neither when the answers arrive nor the order they're shown in tells me which one is real.
 3. A player who drops, or goes silent, never stalls our round.
 4. One answer is my friend's own, and the other is by a third player, never by me or that friend.
-5. I score for a good guess or a good impersonation, and for nothing else.
-6. The voices in the other tent are the false answers we believed: all of them, and no others.
+5. I score for a good guess or a good impersonation, and for nothing else. A piece that I give
+   back costs me the 2 points that it earned, and gains nobody any.
+6. The voices in the other tent are the false answers we believed: all of them, and no others,
+   even if their pieces came back.
 7. The haunting is presented as an invented tale.
 8. During a game, nobody gets my seat without my word, and nobody else is ever sent my word.
 9. Coming back, or trying to, never stalls a round or shows who has replied.
 10. I never lose a piece by picking an answer that agrees with my friend's.
+11. Until morning, the game tells nobody else which pieces I took or what I chose at dusk, beyond
+    which pieces came back. Until dusk ends, it doesn't even show whether I've chosen.
+12. A piece comes back only by the final choice of the player who took it.
+13. A player wins only if the ger stands.
 
 ## Other rules
 - A ger has five pieces for each player who starts. An absent player's piece goes to the wind, and
@@ -38,25 +42,46 @@
   Until nightfall that line is dropped, since it may be a late reply, and a command doesn't count.
   After that any line does. One who's still astray at `/start` gets a seat, and begins astray.
 - Both answers are shown to everyone after each round. Until morning you're told only your own score.
-- Two answers agree if they're the same apart from case, and any `.`, `!`, `?` or spaces at the end.
-  Those that are nothing but such marks have to be identical. Both are shown as typed, and either
-  counts as the friend's. The results say that the voices agreed, even if the caller never chose.
-- Players can talk before a game and once night falls, but not in between. Arrivals and departures
-  are always announced, and `/who` lists watchers too.
+- Two answers agree if they're the same apart from case, invisible characters, `’` for `'`, and any
+  `.`, `!`, `?` or spaces at the end. Those that are nothing but such marks need the same marks. Both
+  are shown as typed, and either counts as the friend's. The results say that the voices agreed, even
+  if the caller never chose.
+- The ger stands if at nightfall we have more than half of each of the felt, the roof and the walls.
+  Then the highest score wins, even if its player is cut off, and ties share the win. Otherwise the
+  wind wins. Those three rounds' results say how many pieces were saved, and how many are needed.
+- Dusk follows the fifth round's results if the ger would fall, and would stand if every piece lost
+  to a believed lie came back. Only such pieces of the short layers are listed, in the order that
+  they came down, and only they can come back.
+- At dusk a player's last `/give` or `/keep` counts, even if they drop or quit, and one who makes no
+  choice keeps everything. A `/give` needs one or more numbers, with spaces between them, all of
+  pieces that the player took. Any other is refused whole, and so is a `/keep` with more after it.
+  Both are refused outside dusk, and from watchers.
+- Dusk has two turns' time and needs no minimum of players. It's a phase like any other, in which
+  everyone present is asked, and only a choice is a reply. A choice also finds an astray player, but
+  a refused one doesn't. Coming in, or `/help`, shows the list and the time left, and shows a player
+  their own score, pieces and choice.
+- At dusk, a line of only numbers, `give` with numbers, or `keep` isn't passed on, even from a watcher,
+  and its sender is reminded of the commands. Case doesn't matter, and nor do commas.
+- Every piece that's given comes back, even if it's more than was needed, or too little. Everyone is
+  told which, and night follows at once. Morning says who gave back and kept what.
+- Players can talk before a game, at dusk and once night falls, but at no other time. Arrivals and
+  departures are always announced, and `/who` lists watchers too.
 - A camp holds eight, counting the seats of players cut off from a game until it's over. Latecomers
   watch.
 - A player's word is one of nine million, and no two in a camp are the same. Its case, dots and
   spaces don't matter. It stays the same while they're in the camp or hold a seat. One that a player
   types as talk, a question or an answer is passed on like any other text.
 - A name that's in use in a camp, or holds a seat in its game, needs its word. A wrong or empty one
-  changes nothing, and nobody there is told. A game lasts from `/start` until morning.
+  changes nothing, and nobody there is told. There's no limit on tries. A game lasts from `/start`
+  until morning.
 - The right word gets a player in at once, even in a full camp, and their old connection is told why
   and closed. Their replies and their deadline stand. The others are told that they've come in.
 - Between games, the name of a player who's gone or astray is free, and comes with a new word. An
   astray player's old connection is then closed. If a name comes free while someone is being asked
   for its word, they get in whatever they type, unless the camp is full.
 - A game goes on with nobody connected, as it does with fewer than three. A camp is forgotten once
-  it's empty and has no game under way, or at once if the last to leave typed `/quit`.
+  it's empty and has no game under way, or at once if the last to leave has a seat and typed `/quit`.
+  A watcher's `/quit` never ends a game.
 - A name has up to 20 characters: letters and digits, with any spaces, `-`, `'` or `’`. Case doesn't
   matter, and the two apostrophes are the same. An opening quote (`‘`) is refused, and so is an
   invisible mark, such as the Mongolian vowel separator.
