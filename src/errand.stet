@@ -2,6 +2,7 @@
 // private to this module until the errand has ended.
 import unicode
 import ./ger { Piece }
+import ./typed
 
 const closing_marks = ascii_set(".!? ")
 
@@ -158,11 +159,11 @@ fn Errand.verdict(self) -> Verdict {
   if is_right { :recognized } else { :fooled }
 }
 
-// Whether both answers came, and are the same apart from case and any marks at the end. Answers
-// that are nothing but those marks have to be identical.
+// Whether both answers came, and read the same apart from case and any marks at the end. Answers
+// that are nothing but those marks need the same ones.
 pub fn answers_agree(true_answer: Text?, false_answer: Text?) -> Bool {
-  truth = true_answer else return false
-  lie = false_answer else return false
+  truth = typed.as_read(true_answer else return false)
+  lie = typed.as_read(false_answer else return false)
   truth == lie or (wording(truth) != "" and wording(truth) == wording(lie))
 }
 

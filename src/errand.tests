@@ -97,3 +97,19 @@ test "a caller saves the piece just when the answer that they pick agrees with t
     }
   }
 }
+
+expect answers_agree("I don’t know", "i don't know.") and answers_agree("Yes", "Yes\u{200b}")
+expect not answers_agree("I don’t", "I dont") and not answers_agree("a part", "a\u{200b}part")
+
+test "an invisible character makes no difference, wherever it is in an answer" {
+  unseen = each("\u{200b}", "\u{ad}", "\u{fe0f}", "\u{2800}", "\u{3164}")
+  answer = each("Yes, I don't. !", "cafe\u{301}", "?!")
+  for at in 0..=answer.char_count() {
+    chars = answer.char_list().map(c => "{c}")
+    marked = chars[..at].join("") + unseen + chars[at..].join("")
+    expect answers_agree(marked, answer) and answers_agree(answer, marked)
+    expect not answers_agree(marked, "?")
+  }
+
+  expect answers_agree("{unseen} not {unseen} yet {unseen}", "Not yet.")
+}

@@ -14,6 +14,18 @@ pub fn clean(line: [u8]) -> Text {
   if safe.char_list().all(is_invisible) { "" } else { safe.words().list().join(" ") }
 }
 
+// A cleaned line as it reads: without its invisible characters, and with straight apostrophes.
+pub fn as_read(line: Str) -> Text {
+  var seen = ""
+  for c in line.chars {
+    if c == ' ' or not is_invisible(c) {
+      seen.push_char(if c == '’' { '\'' } else { c })
+    }
+  }
+
+  seen.words().list().join(" ")
+}
+
 // Unicode's own list leaves out the blanks of Braille, hieroglyphs, Khitan and music, and the marks
 // that stand for notes and objects.
 fn is_invisible(c: Char) -> Bool {
