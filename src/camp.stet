@@ -52,6 +52,11 @@ pub fn Camp.is_in_game(self) -> Bool { @game is some(current) and current.stage 
 // An empty camp is still needed during a game, since its players may all come back.
 pub fn Camp.is_deserted(self) -> Bool { @is_empty() and not @is_in_game() }
 
+// Whether this member is the only one in camp, and has a seat in its game.
+pub fn Camp.is_last_player(self, session: Session) -> Bool {
+  @members is [last] and last.session == session and @presence_of(last.name) is not none
+}
+
 // Draws a word that nobody in this camp has.
 pub fn Camp.draw_word(self) -> Word {
   claim not @seat_words.has(result) and every member in @members { member.word != result }

@@ -524,6 +524,21 @@ test "a game goes on if the last to leave was cut off, though the others quit" w
   })
 }
 
+test "a watcher's /quit doesn't end the game of players who are all cut off" with scenarios {
+  with_server(() => {
+    words = cut_everyone_off()
+    expect join("Dee").contains("You can watch")
+    expect write_bytes("Dee", "/quit\n", 1s).is_closed()
+    wait(60s)
+    for at, name in trio {
+      expect send(name, "{name}\ngobi\n{words[at]}").contains("You find the others again.")
+    }
+
+    wait(5s)
+    expect receive("Ann").contains("Round 3 of 5")
+  })
+}
+
 test "if the answers agree, either one saves the piece" with scenarios {
   with_server(() => {
     begin_game(trio)

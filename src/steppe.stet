@@ -57,12 +57,10 @@ pub fn Steppe.leave(edit self, edit tx: Tx, camp_key: Str, session: Session) {
   @deliver(edit tx, letters)
 }
 
-// The last player takes the camp with them if they leave on purpose, even during a game.
+// The last player takes the camp with them if they leave on purpose, even during a game. A watcher
+// doesn't, since the players may be on their way back.
 pub fn Steppe.quit(edit self, edit tx: Tx, camp_key: Str, session: Session) {
-  if @camps.get(camp_key)?.sessions() is some([last]) and last == session {
-    @camps.remove(camp_key)
-  }
-
+  if @camps.get(camp_key)?.is_last_player(session) == true { @camps.remove(camp_key) }
   @leave(edit tx, camp_key, session)
 }
 
