@@ -43,6 +43,12 @@ test "the greeting says that the tale is invented" with scenarios {
   })
 }
 
+test "a camp's name isn't called a word" with scenarios {
+  with_server(() => {
+    expect send("Ann", "Ann").ends_with("Which camp? Friends who name the same camp play together.")
+  })
+}
+
 test "friends in a camp hear each other, and other camps don't" with scenarios {
   with_server(() => {
     expect join("Ann").contains("In camp: Ann.")

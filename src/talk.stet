@@ -48,7 +48,7 @@ fn enter_camp(edit connection: listener.Connection) -> Visit? {
   loop {
     name = try ask_for_name(edit connection, "\nWhat is your name?")
     camp_name =
-      try ask_for_name(edit connection, "Which camp? Friends who type the same word play together.")
+      try ask_for_name(edit connection, "Which camp? Friends who name the same camp play together.")
 
     camp_key = typed.name_key(camp_name)
     return join(edit connection, camp_key, name) catch camp.Refusal(refusal) {
