@@ -8,6 +8,7 @@ import ./game { Game, Presence, Timing, max_players }
 import ./post { Letter, Session }
 import ./reckoning
 import ./round { min_players }
+import ./stake
 import ./tale
 import ./typed
 import ./word { Word }
@@ -364,6 +365,7 @@ fn Camp.narration(self, member: Member, too_slow: [Seat], now: MonotonicTime) ->
 
   // The night and the scores are told from all of this game's outcomes, and from nothing else.
   claim before ending.shelter(outcomes) { @game?.outcomes == outcomes }
+  claim before ending.fate(outcomes) { @game?.outcomes == outcomes }
   claim before ending.other_tent(outcomes, _) { @game?.outcomes == outcomes }
   claim before ending.morning(outcomes, _) { @game?.outcomes == outcomes }
   claim before reckoning.score(_, outcomes) { @game?.outcomes == outcomes }
@@ -382,14 +384,20 @@ fn Camp.narration(self, member: Member, too_slow: [Seat], now: MonotonicTime) ->
       }
     }
     :resting => {
-      passages.push(tale.results(current.outcomes.last_items(current.names.size), current.names))
+      latest = current.outcomes.last_items(current.names.size)
+      passages.push(tale.results(latest, current.names))
+      layer = latest[0].piece.layer
+      if stake.vital_layers.has(layer) { passages.push(tale.progress(stake.tally(layer, latest))) }
       if seat is some(own) {
         points = reckoning.score(own, current.outcomes).points()
         passages.push("\nYou have {points.with_noun("point", "points")}. Nobody else is told.")
       }
     }
     :searching => passages.push(tale.searching(current.deadline - now))
-    :sheltering => passages.push(ending.shelter(current.outcomes))
+    :sheltering => {
+      passages.push(ending.shelter(current.outcomes))
+      passages.push(ending.fate(current.outcomes))
+    }
     :listening => passages.push(ending.other_tent(current.outcomes, current.names))
     :over => {
       passages.push(ending.morning(current.outcomes, current.names))

@@ -2,6 +2,7 @@
 import ./ger { Layer, Piece }
 import ./reckoning { Lie, Score }
 import ./round { Outcome }
+import ./stake
 
 pub fn shelter(outcomes: [Outcome]) -> Text {
   // Whatever is drawn or listed here is exactly what was saved.
@@ -51,6 +52,12 @@ table comfort(layer: Layer, has_some: Bool, lacks_some: Bool) -> Str? {
   :felt             | true  | true  => "You take turns on the cold side."
   :felt             | true  | false => "The felt keeps the night out."
   :cover or :hearth | _     | _     => none
+}
+
+pub fn fate(outcomes: [Outcome]) -> Text {
+  if stake.ger_stands(outcomes) { return "\nThe ger stands." }
+  wants = stake.short_layers(outcomes).map(short => "its {short.layer.name}")
+  "\nThe ger falls, for want of {series(wants)}."
 }
 
 pub fn other_tent(outcomes: [Outcome], names: [Text]) -> Text {
@@ -124,6 +131,7 @@ pub fn morning(outcomes: [Outcome], names: [Text]) -> Text {
 
     {scores.map(((name, score)) => confession(name, score)).join("\n")}
 
+    {victory(stake.winners(names.size, outcomes).map(seat => names[seat]))}
     That is the end of an invented tale.
     """
 }
@@ -134,10 +142,19 @@ fn confession(name: Str, score: Score) -> Text {
   "  {name}: {score.points().with_noun("point", "points")}. {guesses} As the wind, took {taken}."
 }
 
-fn list(pieces: [Piece]) -> Text {
-  require not pieces.is_empty()
+fn victory(winners: [Text]) -> Text {
+  match winners {
+    [] => "The ger fell. The wind wins, and none of you does."
+    [winner] => "The ger stood. {winner} wins."
+    else => "The ger stood. {series(winners)} share the win."
+  }
+}
 
-  labels = pieces.map(piece => piece.label)
-  last = labels.size - 1
-  if last == 0 { labels[0] } else { "{labels[..last].join(", ")} and {labels[last]}" }
+fn list(pieces: [Piece]) -> Text { series(pieces.map(piece => copy piece.label)) }
+
+fn series(items: [Text]) -> Text {
+  require not items.is_empty()
+
+  last = items.size - 1
+  if last == 0 { items[0] } else { "{items[..last].join(", ")} and {items[last]}" }
 }

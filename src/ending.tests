@@ -132,6 +132,18 @@ test "the morning ranks the players, and unmasks the wind" {
       Bat: 1 point. Knew 1 voice. As the wind, took nothing.
       Ann: 0 points. Knew 0 voices. As the wind, took nothing.
 
+    The ger fell. The wind wins, and none of you does.
     That is the end of an invented tale.
     """)
+}
+
+test "the night names each layer that failed" {
+  (lost, expected): (List<Size>, Str) = each(
+    ([0, 1, 2, 3, 4, 5, 6, 9, 12], "The ger stands."),
+    ([9, 10], "The ger falls, for want of its roof."),
+    ([6, 7, 9, 13, 14], "The ger falls, for want of its felt and its walls."),
+    ([6, 7, 9, 10, 13, 14], "The ger falls, for want of its felt, its roof and its walls."),
+  )
+  verdicts = List.filled_by(15, at => if lost.has(at) { Verdict.fooled } else { :recognized })
+  expect fate(outcomes_of(verdicts)) == "\n{expected}"
 }

@@ -156,7 +156,20 @@ test "three friends play a whole game, in which Ann is always fooled" with scena
     expect night.contains("The family kept 10 of its 15 pieces.")
     expect night.contains("Cid: 11 points.") and night.contains("Bat: 9 points.")
     expect night.contains("Ann: 0 points.")
+    expect night.contains("The ger stands.") and night.contains("Cid wins.")
     expect send("Bat", "/start").contains("By noon")
+  })
+}
+
+test "the opening and /help say what's at stake" with scenarios {
+  with_server(() => {
+    for name in trio { _ = join(name) }
+    told = send("Ann", each("/start", "/help"))
+    expect told.contains(
+      "more than half of the felt, more than half of the roof and more than half"
+    )
+    expect told.contains("the highest score wins, and ties share")
+      and told.contains("the wind wins")
   })
 }
 

@@ -3,7 +3,7 @@ import clock { FakeRandom }
 import ./camp { Arrival, Camp }
 import ./errand { Seat }
 import ./game { Timing }
-import ./ger { Piece }
+import ./ger { Layer, Piece }
 import ./post { Letter, Session }
 
 pub data Player {
@@ -110,6 +110,7 @@ fn Party.deliver(edit self, post: [Letter]) {
 
     if text.contains("Call a question") { @note_call(seat, text) }
     if text.contains("The dust thins") { @check_results(text) }
+    if text.contains("to stand.") { @check_progress(text) }
     if text.contains("Nobody else is told") {
       expect text == "\nYou have {@points(seat).with_noun("point", "points")}. Nobody else is told."
     }
@@ -137,6 +138,24 @@ fn Party.check_results(self, results: Str) {
   passages = results.split_text("\n\n").filter(passage => passage.contains(" called: "))
   expect passages.map(passage => copy passage).sorted()
     == calls.map(call => @result_of(call)).sorted()
+}
+
+fn Party.check_progress(self, progress: Str) {
+  layer = @calls.last()?.piece.layer else panic("no round was played")
+  expect progress.contains(
+    "You saved {@saved_count(layer).with_noun("piece", "pieces")} of the {layer.name}."
+  )
+  expect progress.contains("The ger needs {@family_size() / 2 + 1} to stand.")
+}
+
+fn Party.family_size(self) -> Size { @players.count(player => player.has_seat) }
+
+fn Party.saved_count(self, layer: Layer) -> Size {
+  @calls.count(call => call.piece.layer == layer and call.is_saved())
+}
+
+fn Party.short_layers(self) -> List<Layer> {
+  [Layer.felt, :roof, :walls].filter(layer => 2 * @saved_count(layer) <= @family_size())
 }
 
 fn Party.result_of(self, call: Call) -> Text {
@@ -287,6 +306,20 @@ pub fn Party.check_ending(self) {
   for seat, player in @players {
     expect morning.contains("{player.name}: {@points(seat)} point")
   }
+
+  fate = witness.heard.last_where(text => text.starts_with("\nThe ger ")) else panic("no fate")
+  expect Layer.all.filter(layer => fate.contains(layer.name)) == @short_layers()
+  stands = @short_layers().is_empty()
+  expect fate.contains("stands") == stands and morning.contains("The wind wins") == not stands
+  victory = between(morning, "\nThe ger ", "\n")
+  best = List.filled_by(@players.size, seat => @points(seat)).max()
+  for seat, player in @players {
+    expect victory.contains(player.name) == (stands and @points(seat) == best)
+  }
+
+  // The last three rounds' results say how near the ger is to standing.
+  expect witness.heard.count(text => text.contains("to stand."))
+    == witness.heard.count(text => ["3", "4", "5"].any(number => text.contains("Round {number}")))
 
   // Each round's results come with the player's own score, which `deliver` checked.
   expect witness.heard.count(text => text.contains("Nobody else is told"))

@@ -3,12 +3,15 @@ import ./errand { Prompt }
 import ./ger { Layer }
 import ./reckoning { guess_points, impersonation_points }
 import ./round { Outcome }
+import ./stake { Tally }
 
 pub const rules = """
   Each round you hold a piece of the ger, and call a question to a friend. Two answers come back. One is theirs. The other is by a player who is secretly lending the wind a voice. Hand your piece toward one of them.
 
     Know your friend's voice, and the piece is saved. You score {guess_points}.
     Be believed as the wind, and the piece is lost. You score {impersonation_points}.
+
+  The ger stands only if, at nightfall, you have more than half of the felt, more than half of the roof and more than half of the walls. If it stands, the highest score wins, and ties share the win. If it falls, the wind wins, and none of you does.
   """
 
 pub const opening = """
@@ -83,6 +86,11 @@ pub fn ask(prompt: Prompt, names: [Text], time_left: Duration) -> Text {
 // Tells everyone how a round went, but not who lent the wind a voice.
 pub fn results(outcomes: [Outcome], names: [Text]) -> Text {
   "\nThe dust thins for a moment.\n\n{outcomes.map(outcome => result(outcome, names)).join("\n\n")}"
+}
+
+pub fn progress(tally: Tally) -> Text {
+  saved = tally.saved.with_noun("piece", "pieces")
+  "\nYou saved {saved} of the {tally.layer.name}. The ger needs {tally.needed} to stand."
 }
 
 fn result(outcome: Outcome, names: [Text]) -> Text {
