@@ -64,11 +64,18 @@ pub fn other_tent(outcomes: [Outcome], names: [Text]) -> Text {
   // Whatever is drawn, listed or heard here is exactly what was lost or believed.
   claim before ger.draw(drawn, _) { drawn == reckoning.pieces_in(:other, outcomes) }
   claim before list(listed) { listed == reckoning.pieces_in(:other, outcomes) }
-  claim before conversation(lies) { lies == reckoning.believed_lies(outcomes) }
+  claim before conversation(heard) { heard == reckoning.believed_lies(outcomes) }
+
+  // The lies are heard whether or not any piece is left there.
+  claim reckoning.believed_lies(outcomes).is_empty() or conversation called
 
   lost = reckoning.pieces_in(:other, outcomes)
+  lies = reckoning.believed_lies(outcomes)
   if lost.is_empty() {
-    return "\nAcross the steppe there is a ring of flattened grass, just the size of a ger. The wind goes around and around it, with nothing to build."
+    ring = "\nAcross the steppe there is a ring of flattened grass, just the size of a ger. The wind goes around and around it, with nothing to build."
+
+    // A piece can be given back, but not the words that took it.
+    return if lies.is_empty() { ring } else { "{ring}\n\n{murmur(lies, names)}" }
   }
 
   """
@@ -79,7 +86,7 @@ pub fn other_tent(outcomes: [Outcome], names: [Text]) -> Text {
 
     It is made of dust, and of {list(lost)}.
 
-    {murmur(reckoning.believed_lies(outcomes), names)}
+    {murmur(lies, names)}
     """
 }
 
@@ -138,8 +145,15 @@ pub fn morning(outcomes: [Outcome], names: [Text]) -> Text {
 
 fn confession(name: Str, score: Score) -> Text {
   guesses = "Knew {score.guesses.with_noun("voice", "voices")}."
-  taken = if score.pieces_taken.is_empty() { "nothing" } else { list(score.pieces_taken) }
-  "  {name}: {score.points().with_noun("point", "points")}. {guesses} As the wind, took {taken}."
+  taken_count = score.pieces_given.size + score.pieces_kept.size
+  taken: Text = if taken_count == 0 {
+    "nothing."
+  } else {
+    (given, kept) = (list(score.pieces_given), list(score.pieces_kept))
+    "{taken_count.with_noun("piece", "pieces")}. Gave back {given}. Kept {kept}."
+  }
+
+  "  {name}: {score.points().with_noun("point", "points")}. {guesses} As the wind, took {taken}"
 }
 
 fn victory(winners: [Text]) -> Text {
@@ -150,7 +164,9 @@ fn victory(winners: [Text]) -> Text {
   }
 }
 
-fn list(pieces: [Piece]) -> Text { series(pieces.map(piece => copy piece.label)) }
+fn list(pieces: [Piece]) -> Text {
+  if pieces.is_empty() { "nothing" } else { series(pieces.map(piece => copy piece.label)) }
+}
 
 fn series(items: [Text]) -> Text {
   require not items.is_empty()

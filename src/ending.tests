@@ -128,7 +128,7 @@ test "the morning ranks the players, and unmasks the wind" {
     The family kept 1 of its 15 pieces.
     One by one, you own up.
 
-      Cid: 4 points. Knew 0 voices. As the wind, took the iron stove and the white canvas.
+      Cid: 4 points. Knew 0 voices. As the wind, took 2 pieces. Gave back nothing. Kept the iron stove and the white canvas.
       Bat: 1 point. Knew 1 voice. As the wind, took nothing.
       Ann: 0 points. Knew 0 voices. As the wind, took nothing.
 
@@ -146,4 +146,43 @@ test "the night names each layer that failed" {
   )
   verdicts = List.filled_by(15, at => if lost.has(at) { Verdict.fooled } else { :recognized })
   expect fate(outcomes_of(verdicts)) == "\n{expected}"
+}
+
+test "a piece that's given back is ours, and its lie is still heard" (
+  verdicts: [Verdict; 15],
+  gifts: [Bool; 15],
+) {
+  var outcomes = outcomes_of(verdicts)
+  for at, edit outcome in outcomes {
+    outcome.is_given_back = gifts[at] and verdicts[at] == :fooled
+  }
+
+  (ours, other) = (shelter(outcomes), other_tent(outcomes, names))
+  for at, verdict in verdicts {
+    is_ours = verdict is :recognized | :unopposed or outcomes[at].is_given_back
+    label = outcomes[at].piece.label
+    expect (ours.count(label), other.count(label)) == if is_ours { (1, 0) } else { (0, 1) }
+    expect other.count("\"lie {at}\"") == if verdict == :fooled { 1 } else { 0 }
+  }
+}
+
+test "the lies are heard even if every piece was given back" {
+  outcomes = outcomes_of(List.filled(15, Verdict.fooled))
+    .map(outcome => Outcome { ..outcome, is_given_back: true })
+  other = other_tent(outcomes, names)
+  expect other.contains("with nothing to build") and other.count("\"lie ") == 15
+  expect morning(outcomes, names).contains("Ann, Bat and Cid share the win.")
+}
+
+test "a piece that's given back costs its giver 2 points, and the morning says so" {
+  var outcomes = outcomes_of([:fooled, :recognized, :undecided, :fooled])
+  outcomes[3].is_given_back = true
+  expect morning(outcomes, names).contains("""
+    The family kept 2 of its 15 pieces.
+    One by one, you own up.
+
+      Cid: 2 points. Knew 0 voices. As the wind, took 2 pieces. Gave back the white canvas. Kept the iron stove.
+      Bat: 1 point. Knew 1 voice. As the wind, took nothing.
+      Ann: 0 points. Knew 0 voices. As the wind, took nothing.
+    """)
 }

@@ -9,11 +9,13 @@ pub const guess_points = 1
 pub const impersonation_points = 2
 
 pub fn pieces_in(tent: Tent, outcomes: [Outcome]) -> List<Piece> {
-  // A piece is ours if it was handed to the friend, or the wind found no words. Any other is lost.
+  // A piece is ours if it was handed to the friend, or the wind found no words, or it was given
+  // back. Any other is lost.
   claim every piece: Piece {
     result.has(piece) == any outcome in outcomes {
       outcome.piece == piece
-        and (tent == :ours) == (outcome.handoff?.verdict is some(:recognized | :unopposed))
+        and (tent == :ours)
+          == (outcome.is_given_back or outcome.handoff?.verdict is some(:recognized | :unopposed))
     }
   }
 
@@ -31,7 +33,7 @@ pub proof fn tents_share_out_the_pieces(outcomes: [Outcome], piece: Piece) {
 pub data Lie { text: Text, voice: Seat, author: Seat, piece: Piece }
 
 fn believed_lie(outcome: Outcome) -> Lie? {
-  claim if result is not none { outcome.tent() == :other }
+  claim if result is not none { outcome.is_given_back or outcome.tent() == :other }
 
   handoff = try outcome.handoff
   if handoff.verdict != :fooled { return none }
@@ -64,23 +66,29 @@ pub fn believed_lies(outcomes: [Outcome]) -> List<Lie> {
   outcomes.filter_map(believed_lie)
 }
 
-pub data Score { guesses: Size, pieces_taken: List<Piece> }
+pub data Score { guesses: Size, pieces_kept: List<Piece>, pieces_given: List<Piece> }
 
 pub fn Score.points(self) -> Int {
-  claim result == @guesses + 2 * @pieces_taken.size
+  claim result == @guesses + 2 * @pieces_kept.size
 
-  @guesses * guess_points + @pieces_taken.size * impersonation_points
+  @guesses * guess_points + @pieces_kept.size * impersonation_points
 }
 
 pub fn score(seat: Seat, outcomes: [Outcome]) -> Score {
-  // Every good guess and good impersonation counts, and nothing else does.
+  // Every good guess and good impersonation counts unless its piece was given back, and nothing
+  // else does.
   claim result.guesses == outcomes.count(outcome => is_good_guess(seat, outcome))
-  claim result.pieces_taken.size == outcomes.count(outcome => is_good_impersonation(seat, outcome))
+  claim result.pieces_kept.size
+    == outcomes.count(outcome => is_good_impersonation(seat, outcome) and not outcome.is_given_back)
+  claim result.pieces_given.size
+    == outcomes.count(outcome => is_good_impersonation(seat, outcome) and outcome.is_given_back)
 
   handoffs = outcomes.filter_map(outcome => outcome.handoff)
+  taken = outcomes.filter(outcome => outcome.taker() == seat)
   Score {
     guesses: handoffs.count(each => each.verdict == :recognized and each.cast.caller == seat),
-    pieces_taken: believed_lies(outcomes).filter(lie => lie.author == seat).map(lie => lie.piece),
+    pieces_kept: taken.filter(outcome => not outcome.is_given_back).map(outcome => outcome.piece),
+    pieces_given: taken.filter(outcome => outcome.is_given_back).map(outcome => outcome.piece),
   }
 }
 

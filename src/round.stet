@@ -17,9 +17,16 @@ table steps_of(phase: Phase) -> List<Step> {
 }
 
 // Where a piece went. It has no handoff if nobody was there to hold it.
-pub data Outcome { piece: Piece, handoff: Handoff? = none }
+pub data Outcome { piece: Piece, handoff: Handoff? = none, is_given_back: Bool = false }
 
-pub fn Outcome.tent(self) -> Tent { @handoff?.verdict.tent else :other }
+pub fn Outcome.tent(self) -> Tent {
+  if @is_given_back { :ours } else { @handoff?.verdict.tent else :other }
+}
+
+// The player whose lie was believed, if that's how the piece was lost.
+pub fn Outcome.taker(self) -> Seat? {
+  if @handoff is some(handoff) and handoff.verdict == :fooled { handoff.cast.wind } else { none }
+}
 
 // The first of the pieces have an errand each. Any others are those of absent players.
 pub type Round {
@@ -137,6 +144,7 @@ pub fn Round.next_phase(edit self) -> Bool {
 
 pub fn Round.finish(self) -> List<Outcome> {
   claim result.map(outcome => outcome.piece) == @pieces
+  claim every outcome in result { not outcome.is_given_back }
   claim every at, outcome in result {
     if at < @errands.size {
       outcome.handoff == @errands[at].finish()
