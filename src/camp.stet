@@ -2,6 +2,7 @@
 // add what they have to say to `post`.
 part proofs/camp
 
+import ./dusk { Choice }
 import ./ending
 import ./errand { Seat }
 import ./game { Game, Presence, Timing, max_players }
@@ -17,6 +18,8 @@ const commands = """
   /start  begin, once three or more are in camp
   /who    see who is in camp
   /help   see the rules, your word, and what you were last asked
+  /give   at dusk, give back pieces that you took, as in /give 1 3
+  /keep   at dusk, keep everything
   /quit   leave
   """
 
@@ -132,7 +135,7 @@ fn Camp.admit(edit self, edit post: List<Letter>, arrival: Arrival, now: Monoton
   } else if has_seat {
     @welcome_back(name, now)
   } else {
-    "They are already at work. You can watch, and play in the next game."
+    "They are already at work. You can watch, and play in the next game.{@prompt_for(name, now) else ""}"
   }
 
   post.push(Letter { to: session, text: "\n{member.word_notice()}\n\n{@roll_call()}\n{advice}" })
@@ -243,7 +246,8 @@ fn Camp.respond(
     "/start" => @start(edit post, now)
     "/who" => @roll_call()
     "/help" => @help(speaker, now)
-    _ if line.starts_with("/") => "The commands are /start, /who, /help and /quit."
+    _ if dusk.read_choice(line) is some(choice) => @choose(speaker, choice)
+    _ if line.starts_with("/") => "The commands are /start, /who, /help, /give, /keep and /quit."
     _ if @game?.is_ending() == false => @play(speaker, line, now)
     else => {
       @chat(edit post, speaker, line)
@@ -272,6 +276,21 @@ fn Camp.start(edit self, edit post: List<Letter>, now: MonotonicTime) -> Text? {
   }
 
   none
+}
+
+// Returns what the speaker is told. Nobody else hears even that they've chosen.
+fn Camp.choose(edit self, speaker: Member, choice: Choice) -> Text {
+  not_now = "/give and /keep are only for dusk."
+  edit current = @game else return not_now
+  if current.stage is not :dusk(_) { return not_now }
+  seat =
+    seat_of(speaker.name, current) else return "You are only watching, and have no choice to make."
+  if not current.choose(seat, choice) {
+    return "That changes nothing. Type /give with only the numbers of pieces that you took, or /keep alone."
+  }
+
+  :dusk(evening) = current.stage else panic("a choice doesn't end dusk")
+  tale.chosen(evening.hand(seat), evening.pieces)
 }
 
 fn Camp.chat(self, edit post: List<Letter>, speaker: Member, line: Str) {
@@ -348,7 +367,9 @@ fn Camp.move_on(edit self, edit post: List<Letter>, now: MonotonicTime) {
 
   while @is_due(now) {
     edit current = @game else panic("only a game is ever due")
+    was_dusk = current.stage is :dusk(_)
     too_slow = current.advance(now)
+    if was_dusk { @announce(edit post, ending.gifts(current.outcomes)) }
     for member in @members {
       post.extend(@narration(member, too_slow, now)
         .map(text => Letter { to: member.session, text }))
@@ -394,6 +415,7 @@ fn Camp.narration(self, member: Member, too_slow: [Seat], now: MonotonicTime) ->
       }
     }
     :searching => passages.push(tale.searching(current.deadline - now))
+    :dusk(_) => passages.push(@prompt_for(member.name, now) else panic("dusk is shown to everyone"))
     :sheltering => {
       passages.push(ending.shelter(current.outcomes))
       passages.push(ending.fate(current.outcomes))
@@ -405,17 +427,30 @@ fn Camp.narration(self, member: Member, too_slow: [Seat], now: MonotonicTime) ->
     }
   }
 
-  if seat is some(own) and current.presence[own] == :astray and not current.is_ending() {
+  if seat is some(own)
+      and current.presence[own] == :astray
+      and (too_slow.has(own) or not current.is_ending()) {
     passages.push(tale.strayed(is_just_now: too_slow.has(own)))
   }
 
   passages
 }
 
+// At dusk there's something to show everyone, even if they're astray, watching or have chosen.
 fn Camp.prompt_for(self, name: Str, now: MonotonicTime) -> Text? {
   current = try @game
-  prompt = try current.prompt(try seat_of(name, current))
-  tale.ask(prompt, current.names, current.deadline - now)
+  seat = seat_of(name, current)
+  time_left = current.deadline - now
+  if current.stage is :dusk(evening) {
+    private = match seat {
+      some(own) => tale.ask_to_give(evening.hand(own), evening.pieces, time_left)
+      none => tale.watch_dusk(time_left)
+    }
+
+    return "{tale.shortfall(evening.short_layers, evening.pieces)}\n{private}"
+  }
+
+  tale.ask(try current.prompt(try seat), current.names, time_left)
 }
 
 fn Camp.welcome_back(self, name: Str, now: MonotonicTime) -> Text {

@@ -25,8 +25,8 @@ test "however people come and go, the ending agrees with their own tally" (
       party.reply(seat, rng.chance(0.5))
     }
 
-    // A round is only ever held up by someone connected who has been asked something.
-    if party.camp.game?.stage is some(:playing(_)) {
+    // A round or dusk is only ever held up by someone connected who has been asked something.
+    if party.camp.game?.stage is some(:playing(_) | :dusk(_)) {
       expect party.players.any(player => player.prompt != "")
     } else {
       party.pass_time(4s)
@@ -106,7 +106,7 @@ test "whoever is in camp or holds a seat can always come back with their word, a
     if before.session is not none and not before.is_astray {
       expect tried.camp.game == party.camp.game
       expect after.deadline == before.deadline
-      expect after.heard.last()?.contains("s]") == (before.prompt != "")
+      expect after.heard.last()?.contains("s]") == (before.prompt != "" or party.is_dusk)
     }
   }
 }
@@ -174,6 +174,10 @@ test "in every phase of every round, a slow player is reminded once, and has the
     party.pass_time(8s)
   }
 
+  if party.is_dusk {
+    for seat in 0..3 { party.reply(seat, true) }
+  }
+
   expect party.players[0].passage("--- Night") is not none
   expect party.players[0].passage("Your time ran out") is none
 }
@@ -233,4 +237,48 @@ test "players can talk before a game and once night falls, and at no time in bet
   }
 
   expect not party.camp.is_in_game()
+}
+
+// The party checks the list, each player's own pieces and choice, and what's said to come back.
+test "whatever players do at dusk, their last choices count, and it ends when it should" (
+  size: FamilySize,
+  seed: u32,
+) {
+  var party = Party.at_dusk(size), rng = random.new(seed)
+  deadline = party.now + 120s
+  while party.is_dusk {
+    expect party.now < deadline and party.players.any(player => player.prompt != "")
+    seat = rng.below(size)
+    match rng.below(8) {
+      _ if party.players[seat].session is none => party.connect(seat)
+      0 => party.pass_time(20s)
+      1 if seat != 0 => party.disconnect(seat)
+      2 => party.connect(seat)
+      3 => party.say(seat, rng.choice(["/help", "/give", "/give 1 99"]) else panic("no line"))
+      else => party.choose(seat, party.taken_by(seat).filter(_ => rng.chance(0.8)))
+    }
+  }
+
+  for player in party.players {
+    is_late = player.session is not none and player.gifts is none
+    expect (player.passage("Your time ran out") is not none) == is_late
+    expect not is_late or party.now >= deadline
+  }
+
+  for _ in 0..2 { party.pass_time(8s) }
+  party.check_ending()
+}
+
+test "at dusk, only a player who hasn't chosen is reminded, once, and has two turns" {
+  var party = Party.at_dusk(3)
+  for seat in 1..3 { party.reply(seat, each(true, false)) }
+  party.pass_time(104s)
+  expect party.reminder_counts() == [0, 0, 0]
+  for _ in 0..15 {
+    party.pass_time(1s)
+    expect party.reminder_counts() == [1, 0, 0] and party.is_dusk
+  }
+
+  party.pass_time(1s)
+  expect party.players[0].passage("Your time ran out") is not none and not party.is_dusk
 }

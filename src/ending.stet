@@ -4,6 +4,13 @@ import ./reckoning { Lie, Score }
 import ./round { Outcome }
 import ./stake
 
+// Tells everyone what dusk brought back, but not from whom.
+pub fn gifts(outcomes: [Outcome]) -> Text {
+  given = outcomes.filter(outcome => outcome.is_given_back).map(outcome => outcome.piece)
+  if given.is_empty() { return "\nThe light goes. Nothing comes back." }
+  "\nThe light goes. Lying in the grass, you find {list(given)}. Nobody asks how."
+}
+
 pub fn shelter(outcomes: [Outcome]) -> Text {
   // Whatever is drawn or listed here is exactly what was saved.
   claim before ger.draw(drawn, _) { drawn == reckoning.pieces_in(:ours, outcomes) }
@@ -11,7 +18,7 @@ pub fn shelter(outcomes: [Outcome]) -> Text {
 
   saved = reckoning.pieces_in(:ours, outcomes)
   lost = reckoning.pieces_in(:other, outcomes)
-  heading = "\n--- Night ---\nThe storm drops at dusk."
+  heading = "\n--- Night ---\nThe storm drops."
   if saved.is_empty() {
     return "{heading} You saved nothing. You sit close together on the grass."
   }

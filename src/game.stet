@@ -1,4 +1,5 @@
 // One game, from the first gust to the next morning. It's told the time, and never waits.
+import ./dusk { Choice, Dusk }
 import ./errand { Prompt, Seat }
 import ./ger { Piece }
 import ./questions
@@ -17,8 +18,9 @@ pub type Presence = here | astray | gone
 pub type Stage =
   | opening
   | playing(Round)
-  | resting     // The last round's results are being read.
-  | searching   // Too few players are here to deal the next round.
+  | resting    // The last round's results are being read.
+  | searching  // Too few players are here to deal the next round.
+  | dusk(Dusk)
   | sheltering  // This stage and the two after it are the ending.
   | listening
   | over
@@ -40,9 +42,12 @@ pub type Game {
   claim @outcomes.size <= @pieces.size
   claim every at in 0..@outcomes.size { @outcomes[at].piece == @pieces[at] }
   claim if @stage is :playing(current) { holds_next(current, @pieces, @outcomes.size) }
-  claim if @stage is :sheltering | :listening | :over { @outcomes.size == @pieces.size }
+  claim if @stage is :dusk(_) | :sheltering | :listening | :over { @outcomes.size == @pieces.size }
   claim every method { @pieces == old @pieces }
-  claim every method { (old @outcomes).is_prefix_of(@outcomes) }
+  // What came down is never changed, except that the end of dusk gives pieces back.
+  claim every method {
+    (old @stage) is :dusk(_) and @stage is :sheltering or (old @outcomes).is_prefix_of(@outcomes)
+  }
   // Nothing that a player does buys the round more time.
   claim every method except [advance] { @deadline == old @deadline }
 
@@ -98,7 +103,11 @@ pub fn Game.set_presence(edit self, seat: Seat, presence: Presence) {
 }
 
 pub fn Game.waits_for(self, seat: Seat) -> Bool {
-  @presence[seat] == :here and @stage is :playing(current) and current.waits_for(seat)
+  @presence[seat] == :here and match @stage {
+    :playing(current) => current.waits_for(seat)
+    :dusk(current) => current.waits_for(seat)
+    else => false
+  }
 }
 
 pub fn Game.prompt(self, seat: Seat) -> Prompt? {
@@ -111,6 +120,14 @@ pub fn Game.reply(edit self, seat: Seat, line: Str) -> Bool {
   claim every other: Seat { other == seat or @looks_like(old self, other) }
 
   if edit @stage is :playing(current) { current.reply(seat, line) } else { false }
+}
+
+// Takes a player's choice at dusk, which also finds them if they're astray. Returns false if it's
+// refused.
+pub fn Game.choose(edit self, seat: Seat, choice: Choice) -> Bool {
+  is_taken = if edit @stage is :dusk(current) { current.choose(seat, choice) } else { false }
+  if is_taken { @presence[seat] = :here }
+  is_taken
 }
 
 pub fn Game.is_ending(self) -> Bool { @stage is :sheltering | :listening | :over }
@@ -129,7 +146,7 @@ pub fn Game.is_due(self, now: MonotonicTime) -> Bool {
   }
 
   match @stage {
-    :playing(_) => now >= @deadline or not @seats().any(seat => @waits_for(seat))
+    :playing(_) | :dusk(_) => now >= @deadline or not @seats().any(seat => @waits_for(seat))
     :searching => now >= @deadline or @players_here().size >= min_players
     :opening | :resting | :sheltering | :listening => now >= @deadline
     :over => false
@@ -143,6 +160,8 @@ pub fn Game.advance(edit self, now: MonotonicTime) -> List<Seat> {
   claim if @stage is :playing(_) {
     @deadline == now + @timing.turn or @deadline == now + @timing.turn * 2
   }
+
+  claim if @stage is :dusk(_) { @deadline == now + @timing.turn * 2 }
 
   // No phase is skipped, and what the last one decided is what's kept.
   claim if (old @stage) is :playing(ended) {
@@ -173,10 +192,17 @@ pub fn Game.advance(edit self, now: MonotonicTime) -> List<Seat> {
 
   match @stage {
     :playing(_) => @end_phase()
-    :opening | :resting if @outcomes.size == @pieces.size => @stage = :sheltering
+    :opening | :resting if @outcomes.size == @pieces.size => {
+      is_dusk = dusk.is_called_for(@outcomes)
+      @stage = if is_dusk { :dusk(Dusk(@names.size, @outcomes)) } else { :sheltering }
+    }
     :opening | :resting | :searching if @players_here().size >= min_players => @deal()
     :opening | :resting => @stage = :searching
     :searching => @abandon()
+    :dusk(ended) => {
+      @outcomes = ended.finish(@outcomes)
+      @stage = :sheltering
+    }
     :sheltering => @stage = :listening
     :listening | :over => @stage = :over
   }
@@ -188,7 +214,7 @@ pub fn Game.advance(edit self, now: MonotonicTime) -> List<Seat> {
 
 // Once in each phase, when a quarter of a turn is left, those who are still typing are reminded.
 pub fn Game.is_reminder_due(self, now: MonotonicTime) -> Bool {
-  @stage is :playing(_) and not @has_reminded and now >= @deadline - @timing.turn / 4
+  @stage is :playing(_) | :dusk(_) and not @has_reminded and now >= @deadline - @timing.turn / 4
 }
 
 pub fn Game.mark_reminded(edit self) { @has_reminded = true }
@@ -203,6 +229,7 @@ spec fn Game.steps_left(self) -> Int {
       :answering => 2
       :choosing => 1
     }
+    :dusk(_) => 3
     :sheltering => 2
     :listening => 1
     :over => 0
@@ -216,6 +243,7 @@ fn time_allowed(stage: Stage, timing: Timing) -> Duration {
     } else {
       timing.turn
     }
+    :dusk(_) => timing.turn * 2
     :searching => timing.turn
     :opening | :resting | :sheltering | :listening | :over => timing.pause
   }

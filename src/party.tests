@@ -15,6 +15,7 @@ pub data Player {
   prompt: Text = "",  // The last thing asked of them, until they reply or are told they've strayed.
   deadline: MonotonicTime? = none,  // When that prompt said that their time would run out.
   is_astray: Bool = false,  // From when they're told that their time ran out, until they're back.
+  gifts: List<Piece>? = none,  // Their last choice at the latest game's dusk.
 }
 
 // What the players know of one piece, from the prompts that they got and the lines that they typed.
@@ -30,13 +31,16 @@ pub data Call {
   was_truth_quicker: Bool = false,
   was_truth_shown_first: Bool = false,
   picked: Text? = none,
+  is_given_back: Bool = false,
 }
 
 fn Call.was_recognized(self) -> Bool { @picked is not none and (@picked == @truth or @is_echo) }
 
 fn Call.was_fooled(self) -> Bool { @picked is not none and @picked == @lie and not @is_echo }
 
-fn Call.is_saved(self) -> Bool { @was_recognized() or (@truth is not none and @lie is none) }
+fn Call.is_saved(self) -> Bool {
+  @was_recognized() or (@truth is not none and @lie is none) or @is_given_back
+}
 
 pub data Party {
   camp: Camp = Camp(Timing { turn: 60s, pause: 8s }),
@@ -44,6 +48,7 @@ pub data Party {
   players: List<Player> = [],
   calls: List<Call> = [],   // Those of the latest game.
   is_stormy: Bool = false,  // From the start of a game until nightfall.
+  is_dusk: Bool = false,
   serial: Int = 0,
 }
 
@@ -59,6 +64,24 @@ pub fn Party.new(size: Size) -> Party {
   var party = Party.gathered(size)
   party.say(0, "/start")
   party.pass_time(8s)
+  party
+}
+
+// A game that has just come to dusk. Every caller believed the wind in the last three rounds.
+pub fn Party.at_dusk(size: Size) -> Party {
+  var party = Party(size)
+  for number in 0..5 {
+    for _ in 0..4 {
+      for seat in 0..size {
+        is_truth_first = party.players[seat].prompt.contains(`1. "true`)
+        party.reply(seat, picks_first: is_truth_first == (number < 2))
+      }
+    }
+
+    party.pass_time(8s)
+  }
+
+  expect party.is_dusk
   party
 }
 
@@ -85,13 +108,22 @@ fn Party.deliver(edit self, post: [Letter]) {
     @players[seat].heard.push(text)
     if text.contains("Your word") { @players[seat].word = between(text, "Your word: ", "\n") }
     if text.contains("By noon") {
-      for edit player in @players { player.has_seat = player.session is not none }
+      for edit player in @players {
+        player.has_seat = player.session is not none
+        player.gifts = none
+      }
+
       @calls.clear()
       @is_stormy = true
     }
 
     if text.contains("--- Night") { @is_stormy = false }
-    if text.contains("s]") and not text.contains("Hurry") and not text.contains("It takes three") {
+    if text.contains("The light goes") { @end_dusk(text) }
+    if text.cut_text("--- Dusk").1 is some(shown) {
+      @note_dusk(seat, shown)
+    } else if text.contains("s]")
+        and not text.contains("Hurry")
+        and not text.contains("It takes three") {
       expect not @players[seat].is_astray
       seconds = between(text, "[", "s]").to_int() else panic("no countdown")
       @players[seat].prompt = text
@@ -129,6 +161,74 @@ fn Party.note_call(edit self, caller: Seat, prompt: Str) {
   friend = @seat_of(between(prompt, "Call a question to ", ","))
   expect friend != caller
   @calls.push(Call { piece, caller, friend, question: between(prompt, `"`, `"`) })
+}
+
+// The pieces that dusk should list, with who took each.
+pub fn Party.listed(self) -> List<Call> {
+  @calls
+    .filter(call => call.was_fooled() and @short_layers().has(call.piece.layer))
+    .sorted_by(call => Int(call.piece))
+}
+
+// Checks what a player is shown at dusk. It's only a prompt for one who's present and yet to
+// choose.
+fn Party.note_dusk(edit self, seat: Seat, text: Str) {
+  @is_dusk = true
+  listed = @listed()
+  rows = text.lines().filter(line => line.starts_with("  "))
+  expect rows.size == listed.size
+  for at, call in listed {
+    expect rows[at].starts_with("  {at + 1}. {call.piece.label}")
+  }
+
+  expect text.count(" lack") == @short_layers().size
+  for layer in @short_layers() {
+    lack = between(text, "The {layer.name} lack", ".").cut(' ').1
+    expect lack == "{@family_size() / 2 + 1 - @saved_count(layer)}"
+  }
+
+  expect text.contains("For your ears") == @players[seat].has_seat
+  if not @players[seat].has_seat { return }
+  taken = between(text, "you have {@points(seat).with_noun("point", "points")}, and you took", "\n")
+  choice = between(text, "\nYou have ", "\n")
+  edit player = @players[seat]
+  expect choice.contains("not chosen") == (player.gifts is none)
+  for at, call in listed {
+    entry = " {at + 1} ({call.piece.label})"
+    expect taken.contains(entry) == (call.wind == seat)
+    expect choice.contains(entry) == (player.gifts?.has(call.piece) == true)
+  }
+
+  seconds = between(text, "[", "s]").to_int() else panic("no countdown")
+  player.deadline = @now + Duration.from_seconds(seconds)
+  if player.gifts is none and not player.is_astray { player.prompt = text }
+}
+
+// Everyone is told of just the pieces that their takers last chose to give.
+fn Party.end_dusk(edit self, text: Str) {
+  @is_dusk = false
+  for edit call in @calls {
+    call.is_given_back = @players.any(player => player.gifts?.has(call.piece) == true)
+    expect text.count(call.piece.label) == if call.is_given_back { 1 } else { 0 }
+  }
+
+  expect not @players.any(player => text.contains(player.name))
+}
+
+// Gives these pieces at dusk, or keeps everything if there are none.
+pub fn Party.choose(edit self, seat: Seat, pieces: [Piece]) {
+  numbers = pieces.map(piece => {
+    at = @listed().find_where(call => call.piece == piece) else panic("not listed")
+    " {at + 1}"
+  })
+
+  @players[seat].gifts = copy pieces
+  @players[seat].is_astray = false
+  @say(seat, if pieces.is_empty() { "/keep" } else { "/give{numbers.join("")}" })
+}
+
+pub fn Party.taken_by(self, seat: Seat) -> List<Piece> {
+  @listed().filter(call => call.wind == seat).map(call => call.piece)
 }
 
 // The results tell of each call in the round just played, and nothing more about it.
@@ -180,7 +280,8 @@ fn Party.seat_of(self, name: Str) -> Seat {
 
 fn Party.points(self, seat: Seat) -> Int {
   guesses = @calls.count(call => call.caller == seat and call.was_recognized())
-  guesses + 2 * @calls.count(call => call.wind == seat and call.was_fooled())
+  guesses
+    + 2 * @calls.count(call => call.wind == seat and call.was_fooled() and not call.is_given_back)
 }
 
 fn between(text: Str, start: Str, end: Str) -> Text {
@@ -220,7 +321,7 @@ pub fn Party.reconnect(edit self, seat: Seat) {
 }
 
 pub fn Party.say(edit self, seat: Seat, line: Str) {
-  @players[seat].prompt = ""
+  if not @is_dusk or @players[seat].gifts is not none { @players[seat].prompt = "" }
   if not (@is_stormy and line.starts_with("/")) { @players[seat].is_astray = false }
   var post = List<Letter>()
   @camp.hear(edit post, @players[seat].session else panic("not connected"), line, @now)
@@ -239,8 +340,13 @@ pub fn Party.pass_time(edit self, time: Duration) {
   }
 }
 
-// Checks a player's prompt against what the others were told and typed, and replies to it.
+// Checks a player's prompt against what the others were told and typed, and replies to it. At dusk,
+// the first choice is to give everything back.
 pub fn Party.reply(edit self, seat: Seat, picks_first: Bool) {
+  if @is_dusk and @players[seat].has_seat {
+    return @choose(seat, @taken_by(seat).filter(_ => picks_first))
+  }
+
   Player { name, prompt, .. } = copy @players[seat]
   quoted = prompt.split('"').list()
   question = quoted.get(1) else return @say(seat, "")
@@ -316,6 +422,14 @@ pub fn Party.check_ending(self) {
   for seat, player in @players {
     expect victory.contains(player.name) == (stands and @points(seat) == best)
   }
+
+  // Dusk comes just if the pieces that lies took could have made up for what was lacking.
+  var before = copy self, at_best = copy self
+  for edit call in before.calls { call.is_given_back = false }
+  for edit call in at_best.calls { call.is_given_back = call.was_fooled() }
+  has_dusk = not before.short_layers().is_empty() and at_best.short_layers().is_empty()
+  expect (witness.passage("--- Dusk") is not none) == has_dusk
+  expect (witness.passage("The light goes") is not none) == has_dusk
 
   // The last three rounds' results say how near the ger is to standing.
   expect witness.heard.count(text => text.contains("to stand."))

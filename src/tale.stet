@@ -1,6 +1,7 @@
 // The narration of the storm. `names` always has the players' names, by seat.
+import ./dusk { Hand }
 import ./errand { Prompt }
-import ./ger { Layer }
+import ./ger { Layer, Piece }
 import ./reckoning { guess_points, impersonation_points }
 import ./round { Outcome }
 import ./stake { Tally }
@@ -11,7 +12,7 @@ pub const rules = """
     Know your friend's voice, and the piece is saved. You score {guess_points}.
     Be believed as the wind, and the piece is lost. You score {impersonation_points}.
 
-  The ger stands only if, at nightfall, you have more than half of the felt, more than half of the roof and more than half of the walls. If it stands, the highest score wins, and ties share the win. If it falls, the wind wins, and none of you does.
+  The ger stands only if, at nightfall, you have more than half of the felt, more than half of the roof and more than half of the walls. If it stands, the highest score wins, and ties share the win. If it falls, the wind wins, and none of you does. If giving back what you took could still save it, you get one chance, at dusk.
   """
 
 pub const opening = """
@@ -113,4 +114,55 @@ fn result(outcome: Outcome, names: [Text]) -> Text {
     :unopposed => "The wind found no words, and {friend} took {piece}. SAVED."
     :unanswered => "{friend} never answered, and the wind took {piece}. LOST."
   }
+}
+
+// What everyone is shown at dusk.
+pub fn shortfall(short_layers: [Tally], listed: [Piece]) -> Text {
+  lacks = short_layers.map(short => {
+    verb = if short.layer == :walls { "lack" } else { "lacks" }
+    "The {short.layer.name} {verb} {short.needed - short.saved}."
+  })
+
+  rows =
+    List.filled_by(listed.size, at => "  {at + 1}. {listed[at].label} ({listed[at].layer.name})")
+  """
+
+    --- Dusk ---
+    The wind sinks, and you can hear each other. The ger will not hold.
+    {lacks.join(" ")}
+
+    These were lost to a lie. Whoever took one can give it back, and lose the {impersonation_points} points that it earned.
+    {rows.join("\n")}
+    """
+}
+
+// What one player is asked at dusk.
+pub fn ask_to_give(hand: Hand, listed: [Piece], time_left: Duration) -> Text {
+  taken: Text = if hand.taken.is_empty() { "none of these" } else { numbered(hand.taken, listed) }
+  """
+
+    For your ears only: you have {hand.points.with_noun("point", "points")}, and you took {taken}.
+    {chosen(hand, listed)}
+    {dusk_commands} You can talk, too. {countdown(time_left)}
+    """
+}
+
+pub fn watch_dusk(time_left: Duration) -> Text {
+  "\nThe choice is theirs, but you can talk. {countdown(time_left)}"
+}
+
+pub const dusk_commands = "Type /give with the numbers of pieces to give back, or /keep."
+
+pub fn chosen(hand: Hand, listed: [Piece]) -> Text {
+  match hand.given {
+    none => "You have not chosen. Until you do, you keep everything."
+    some([]) => "You have chosen to keep everything."
+    some(given) => "You have chosen to give back {numbered(given, listed)}."
+  }
+}
+
+fn numbered(pieces: [Piece], listed: [Piece]) -> Text {
+  pieces
+    .map(piece => "{(listed.find(piece) else panic("not listed")) + 1} ({piece.label})")
+    .join(", ")
 }
