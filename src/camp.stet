@@ -53,6 +53,8 @@ pub fn Camp.sessions(self) -> List<Session> { @members.map(member => member.sess
 
 pub fn Camp.is_in_game(self) -> Bool { @game is some(current) and current.stage is not :over }
 
+fn Camp.is_dusk(self) -> Bool { @game?.stage is some(:dusk(_)) }
+
 // An empty camp is still needed during a game, since its players may all come back.
 pub fn Camp.is_deserted(self) -> Bool { @is_empty() and not @is_in_game() }
 
@@ -217,7 +219,7 @@ fn Camp.respond(
   line: Str,
   now: MonotonicTime,
 ) {
-  // From the start of a game until nightfall, nobody but the speaker is sent anything.
+  // From the start of a game until dusk or nightfall, nobody but the speaker is sent anything.
   claim if (old @game)?.stage is some(:opening | :playing(_) | :resting | :searching) {
     post.size == old post.size + 1
       and post[..old post.size] == old post
@@ -248,6 +250,7 @@ fn Camp.respond(
     "/help" => @help(speaker, now)
     _ if dusk.read_choice(line) is some(choice) => @choose(speaker, choice)
     _ if line.starts_with("/") => "The commands are /start, /who, /help, /give, /keep and /quit."
+    _ if @is_dusk() and @presence_of(speaker.name) != :astray => @plead(edit post, speaker, line)
     _ if @game?.is_ending() == false => @play(speaker, line, now)
     else => {
       @chat(edit post, speaker, line)
@@ -280,9 +283,8 @@ fn Camp.start(edit self, edit post: List<Letter>, now: MonotonicTime) -> Text? {
 
 // Returns what the speaker is told. Nobody else hears even that they've chosen.
 fn Camp.choose(edit self, speaker: Member, choice: Choice) -> Text {
-  not_now = "/give and /keep are only for dusk."
-  edit current = @game else return not_now
-  if current.stage is not :dusk(_) { return not_now }
+  if not @is_dusk() { return "/give and /keep are only for dusk." }
+  edit current = @game else panic("only a game has a dusk")
   seat =
     seat_of(speaker.name, current) else return "You are only watching, and have no choice to make."
   if not current.choose(seat, choice) {
@@ -291,6 +293,13 @@ fn Camp.choose(edit self, speaker: Member, choice: Choice) -> Text {
 
   :dusk(evening) = current.stage else panic("a choice doesn't end dusk")
   tale.chosen(evening.hand(seat), evening.pieces)
+}
+
+// Passes on talk at dusk. Returns a reminder instead if the line was probably meant as a choice.
+fn Camp.plead(self, edit post: List<Letter>, speaker: Member, line: Str) -> Text? {
+  if dusk.is_slip(line) { return "Nobody heard that. {tale.dusk_commands}" }
+  @chat(edit post, speaker, line)
+  none
 }
 
 fn Camp.chat(self, edit post: List<Letter>, speaker: Member, line: Str) {

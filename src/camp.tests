@@ -215,14 +215,14 @@ fn expect_talk(party: Party, is_heard: Bool) {
 }
 
 // P3 watches. If P2 falls silent, the game has to search for a third player.
-test "players can talk before a game and once night falls, and at no time in between" {
+test "players can talk before a game, at dusk and once night falls, and at no other time" {
   active_count = each(2, 3)
   var party = Party.gathered(3)
   expect_talk(party, is_heard: true)
   party.say(0, "/start")
   party.add_player()
   while party.players[0].passage("--- Night") is none {
-    expect_talk(party, is_heard: false)
+    expect_talk(party, is_heard: party.is_dusk)
     if party.players[..active_count].find_where(player => player.prompt != "") is some(seat) {
       party.reply(seat, true)
     } else {
@@ -239,6 +239,8 @@ test "players can talk before a game and once night falls, and at no time in bet
   expect not party.camp.is_in_game()
 }
 
+const not_choices: List<Text> = ["/help", "/give", "/give 1 99", "", "give 1", "keep", "please"]
+
 // The party checks the list, each player's own pieces and choice, and what's said to come back.
 test "whatever players do at dusk, their last choices count, and it ends when it should" (
   size: FamilySize,
@@ -254,7 +256,7 @@ test "whatever players do at dusk, their last choices count, and it ends when it
       0 => party.pass_time(20s)
       1 if seat != 0 => party.disconnect(seat)
       2 => party.connect(seat)
-      3 => party.say(seat, rng.choice(["/help", "/give", "/give 1 99"]) else panic("no line"))
+      3 => party.say(seat, rng.choice(not_choices) else panic("no line"))
       else => party.choose(seat, party.taken_by(seat).filter(_ => rng.chance(0.8)))
     }
   }
@@ -281,4 +283,25 @@ test "at dusk, only a player who hasn't chosen is reminded, once, and has two tu
 
   party.pass_time(1s)
   expect party.players[0].passage("Your time ran out") is not none and not party.is_dusk
+}
+
+// P3 watches.
+test "at dusk, everyone's talk is heard, but not a choice that lacks its command" {
+  (line, is_heard) = each(("please", true), ("1", false), ("give 1 2", false), ("Keep", false))
+  var party = Party.at_dusk(3)
+  party.add_player()
+  party.reply(1, true)
+  before = copy party
+  speaker = each(0, 1, 3)
+  party.say(speaker, line)
+  expect party.camp == before.camp
+  for seat, player in party.players {
+    expected: List<Text> = match (seat == speaker, is_heard) {
+      (false, true) => ["  <P{speaker}> {line}"]
+      (true, false) => ["Nobody heard that. {tale.dusk_commands}"]
+      else => []
+    }
+
+    expect player.heard == before.players[seat].heard + expected
+  }
 }

@@ -4,6 +4,7 @@ import ./ger { Piece }
 import ./reckoning
 import ./round { Outcome }
 import ./stake { Tally }
+import ./typed
 
 // All that's secret at dusk about one player. `given` is none until they've chosen.
 pub data Hand { points: Int, taken: List<Piece>, given: List<Piece>? = none }
@@ -58,6 +59,15 @@ pub fn read_choice(line: Str) -> Choice? {
     "/give" | "/keep" => :garbled
     else => none
   }
+}
+
+// Whether a line looks like a choice without its command. As talk, it would give its sender away.
+pub fn is_slip(line: Str) -> Bool {
+  plain = typed.as_read(line).lower_ascii().replace(",", " ")
+  words = plain.words().list()
+  numbers = if words.first() == "give" { words[1..] } else { words[..] }
+  words == ["keep"]
+    or (not numbers.is_empty() and numbers.all(word => word.bytes.all(byte => byte.is_digit())))
 }
 
 // Replaces any earlier choice. Returns false if this one is refused.
