@@ -621,3 +621,247 @@ test "a line that's too long is refused once and dropped whole, however it's spl
     expect receive("Ann") == "Bat comes in out of the wind. <Bat> hello"
   })
 }
+
+// Plays from a round's first prompt to its results, and returns what the last player is then sent.
+// The fooled believe the wind, the silent never choose, and the rest know their friend.
+fn play_round(names: [Text], fooled: [Text] = [], silent: [Text] = []) -> Text {
+  _ = all_send(names, _ => "Tea?")
+  var heard = ""
+  for at, prompt in all_send(names, name => "truth\nlie by {name}") {
+    if silent.has(names[at]) { continue }
+    wanted = if fooled.has(names[at]) { "1. \"lie" } else { "1. \"truth" }
+    heard = send(names[at], if prompt.contains(wanted) { "1" } else { "2" })
+  }
+
+  heard
+}
+
+// In the roof's round, Ann believes Bat's lie and Bat believes Cid's. Ends at the fifth results.
+fn lose_the_roof() {
+  begin_game(trio)
+  for number in 1..=5 {
+    results = play_round(trio, fooled: trio[..if number == 4 { 2 } else { 0 }])
+    expect results.contains("You saved 1 piece of the roof. The ger needs 2") == (number == 4)
+    if number < 5 { wait(10s) }
+  }
+}
+
+// Returns the commands by which Bat and Cid give their pieces back.
+fn come_to_dusk() -> (Text, Text) {
+  lose_the_roof()
+  wait(10s)
+  shown = trio.map(name => receive(name))
+  for text in shown {
+    expect text.contains("The roof lacks 1.") and text.count("(roof)") == 2
+  }
+
+  expect shown[0].contains("you have 4 points, and you took none of these.")
+  (give_command(shown[1], points: 6), give_command(shown[2], points: 7))
+}
+
+fn give_command(shown: Str, points: Int) -> Text {
+  rest = shown.cut_text("you have {points} points, and you took ").1 else panic("no hand: {shown}")
+  "/give {rest.cut(' ').0}"
+}
+
+// All that a player is sent from here to the morning.
+fn until_morning(connection: Str) -> Text {
+  wait(20s)
+  receive(connection)
+}
+
+fn has_scores(morning: Str, ann: Int, bat: Int, cid: Int) -> Bool {
+  ["Ann: {ann}", "Bat: {bat}", "Cid: {cid}"].all(score => morning.contains("{score} points."))
+}
+
+test "one gift saves the ger, and dusk waits even for a player who took nothing" with scenarios {
+  with_server(() => {
+    (_, cid_gives) = come_to_dusk()
+    expect send("Cid", cid_gives).starts_with("You have chosen to give back")
+    expect send("Bat", "/keep") == "You have chosen to keep everything."
+    wait(30s)
+    expect trio.all(name => receive(name) == "")
+
+    night = send("Ann", "/keep")
+    expect night.contains("Lying in the grass, you find the") and night.ends_with("The ger stands.")
+    expect not night.contains("Cid") and not night.contains("Bat")
+    rest = until_morning("Ann")
+    expect rest.contains("lie by Bat") and rest.contains("lie by Cid")
+    expect rest.contains("kept 14 of its 15") and rest.contains("Bat wins.")
+    expect has_scores(rest, ann: 4, bat: 6, cid: 5)
+    expect rest.contains(
+      "Bat: 6 points. Knew 4 voices. As the wind, took 1 piece. Gave back nothing."
+    )
+    expect rest.contains("Cid: 5 points. Knew 5 voices. As the wind, took 1 piece. Gave back the")
+  })
+}
+
+test "a gift can be taken back before dusk ends, and then the wind wins" with scenarios {
+  with_server(() => {
+    (_, cid_gives) = come_to_dusk()
+    _ = send("Cid", cid_gives)
+    for name in ["Cid", "Ann", "Bat"] { _ = send(name, "/keep") }
+    heard = until_morning("Ann")
+    expect heard.contains("Nothing comes back.") and heard.contains("falls, for want of its roof.")
+    expect heard.contains("kept 13 of its 15") and has_scores(heard, ann: 4, bat: 6, cid: 7)
+    expect heard.contains("The wind wins, and none of you does.")
+  })
+}
+
+test "gifts made at the same time all come back, and their lies are still heard" with scenarios {
+  with_server(() => {
+    (bat_gives, cid_gives) = come_to_dusk()
+    lines = Map.of_pairs([("Ann", "/keep"), ("Bat", bat_gives), ("Cid", cid_gives)])
+    replies = simulate(only: [], () => all_send(trio, name => lines[name]))
+    expect replies.all(reply => reply.count("The ger stands.") == 1)
+    heard = until_morning("Ann")
+    expect heard.contains("with nothing to build") and not heard.contains("a second ger")
+    expect heard.contains("lie by Bat") and heard.contains("lie by Cid")
+    expect heard.contains("kept 15 of its 15") and has_scores(heard, ann: 4, bat: 4, cid: 5)
+    expect heard.contains("Cid wins.")
+  })
+}
+
+test "at dusk, a bad /give changes nothing, a slip isn't heard, and a watcher only talks"
+    with scenarios {
+  with_server(() => {
+    (bat_gives, _) = come_to_dusk()
+    chosen = send("Bat", bat_gives)
+    for line in ["/give", "/give 1 2", "/give 3", "/give roof"] {
+      expect send("Bat", line).starts_with("That changes nothing.")
+    }
+
+    expect chosen.starts_with("You have chosen to give back")
+      and send("Bat", "/help").contains(chosen)
+    for line in ["1", "give 1", "Keep"] { expect send("Bat", line).contains("Type /give") }
+    for name in ["Ann", "Cid"] { expect receive(name) == "" }
+    expect send("Bat", "I took nothing") == ""
+    for name in ["Ann", "Cid"] { expect receive(name) == "<Bat> I took nothing" }
+
+    welcome = join("Dee")
+    expect welcome.count("(roof)") == 2 and not welcome.contains("you took")
+    expect send("Dee", each("/keep", "/give 1")).starts_with("You are only watching")
+    _ = send("Dee", "give it back")
+    expect receive("Ann") == "Dee comes in out of the wind. <Dee> give it back"
+  })
+}
+
+test "a choice stands if its player drops, and talk doesn't end dusk" with scenarios {
+  with_server(() => {
+    (bat_gives, _) = come_to_dusk()
+    word = word_of("Bat")
+    chosen = send("Bat", bat_gives)
+    close("Bat")
+    wait(30s)
+    expect send("Ann", "/help").ends_with("[89s]")
+    welcome = come_back("Bat", word)
+    expect welcome.count("(roof)") == 2 and welcome.contains(chosen) and welcome.ends_with("[89s]")
+    close("Bat again")
+    _ = send("Ann", "/keep")
+    _ = send("Cid", "I will, in a moment")
+    wait(85s)
+    expect receive("Cid") == "The wind is rising. Hurry. [15s]"
+    expect receive("Ann") == "<Cid> I will, in a moment"
+    wait(5s)
+    night = receive("Cid")
+    expect night.contains("The ger stands.") and night.contains("Your time ran out")
+    heard = until_morning("Ann")
+    expect has_scores(heard, ann: 4, bat: 4, cid: 7) and heard.contains("Cid wins.")
+  })
+}
+
+test "dusk comes for two, and doesn't wait for a player who was cut off" with scenarios {
+  with_server(() => {
+    lose_the_roof()
+    close("Cid")
+    wait(10s)
+    expect send("Ann", "/keep").contains("--- Dusk ---")
+    expect send("Bat", "/keep").ends_with("The ger falls, for want of its roof.")
+  })
+}
+
+test "a ger that stands has no dusk, and a tie shares the win" with scenarios {
+  with_server(() => {
+    not_now = "/give and /keep are only for dusk."
+    _ = join("Dee")
+    expect send("Dee", "/give 1") == not_now
+    close("Dee")
+    begin_game(trio)
+    for _ in 0..5 {
+      expect send("Cid", "/give 1").ends_with(not_now)
+      _ = play_round(trio)
+      expect send("Cid", "/give 1") == not_now
+      wait(10s)
+    }
+
+    expect send("Cid", "/give 1").ends_with("The ger stands. {not_now}")
+    heard = until_morning("Ann")
+    expect not heard.contains("Dusk") and has_scores(heard, ann: 5, bat: 5, cid: 5)
+    expect heard.contains("Ann, Bat and Cid share the win.")
+  })
+}
+
+test "there's no dusk if the pieces were lost by not choosing" with scenarios {
+  with_server(() => {
+    begin_game(trio)
+    for number in 1..=5 {
+      _ = play_round(trio, silent: trio[..if number == 3 { 2 } else { 0 }])
+      if number == 3 {
+        wait(60s)
+        for name in trio[..2] { expect send(name, "").contains("You find the others again.") }
+      }
+
+      wait(10s)
+    }
+
+    heard = until_morning("Ann")
+    expect not heard.contains("Dusk") and heard.contains("The ger falls, for want of its felt.")
+    expect heard.contains("The wind wins")
+  })
+}
+
+test "half of the walls isn't enough" with scenarios {
+  with_server(() => {
+    four = trio + ["Dee"]
+    begin_game(four)
+    for number in 1..=5 {
+      _ = play_round(four, fooled: four[..if number == 5 { 2 } else { 0 }])
+      wait(10s)
+    }
+
+    shown = receive("Ann")
+    expect shown.contains("The walls lack 1.") and shown.count("(walls)") == 2
+  })
+}
+
+// Cid lets his time run out in the last round, which costs only his own piece.
+test "at dusk, an astray player isn't waited for, until a choice or a plain line finds them"
+    with scenarios {
+  with_server(() => {
+    begin_game(trio)
+    for number in 1..=4 {
+      _ = play_round(trio, fooled: trio[..if number == 4 { 2 } else { 0 }])
+      wait(10s)
+    }
+
+    _ = play_round(trio, silent: ["Cid"])
+    wait(71s)
+    shown = receive("Cid")
+    expect shown.ends_with("Press Enter to find the others.")
+    expect send("Cid", "/help").count("(roof)") == 2
+    _ = send("Ann", "/keep")
+
+    line = each(give_command(shown, points: 6), "late reply", "/give 3")
+    _ = send("Cid", line)
+    expect receive("Ann") == ""
+    if line == "/give 3" {
+      expect send("Bat", "/keep").contains("The ger falls")
+      return
+    }
+
+    _ = send("Cid", "hello")
+    expect receive("Ann") == "<Cid> hello"
+    expect send("Bat", "/keep").contains("The ger stands.") == (line != "late reply")
+    expect receive("Ann").contains("--- Night") == (line != "late reply")
+  })
+}
