@@ -186,3 +186,15 @@ test "a piece that's given back costs its giver 2 points, and the morning says s
       Ann: 0 points. Knew 0 voices. As the wind, took nothing.
     """)
 }
+
+test "what comes back at dusk is told the same, whoever gave it" (verdicts: [Verdict; 15]) {
+  one = outcomes_of(verdicts)
+    .map(outcome => Outcome { ..outcome, is_given_back: outcome.taker() is not none })
+  var another = copy one
+  for edit outcome in another {
+    if edit outcome.handoff is some(handoff) { handoff.cast = Cast { ..handoff.cast, wind: 3 } }
+  }
+
+  expect gifts(one) == gifts(another) and shelter(one) == shelter(another)
+  expect fate(one) == fate(another) and other_tent(one, names) == other_tent(another, names)
+}

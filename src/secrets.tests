@@ -1,4 +1,5 @@
-// Tests that nothing a player is sent, or can ask for, is a clue to which answer is real.
+// Tests that nothing a player is sent, or can ask for, is a clue to which answer is real, or to
+// what another player took or chose at dusk.
 import random
 import ./errand { Seat }
 import ./party { Call, Party }
@@ -85,6 +86,8 @@ fn probes(party: Party, seat: Seat, holdout: Seat) -> List<Probe> {
   all.append([:say("/other"), :bring_friend, :wait(59s)])
   if party.players[holdout].prompt.contains("[120s]") { all.push(:wait(119s)) }
   if seat != holdout { all.append([:say(""), :say("1"), :say("psst"), :come_back]) }
+  if seat != holdout { all.append([:say("/give 1"), :say("/give 2")]) }
+  if seat == holdout and party.is_dusk { all.retain(probe => probe != :say("/keep")) }
   for other in 0..party.players.size {
     all.append([:claim_name(other), :change_connection(other)])
     if other != seat and other != holdout { all.push(:send_away(other)) }
@@ -201,4 +204,42 @@ test "until the choosing ends, nothing that a player can try depends on which an
   }
 
   for seat in 0..=size { expect_same_to(seat, one, another, holdout: size - 1) }
+}
+
+// P0 holds dusk open. The last player has typed nothing in one world.
+test "nothing that a player can ask for or bring about at dusk depends on another's choice" {
+  size = each(3, 4)
+  var quiet = Party.at_dusk(size)
+  quiet.add_player()
+  chooser = size - 1
+  if each(true, false) { quiet.reply(1, true) }
+
+  var busy = copy quiet
+  match each(0..4) {
+    0 => busy.choose(chooser, [])
+    1 => busy.choose(chooser, busy.taken_by(chooser))
+    2 => busy.say(chooser, "/give 99")
+    else => busy.say(chooser, "give 1")
+  }
+
+  for seat in [0, 1, size] { expect_same_to(seat, quiet, busy, holdout: 0) }
+}
+
+test "until morning, the others are told only which pieces came back, however they were given" {
+  var forward = Party.at_dusk(4)
+  forward.add_player()
+  var backward = copy forward
+  for seat in 1..4 {
+    forward.choose(seat, forward.taken_by(seat))
+    backward.choose(4 - seat, [])
+    backward.choose(4 - seat, backward.taken_by(4 - seat).reversed())
+  }
+
+  forward.choose(0, [])
+  backward.choose(0, [])
+  forward.pass_time(8s)
+  backward.pass_time(8s)
+  for seat in [0, 4] {
+    expect forward.players[seat].heard == backward.players[seat].heard
+  }
 }
