@@ -27,15 +27,19 @@ fn main() {
 }
 
 // In every other camp, one player hangs up instead of giving their first answer. In every camp,
-// another moves to a new connection at that point, while the old one is still open.
+// another moves to a new connection at that point, while the old one is still open. Where nobody
+// hangs up, every lie is believed, so dusk has its longest list, and everything on it is given
+// back.
 fn play(port: net.Port, camp: Int, number: Int) {
   longest_line = "{"салхи ".repeat(45)}12345\r\n"
+  longest_lie = "{"салхи ".repeat(45)}54321\r\n"
   has_deserter = camp % 2 == 1
   name_and_camp = "p{number}\r\ncamp {camp}\r\n"
   var socket = net.connect("127.0.0.1", port), old_socket: net.Conn? = none
   socket.add(name_and_camp.bytes)
 
-  var unread = List<u8>(), fate_count = 0, word = ""
+  var unread = List<u8>(), fate_count = 0, word = "", is_lie_first = false
+  var last_lines = ""
   loop {
     end = unread.find('\n') else {
       unread.extend(socket.next() else panic("the server hung up"))
@@ -58,12 +62,30 @@ fn play(port: net.Port, camp: Int, number: Int) {
     }
 
     if line.starts_with("Call a question") or line.starts_with("Answer as") {
-      socket.add(longest_line.bytes)
+      is_lie = line.contains(" would.") and not has_deserter
+      socket.add(if is_lie { longest_lie.bytes } else { longest_line.bytes })
     }
 
-    if line.contains("toward 1 or 2") { socket.add("1\n".bytes) }
+    // The two answers differ only in their last rows, and the second is shown last.
+    if line.contains("12345") { is_lie_first = true }
+    if line.contains("54321") { is_lie_first = false }
+    if line.contains("toward 1 or 2") { socket.add("{if is_lie_first { 1 } else { 2 }}\n".bytes) }
+
+    if line.starts_with("For your ears") or line.starts_with("--- Morning") { last_lines.clear() }
+    last_lines.add("{line.trim()} ")
+    if line.starts_with("You have not chosen") {
+      socket.add("{longest_line}{give_everything(last_lines)}\n".bytes)
+    }
+
     if line.starts_with("That is the end") { break }
   }
 
   if fate_count != 5 * camp_size { panic("{fate_count} pieces came down") }
+  if not has_deserter and not last_lines.contains("kept 24 of its 40") { panic("{last_lines}") }
+  if not last_lines.contains("The ger stood.") { panic("{last_lines}") }
+}
+
+fn give_everything(hand: Str) -> Text {
+  taken = hand.cut_text("you took").1 else panic("no pieces in {hand}")
+  "/give {taken.words().filter(word => word.to_int() is not none).join(" ")}"
 }
