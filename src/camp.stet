@@ -235,6 +235,11 @@ fn Camp.respond(
     }
   }
 
+  // A line only ever counts as its own speaker's choice.
+  claim before Game.choose(current, seat, choice) {
+    seat_of(speaker.name, current) == seat and dusk.read_choice(line) == choice
+  }
+
   // The only word that a line can bring is the speaker's, and then nobody else is sent anything.
   claim before Word.spell(shown) { shown == speaker.word }
   claim if Word.spell called {
@@ -354,13 +359,20 @@ pub fn Camp.tick(edit self, edit post: List<Letter>, now: MonotonicTime) {
 
 // Every change to a camp claims that this is false afterward, so no wait outlasts its reason.
 fn Camp.is_due(self, now: MonotonicTime) -> Bool {
-  // A camp only waits for a deadline that's ahead, and in a round, for someone who's here to reply.
+  // A camp only waits for a deadline that's ahead, and in a round or at dusk, for someone who's
+  // here to reply.
   claim if not result and @game is some(current) {
     current.stage is :over or now < current.deadline
   }
 
   claim if not result and @game is some(current) and current.stage is :playing(round) {
     any seat in 0..current.names.size { current.presence[seat] == :here and round.waits_for(seat) }
+  }
+
+  claim if not result and @game is some(current) and current.stage is :dusk(evening) {
+    any seat in 0..current.names.size {
+      current.presence[seat] == :here and evening.waits_for(seat)
+    }
   }
 
   @game?.is_due(now) == true

@@ -133,6 +133,10 @@ fn conversation(lies: [Lie]) -> List<Lie> {
 }
 
 pub fn morning(outcomes: [Outcome], names: [Text]) -> Text {
+  claim before victory(named) {
+    named == stake.winners(names.size, outcomes).map(seat => names[seat])
+  }
+
   scores = List
     .filled_by(names.size, seat => (names[seat], reckoning.score(seat, outcomes)))
     .sorted_by(((_, score)) => -score.points())

@@ -44,9 +44,19 @@ pub type Game {
   claim if @stage is :playing(current) { holds_next(current, @pieces, @outcomes.size) }
   claim if @stage is :dusk(_) | :sheltering | :listening | :over { @outcomes.size == @pieces.size }
   claim every method { @pieces == old @pieces }
-  // What came down is never changed, except that the end of dusk gives pieces back.
+  claim if @stage is :dusk(current) { current.is_for(@names.size, @outcomes) }
+  // What came down is never changed, and nothing comes back, except as dusk ends.
   claim every method {
-    (old @stage) is :dusk(_) and @stage is :sheltering or (old @outcomes).is_prefix_of(@outcomes)
+    if (old @stage) is :dusk(ended) and @stage is not :dusk(_) {
+      has_just_the_gifts(ended, old @outcomes, @outcomes)
+    } else {
+      (old @outcomes).is_prefix_of(@outcomes)
+        and every at in old @outcomes.size..@outcomes.size { not @outcomes[at].is_given_back }
+    }
+  }
+  // A choice stands until its player makes another, even if they drop.
+  claim every method except [choose, advance] {
+    if (old @stage) is :dusk(_) { @stage == old @stage }
   }
   // Nothing that a player does buys the round more time.
   claim every method except [advance] { @deadline == old @deadline }
@@ -56,6 +66,18 @@ spec fn holds_next(current: Round, pieces: [Piece], start: Int) -> Bool {
     and 0 <= start
     and start + current.pieces.size <= pieces.size
     and every at in 0..current.pieces.size { current.pieces[at] == pieces[start + at] }
+}
+
+// A piece has come back just if the player whose lie took it was giving it when dusk ended.
+spec fn has_just_the_gifts(ended: Dusk, before: [Outcome], after: [Outcome]) -> Bool {
+  after.size == before.size and every at, outcome in after {
+    outcome.piece == before[at].piece
+      and outcome.handoff == before[at].handoff
+      and outcome.is_given_back
+        == (outcome.handoff is some(handoff)
+          and handoff.verdict == :fooled
+          and ended.hand(handoff.cast.wind).gives(outcome.piece))
+  }
 }
 
 // At nightfall, the two tents have each piece just as often as the ger did.
@@ -125,6 +147,10 @@ pub fn Game.reply(edit self, seat: Seat, line: Str) -> Bool {
 // Takes a player's choice at dusk, which also finds them if they're astray. Returns false if it's
 // refused.
 pub fn Game.choose(edit self, seat: Seat, choice: Choice) -> Bool {
+  claim result or self == old self
+  claim @steps_left() == (old self).steps_left()
+  claim before Dusk.choose(_, chooser, chosen) { chooser == seat and chosen == choice }
+
   is_taken = if edit @stage is :dusk(current) { current.choose(seat, choice) } else { false }
   if is_taken { @presence[seat] = :here }
   is_taken
@@ -134,13 +160,25 @@ pub fn Game.is_ending(self) -> Bool { @stage is :sheltering | :listening | :over
 
 // Whether it's time to call `advance`.
 pub fn Game.is_due(self, now: MonotonicTime) -> Bool {
-  // A game waits only until its deadline, and a round only for someone who's here to reply.
+  // A game waits only until its deadline, and a round or dusk only for someone who's here to reply.
   claim result or @stage is :over or now < @deadline
   claim if not result and @stage is :playing(current) {
     any seat in 0..@names.size { @presence[seat] == :here and current.waits_for(seat) }
   }
 
-  // Nor is a round cut short while someone who's here has yet to reply.
+  claim if not result and @stage is :dusk(current) {
+    any seat in 0..@names.size {
+      @presence[seat] == :here and current.hand(seat).given is none
+    }
+  }
+
+  // Nor is a round or dusk cut short while someone who's here has yet to reply.
+  claim if result and now < @deadline and @stage is :dusk(current) {
+    every seat in 0..@names.size {
+      @presence[seat] != :here or current.hand(seat).given is not none
+    }
+  }
+
   claim if result and now < @deadline and @stage is :playing(current) {
     every seat in 0..@names.size { @presence[seat] != :here or not current.waits_for(seat) }
   }
@@ -170,6 +208,22 @@ pub fn Game.advance(edit self, now: MonotonicTime) -> List<Seat> {
       :answering => @stage is :playing(next) and next.phase == :choosing
       :choosing => any Round.finish(finished) returned decided {
         finished == ended and @outcomes == old @outcomes + decided
+      }
+    }
+  }
+
+  // Dusk comes just when it's called for after the last results, however few players are here.
+  claim (@stage is :dusk(_))
+    == ((old @stage) is :opening | :resting
+      and old @outcomes.size == @pieces.size
+      and dusk.is_called_for(old @outcomes))
+  claim if @stage is :dusk(begun) { begun == Dusk(@names.size, @outcomes) }
+
+  // Every piece that was given is ours at nightfall.
+  claim if (old @stage) is :dusk(ended) {
+    @stage is :sheltering and every seat in 0..@names.size {
+      every piece: Piece {
+        not ended.hand(seat).gives(piece) or reckoning.pieces_in(:ours, @outcomes).has(piece)
       }
     }
   }
@@ -270,6 +324,8 @@ fn Game.end_phase(edit self) {
 
 // The wind takes whatever still stands.
 fn Game.abandon(edit self) {
+  require @stage is :searching
+
   @outcomes.append(@pieces[@outcomes.size..].map(piece => Outcome { piece }))
   @stage = :sheltering
 }

@@ -5,6 +5,7 @@ import net
 import tasks
 import server/listener
 import ./camp
+import ./dusk
 import ./errand
 import ./game { Timing }
 import ./round
@@ -19,6 +20,10 @@ claim never uses round.Round.finish except [game.Game.end_phase]
 
 // A game is only advanced by the function that claims to wait until it's due.
 claim never uses game.Game.advance except [camp.Camp.move_on]
+
+// A choice at dusk is only made by the function that claims whose it is.
+claim never uses dusk.Dusk.choose except [game.Game.choose]
+claim never uses game.Game.choose except [camp.Camp.respond]
 
 // A word is only put into text by the two functions that claim whose it is, and who gets it.
 claim never uses word.Word.spell except [camp.Camp.admit, camp.Camp.respond]

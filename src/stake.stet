@@ -18,6 +18,10 @@ pub fn tally(layer: Layer, outcomes: [Outcome]) -> Tally {
 }
 
 pub fn short_layers(outcomes: [Outcome]) -> List<Tally> {
+  claim every layer: Layer {
+    result.any(short => short.layer == layer) == is_short(layer, outcomes)
+  }
+
   vital_layers.map(layer => tally(layer, outcomes)).filter(each => each.saved < each.needed)
 }
 
@@ -28,13 +32,27 @@ pub fn ger_stands(outcomes: [Outcome]) -> Bool {
   short_layers(outcomes).is_empty()
 }
 
-pub spec fn has_most(layer: Layer, outcomes: [Outcome]) -> Bool {
+pub spec fn is_short(layer: Layer, outcomes: [Outcome]) -> Bool {
+  layer is :felt | :roof | :walls and not has_most(layer, outcomes)
+}
+
+spec fn has_most(layer: Layer, outcomes: [Outcome]) -> Bool {
   2 * outcomes.count(outcome => outcome.piece.layer == layer and outcome.tent() == :ours)
     > outcomes.count(outcome => outcome.piece.layer == layer)
 }
 
-// Nobody wins if the ger falls.
 pub fn winners(player_count: Size, outcomes: [Outcome]) -> List<Seat> {
+  // Nobody wins while the family has half or less of a layer that it needs.
+  claim result.is_empty() or every layer: Layer { not is_short(layer, outcomes) }
+
+  // If the ger stands, a player wins just when nobody has more points.
+  claim every seat in 0..player_count {
+    result.has(seat)
+      == (ger_stands(outcomes) and every other in 0..player_count {
+        reckoning.score(other, outcomes).points() <= reckoning.score(seat, outcomes).points()
+      })
+  }
+
   if not ger_stands(outcomes) { return [] }
   points = List.filled_by(player_count, seat => reckoning.score(seat, outcomes).points())
   List
