@@ -226,6 +226,16 @@ fn Camp.respond(
       and post[old post.size].to == speaker.session
   }
 
+  // At dusk, the others are only sent talk, and never anything for a command or a slip.
+  claim if (old self).is_dusk() {
+    every letter in post[old post.size..] {
+      letter.to == speaker.session
+        or (letter.text == said(speaker.name, line)
+          and not is_command(line)
+          and not dusk.is_slip(line))
+    }
+  }
+
   // In a round, a command changes nothing, and any other line is left to `play`.
   claim if (old @game)?.stage is some(:playing(_)) {
     if is_command(line) {
@@ -235,7 +245,12 @@ fn Camp.respond(
     }
   }
 
-  // A line only ever counts as its own speaker's choice.
+  // A choice is left to `choose`, and only ever counts as its own speaker's.
+  claim if (old self).is_dusk() and dusk.read_choice(line) is some(choice) {
+    post.size == old post.size + 1
+      and (self, post[old post.size].text) == (old self).after_choice(speaker, choice)
+  }
+
   claim before Game.choose(current, seat, choice) {
     seat_of(speaker.name, current) == seat and dusk.read_choice(line) == choice
   }
@@ -308,13 +323,21 @@ fn Camp.plead(self, edit post: List<Letter>, speaker: Member, line: Str) -> Text
 }
 
 fn Camp.chat(self, edit post: List<Letter>, speaker: Member, line: Str) {
+  claim post
+    == old post
+      + @members
+        .filter(member => not line.is_empty() and member != speaker)
+        .map(member => Letter { to: member.session, text: said(speaker.name, line) })
+
   if line.is_empty() { return }
   for member in @members {
     if member != speaker {
-      post.push(Letter { to: member.session, text: "  <{speaker.name}> {line}" })
+      post.push(Letter { to: member.session, text: said(speaker.name, line) })
     }
   }
 }
+
+fn said(name: Str, line: Str) -> Text { "  <{name}> {line}" }
 
 // Returns what the speaker is told. Nobody else hears anything, since a friend who could talk
 // could say which answer is theirs, and even "Bat has answered" would be a clue.

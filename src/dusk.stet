@@ -193,3 +193,11 @@ pub fn Dusk.finish(self, outcomes: [Outcome]) -> List<Outcome> {
     is_given_back: outcome.taker() is some(seat) and @hands[seat].gives(outcome.piece),
   })
 }
+
+// Whether two dusks differ only in what the other players took, scored and chose.
+pub spec fn Dusk.looks_like(self, other: Dusk, seat: Seat) -> Bool {
+  @short_layers == other.short_layers
+    and @pieces == other.pieces
+    and @hands.size == other.hands.size
+    and @hands.get(seat) == other.hands.get(seat)
+}

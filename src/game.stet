@@ -149,6 +149,10 @@ pub fn Game.reply(edit self, seat: Seat, line: Str) -> Bool {
 pub fn Game.choose(edit self, seat: Seat, choice: Choice) -> Bool {
   claim result or self == old self
   claim @steps_left() == (old self).steps_left()
+  claim if (old @presence).get(seat) != :gone {
+    every other: Seat { other == seat or @looks_like(old self, other) }
+  }
+
   claim before Dusk.choose(_, chooser, chosen) { chooser == seat and chosen == choice }
 
   is_taken = if edit @stage is :dusk(current) { current.choose(seat, choice) } else { false }
@@ -330,14 +334,16 @@ fn Game.abandon(edit self) {
   @stage = :sheltering
 }
 
-// Whether two games are at the same point, apart from what their round hides from a player.
+// Whether two games are at the same point, apart from what their round or dusk hides from a player.
+// Dusk also hides the outcomes, which say who took what, and who's astray, since a choice finds
+// them.
 pub spec fn Game.looks_like(self, other: Game, seat: Seat) -> Bool {
-  @names == other.names
-    and @presence == other.presence
-    and @outcomes == other.outcomes
-    and @deadline == other.deadline
-    and match (@stage, other.stage) {
-      (:playing(one), :playing(another)) => one.looks_like(another, seat)
-      else => @stage == other.stage
-    }
+  is_same_so_far = @presence == other.presence and @outcomes == other.outcomes
+  @names == other.names and @deadline == other.deadline and match (@stage, other.stage) {
+    (:playing(one), :playing(another)) => is_same_so_far and one.looks_like(another, seat)
+    (:dusk(one), :dusk(another)) => one.looks_like(another, seat)
+      and @presence.get(seat) == other.presence.get(seat)
+      and @presence.map(each => each == :gone) == other.presence.map(each => each == :gone)
+    else => is_same_so_far and @stage == other.stage
+  }
 }

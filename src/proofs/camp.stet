@@ -1,9 +1,9 @@
 // Proves that a player can't find out, during a phase, who else has replied or which answer is
-// real. Each function here does the same thing in two camps that differ only in that, and compares
-// all that they send. Nothing calls them.
+// real, or at dusk, what anyone else took or chose. Each function here does the same thing in two
+// camps that differ only in that, and compares all that they send. Nothing calls them.
 part of camp
 
-// Whether two camps differ only in what their round hides from the player at this seat.
+// Whether two camps differ only in what their round or dusk hides from the player at this seat.
 spec fn Camp.looks_like(self, other: Camp, seat: Seat) -> Bool {
   @members == other.members
     and @seat_words == other.seat_words
@@ -49,6 +49,58 @@ pub fn command_betrays_nothing(
   one.respond(edit one_post, speaker, line, now)
   another.respond(edit another_post, speaker, line, now)
   proof_only(one_post == another_post and one.looks_like(another, seat))
+}
+
+// This covers any line at dusk but a choice: another command, talk, a slip, or the way back from
+// astray.
+pub fn dusk_betrays_nothing(
+  edit one: Camp,
+  edit another: Camp,
+  speaker: Member,
+  seat: Seat,
+  line: Str,
+  now: MonotonicTime,
+) -> ProofOnly<Bool> {
+  proved require one.looks_like(another, seat), one.may_sit(speaker.name, seat)
+  proved require one.is_dusk(), dusk.read_choice(line) is none
+  claim result
+
+  proof same_prompt(one, another, speaker.name, seat, now)
+  spec is_astray = one.presence_of(speaker.name) == :astray
+  prove another.is_dusk()
+  prove one.presence_of(speaker.name) == another.presence_of(speaker.name)
+  var one_post = List<Letter>(), another_post = List<Letter>()
+  one.respond(edit one_post, speaker, line, now)
+  another.respond(edit another_post, speaker, line, now)
+  prove one.looks_like(another, seat)
+  proof same_prompt(one, another, speaker.name, seat, now)
+  prove if is_command(line) { one_post == another_post }
+  prove if not is_command(line) and is_astray { one_post == another_post }
+  prove if not is_command(line) and not is_astray { one_post == another_post }
+  proof_only(one_post == another_post and one.looks_like(another, seat))
+}
+
+fn Camp.after_choice(self, speaker: Member, choice: Choice) -> (Camp, Text) {
+  var after = self
+  text = after.choose(speaker, choice)
+  (after, text)
+}
+
+// This covers a choice, whether it's taken or refused. `respond` claims to send just this text.
+pub fn choice_betrays_nothing(
+  one: Camp,
+  another: Camp,
+  speaker: Member,
+  seat: Seat,
+  choice: Choice,
+) -> ProofOnly<Bool> {
+  proved require one.looks_like(another, seat), one.may_sit(speaker.name, seat), one.is_dusk()
+  claim result
+
+  (one_after, one_text) = one.after_choice(speaker, choice)
+  (another_after, another_text) = another.after_choice(speaker, choice)
+  prove one_after.looks_like(another_after, seat)
+  proof_only(one_text == another_text and one_after.looks_like(another_after, seat))
 }
 
 fn Camp.after_play(self, speaker: Member, line: Str, now: MonotonicTime) -> (Camp, Text) {
