@@ -97,6 +97,7 @@ pub proof fn no_piece_is_in_both_tents(game: Game, piece: Piece) {
   claim reckoning.pieces_in(:ours, game.outcomes).has(piece)
     != reckoning.pieces_in(:other, game.outcomes).has(piece)
 
+  // The ger has this piece once, so between them the tents have it once.
   every_piece_has_one_tent(game, piece)
 }
 

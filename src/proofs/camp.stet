@@ -66,17 +66,12 @@ pub fn dusk_betrays_nothing(
   claim result
 
   proof same_prompt(one, another, speaker.name, seat, now)
-  spec is_astray = one.presence_of(speaker.name) == :astray
   prove another.is_dusk()
   prove one.presence_of(speaker.name) == another.presence_of(speaker.name)
   var one_post = List<Letter>(), another_post = List<Letter>()
   one.respond(edit one_post, speaker, line, now)
   another.respond(edit another_post, speaker, line, now)
   prove one.looks_like(another, seat)
-  proof same_prompt(one, another, speaker.name, seat, now)
-  prove if is_command(line) { one_post == another_post }
-  prove if not is_command(line) and is_astray { one_post == another_post }
-  prove if not is_command(line) and not is_astray { one_post == another_post }
   proof_only(one_post == another_post and one.looks_like(another, seat))
 }
 
