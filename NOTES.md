@@ -60,8 +60,9 @@
   everyone present is asked, and only a choice is a reply. A choice also finds an astray player, but
   a refused one doesn't. Coming in, or `/help`, shows the list and the time left, and shows a player
   their own score, pieces and choice.
-- At dusk, a line of only numbers, `give` with numbers, or `keep` isn't passed on, even from a watcher,
-  and its sender is reminded of the commands. Case doesn't matter, and nor do commas.
+- At dusk, a line of only numbers, `give` with numbers, or `keep` isn't passed on, even from a
+  watcher, and its sender is reminded of the commands. Case, commas and invisible characters don't
+  matter. Once night falls, such a line is talk again.
 - Every piece that's given comes back, even if it's more than was needed, or too little. Everyone is
   told which, and night follows at once. Morning says who gave back and kept what.
 - Players can talk before a game, at dusk and once night falls, but at no other time. Arrivals and

@@ -12,7 +12,7 @@ The haunting is an invented tale, and no part of Mongolian belief or folklore.
 
 Each player connects, as with `nc 127.0.0.1 7000` or telnet, and gives a name and a camp. Friends
 who name the same camp play together, and any of them types `/start`. There are also `/who`,
-`/help` and `/quit`.
+`/help` and `/quit`, and at dusk `/give` and `/keep`.
 
 To let other machines in, listen on `0.0.0.0:7000`. Nothing is encrypted or saved, and a camp's name
 is its only key. `--turn 90s` changes the time to type a line (60s), and `--pause 5s` the time to
@@ -33,7 +33,23 @@ the wind, in someone else's name. Then this comes back:
 
 Know your friend, and you save the piece and score 1. Otherwise the wind gets the piece, and whoever
 spoke for it scores 2. If the two answers agree, as "Yes." and "yes" do, either counts as your
-friend's. At night you see what you saved, and what you lost, and hear who's inside it.
+friend's.
+
+The ger stands only if, at nightfall, you have more than half of the felt, of the roof and of the
+walls. Then the highest score wins, and ties share the win. If it falls, the wind wins.
+
+If it would fall, but giving pieces back could still save it, dusk comes after the fifth round:
+
+    The roof lacks 1.
+    ...
+      1. the crown wheel (roof)
+      2. the west bundle of roof poles (roof)
+
+    For your ears only: you have 6 points, and you took 1 (the crown wheel).
+
+Everyone may talk, and each chooses in secret. `/give 1` gives that piece back, at the cost of the 2
+points that it earned, and `/keep` keeps everything. Your last choice counts. At night you see what
+you saved, and what you lost, and hear who's inside it. In the morning everyone owns up.
 
 On entering a camp you're given a private word, such as `brave.camel.417`, and `/help` shows it
 again. If you're cut off, come back with the same name and camp, and give your word. You're in at
@@ -41,7 +57,7 @@ once, even if the server hasn't missed you yet. Whoever loses their word must si
 though they can watch under another name if the camp has room.
 
 If you're all cut off together, the round in hand finishes, and the game waits one turn for three of
-you. It ends at once if the last to leave typed `/quit`.
+you. It ends at once if the last to leave is one of its players, and typed `/quit`.
 
 The game can't stop friends who set out to cheat. They can bring in a second player of their own, or
 put a message in a name, such as "mine says tea", which the whole camp is shown.
@@ -50,9 +66,23 @@ put a message in a name, such as "mine says tea", which the whole camp is shown.
 
 Proved, with where each proof stops:
 - **The tents.** By nightfall, each of the ger's pieces is in exactly one of the two tents. It's ours
-  if the caller picked the friend's answer or one that agrees with it, or only the friend answered.
-  The night draws and lists nothing but each tent's own pieces. That the pictures and lists do
-  appear, how they look, and the night's comforts are only tested.
+  if the caller picked the friend's answer or one that agrees with it, or only the friend answered, or
+  it was given back. The night draws and lists nothing but each tent's own pieces. That the pictures
+  and lists do appear, how they look, and the night's comforts are only tested.
+- **The stake.** The ger stands just when it has more than half of the felt, of the roof and of the
+  walls. If it does, the winners are just those with the highest score, and if not, there are none.
+  Putting that into words, and the counts in a round's results and at dusk, are only tested.
+- **Dusk.** It comes just when the ger would fall and giving back could save it, and lists just the
+  short layers' pieces that lies took. A `/give` is taken only if all of its numbers are the player's
+  own pieces, and a refused one changes nothing. A choice counts only for its speaker, replaces their
+  last, and stands if they drop. A piece comes back just if the player who took it was giving it when
+  dusk ended. Reading a line as a command, handing every choice on to that rule, and printing the
+  list with its numbers are only tested.
+- **Secrets at dusk.** The response to a line, an arrival or a departure is the same whatever the
+  other players took, scored or chose, and whether or not they've chosen. The response to a command
+  goes to its speaker alone. The proof covers those three steps in the camp, and not the code that
+  calls them. The reminders, that dusk's opening shows each player only their own pieces, and that
+  the night names no giver are only tested. A small family can still work out who took what.
 - **Order.** Each pair of answers is ordered by its own toss of a coin, which is taken to be fair. A
   caller is offered the same choice as if the other answer were the real one, and it doesn't depend
   on which answer came first. Putting that choice into words is only tested.
@@ -61,9 +91,10 @@ Proved, with where each proof stops:
   can't be read before its choosing ends. The proof covers those three steps in the camp, and not
   the code that calls them, the reminders, or how long a response takes. That a phase has ended is
   no secret.
-- **Talk.** From `/start` until nightfall, the response to a line goes to its speaker alone. This
-  proof stops at the same place. Arrivals and departures are still announced to everyone, by name.
-  That talk is heard at other times is only tested.
+- **Talk.** From `/start` until dusk or nightfall, the response to a line goes to its speaker alone.
+  At dusk, a line sends the others nothing but itself, and not even that if it's taken for a slip.
+  This proof stops at the same place. Arrivals and departures are still announced to everyone, by
+  name. Which lines are slips, and that talk is heard when it should be, are only tested.
 - **Voices.** Nobody is asked to answer their own call, or to be the wind in their own name. A line
   only counts as a reply by the player who was asked. Picking the friend's answer saves the piece,
   and picking the wind's loses it unless the two agree. Which answers agree, matching a connection
@@ -77,16 +108,16 @@ Proved, with where each proof stops:
   response to its own player's line. Neither step sends it to anyone else. Carrying text to the
   right connection, and how many words there are, are only tested. Nothing limits guessing, or stops
   a player from typing their own word to the camp.
-- **Scores.** A player's score is 1 for each good guess and 2 for each good impersonation, and
-  nothing else. Printing it, and telling it to them alone until morning, are only tested.
+- **Scores.** A player's score is 1 for each good guess and 2 for each good impersonation whose
+  piece they kept, and nothing else. Printing it, and telling it to them alone until morning, are only tested.
 - **The other tent.** Its voices are made from the believed lies, each once, in the friend's voice,
-  and from no others. Printing them is only tested.
-- **No stalls.** After each arrival, departure, line or tick of the clock, a round is still open only
-  if its deadline is ahead and a player who's counted as present has something to type. A phase gets
-  one or two turns, which no reply or return extends, and it's never cut short on a present player.
-  One who leaves, or lets their time run out, stops being waited for. Each step brings the game
-  nearer to its end. Noticing a closed connection, sending the prompts, the clock itself, and not
-  waiting for the same player again in the next game are only tested.
+  and from no others, even if their pieces came back. Printing them is only tested.
+- **No stalls.** After each arrival, departure, line or tick of the clock, a round or dusk is still
+  open only if its deadline is ahead and a player who's counted as present has yet to reply. A phase
+  gets one or two turns, and dusk two, which no reply or return extends, and neither is cut short on
+  a present player. One who leaves, or lets their time run out, stops being waited for. Each step
+  brings the game nearer to its end. Noticing a closed connection, sending the prompts, the clock
+  itself, and not waiting for the same player again in the next game are only tested.
 
 Checked at run time: the caller, the friend and the wind are three different players. The proofs
 above rely on that check.
@@ -101,7 +132,7 @@ forgetting an empty camp, the limits on connections, and cleaning and wrapping w
 | src/secrets.tests | The real answer's place over 200 whole games, and pairs of games that differ only in a secret |
 | src/main.tests | The real server, on a simulated network and clock |
 | src/steppe.tests | Generated comings and goings, to check when a camp is forgotten |
-| test/run.stet | 25 full camps at once, on the built server |
+| test/run.stet | 25 full camps at once, on the built server, half of them with the longest dusk |
 
 ## The code
 
@@ -110,9 +141,10 @@ forgetting an empty camp, the limits on connections, and cleaning and wrapping w
 | ger, questions | The pieces and their picture, and questions to suggest |
 | errand, round, game | One piece, one round and one game |
 | reckoning | The tents, the believed lies and the scores |
+| stake, dusk | Whether the ger stands and who wins, and giving pieces back |
 | tale, ending | The narration |
 | camp | A group of friends, their commands, and who is told what |
 | word | The private words |
 | steppe | All the camps, their outboxes and the clock |
-| proofs/ | That a phase gives nothing away |
+| proofs/ | That a phase or dusk gives nothing away |
 | main, talk, typed, post | Options, connections, and lines coming in and going out |
