@@ -1,11 +1,11 @@
 # Notes
 
 ## Open questions
-- **Should dusk wait if nobody is present?** It doesn't, since those who are astray or cut off aren't
-  waited for. So if everyone's connection drops together, dusk ends at once with the choices made so
-  far, and the ger may fall. It could wait out its time instead.
-- **Should an astray player's first line at dusk be heard?** It finds them and is dropped, as at any
-  time before nightfall, since it may be a late reply. Their next line is talk.
+- **Should `/who` name the others during the answers, or at dusk?** The ticket asks for names
+  throughout, but there it names nobody but the asker. Seeing whether my friend was quick or slow is
+  a clue to which answer is theirs (rule 2), and a name at dusk shows who hasn't chosen (rule 11).
+  So there, `Waiting for Ann.` or `Waiting.` says nothing about the others. Naming them would mean
+  giving up part of those rules.
 
 ## Rules that must always hold
 1. Every piece of our ger ends up in exactly one of the two tents.
@@ -24,6 +24,8 @@
     which pieces came back. Until dusk ends, it doesn't even show whether I've chosen.
 12. A piece comes back only by the final choice of the player who took it.
 13. A player wins only if the ger stands.
+14. Asking `/who` never counts as a reply or changes a deadline, and nobody else is sent anything.
+15. The game moves on by the time that `/who` gives, to the nearest second.
 
 ## Other rules
 - A ger has five pieces for each player who starts. An absent player's piece goes to the wind, and
@@ -39,8 +41,14 @@
 - Answering has two turns' time, for both answers. A phase ends early once everyone present has
   replied, and those still typing are reminded when a quarter of a turn is left.
 - A player whose time runs out is astray, and isn't waited for or dealt in until they type again.
-  Until nightfall that line is dropped, since it may be a late reply, and a command doesn't count.
-  After that any line does. One who's still astray at `/start` gets a seat, and begins astray.
+  Until nightfall, even at dusk, that line is dropped, since it may be a late reply, and a command
+  doesn't count. After that any line does. One who's still astray at `/start` gets a seat, and
+  begins astray.
+- From `/start` until morning, `/who` ends with a line about the wait, but the roll call on coming
+  in doesn't. It names those who are present and have yet to call or to hand over a piece, in the
+  order and the spelling that they had at `/start`. During the answers and at dusk it names only the
+  asker, if they have yet to reply. Its time is what's left of the phase, the pause or the wait for
+  a third player, rounded as in the prompts, and never less than 0.
 - Both answers are shown to everyone after each round. Until morning you're told only your own score.
 - Two answers agree if they're the same apart from case, invisible characters, `’` for `'`, and any
   `.`, `!`, `?` or spaces at the end. Those that are nothing but such marks need the same marks. Both
@@ -57,9 +65,9 @@
   pieces that the player took. Any other is refused whole, and so is a `/keep` with more after it.
   Both are refused outside dusk, and from watchers.
 - Dusk has two turns' time and needs no minimum of players. It's a phase like any other, in which
-  everyone present is asked, and only a choice is a reply. A choice also finds an astray player, but
-  a refused one doesn't. Coming in, or `/help`, shows the list and the time left, and shows a player
-  their own score, pieces and choice.
+  everyone present is asked, and only a choice is a reply. If nobody is present, it ends at once. A
+  choice also finds an astray player, but a refused one doesn't. Coming in, or `/help`, shows the
+  list and the time left, and shows a player their own score, pieces and choice.
 - At dusk, a line of only numbers, `give` with numbers, or `keep` isn't passed on, even from a
   watcher, and its sender is reminded of the commands. Case, commas and invisible characters don't
   matter. Once night falls, such a line is talk again.
