@@ -16,7 +16,8 @@ import ./word { Word }
 
 const commands = """
   /start  begin, once three or more are in camp
-  /who    see who is in camp
+  /who    see who is in camp, who we are waiting for, and for how long
+          (during the answers and at dusk, it won't say who else has replied)
   /help   see the rules, your word, and what you were last asked
   /give   at dusk, give back pieces that you took, as in /give 1 3
   /keep   at dusk, keep everything
@@ -266,7 +267,7 @@ fn Camp.respond(
 
   response: Text? = match line.lower_ascii() {
     "/start" => @start(edit post, now)
-    "/who" => @roll_call()
+    "/who" => @who(speaker, now)
     "/help" => @help(speaker, now)
     _ if dusk.read_choice(line) is some(choice) => @choose(speaker, choice)
     _ if line.starts_with("/") => "The commands are /start, /who, /help, /give, /keep and /quit."
@@ -279,6 +280,17 @@ fn Camp.respond(
   }
 
   if response is some(text) { post.push(Letter { to: speaker.session, text }) }
+}
+
+fn Camp.who(self, member: Member, now: MonotonicTime) -> Text {
+  if @is_in_game() and @game is some(current) {
+    awaited = current.awaited(seat_of(member.name, current)).map(seat => current.names[seat])
+
+    // A line can come after the deadline, and before the tick that would have noticed it.
+    "{@roll_call()}\n{tale.waiting(awaited, max(current.deadline - now, 0s))}"
+  } else {
+    @roll_call()
+  }
 }
 
 fn Camp.help(self, member: Member, now: MonotonicTime) -> Text {

@@ -3,6 +3,7 @@ import ./ger { Layer, Piece }
 import ./reckoning { Lie, Score }
 import ./round { Outcome }
 import ./stake
+import ./tale
 
 // Tells everyone what dusk brought back, but not from whom.
 pub fn gifts(outcomes: [Outcome]) -> Text {
@@ -64,7 +65,7 @@ table comfort(layer: Layer, has_some: Bool, lacks_some: Bool) -> Str? {
 pub fn fate(outcomes: [Outcome]) -> Text {
   if stake.ger_stands(outcomes) { return "\nThe ger stands." }
   wants = stake.short_layers(outcomes).map(short => "its {short.layer.name}")
-  "\nThe ger falls, for want of {series(wants)}."
+  "\nThe ger falls, for want of {tale.series(wants)}."
 }
 
 pub fn other_tent(outcomes: [Outcome], names: [Text]) -> Text {
@@ -171,17 +172,10 @@ fn victory(winners: [Text]) -> Text {
   match winners {
     [] => "The ger fell. The wind wins, and none of you does."
     [winner] => "The ger stood. {winner} wins."
-    else => "The ger stood. {series(winners)} share the win."
+    else => "The ger stood. {tale.series(winners)} share the win."
   }
 }
 
 fn list(pieces: [Piece]) -> Text {
-  if pieces.is_empty() { "nothing" } else { series(pieces.map(piece => copy piece.label)) }
-}
-
-fn series(items: [Text]) -> Text {
-  require not items.is_empty()
-
-  last = items.size - 1
-  if last == 0 { items[0] } else { "{items[..last].join(", ")} and {items[last]}" }
+  if pieces.is_empty() { "nothing" } else { tale.series(pieces.map(piece => copy piece.label)) }
 }

@@ -133,6 +133,17 @@ pub fn Game.waits_for(self, seat: Seat) -> Bool {
   }
 }
 
+// Those who are waited for, as far as one person may know. `asker` is none for a watcher.
+pub fn Game.awaited(self, asker: Seat?) -> List<Seat> {
+  @seats().filter(seat => @waits_for(seat) and (seat == asker or not @hides_replies()))
+}
+
+// Whether a friend was quick to answer is a clue to which answer is theirs, and at dusk even having
+// chosen is a secret.
+fn Game.hides_replies(self) -> Bool {
+  @stage is :dusk(_) or (@stage is :playing(current) and current.phase == :answering)
+}
+
 pub fn Game.prompt(self, seat: Seat) -> Prompt? {
   if @presence[seat] == :here and @stage is :playing(current) { current.prompt(seat) } else { none }
 }

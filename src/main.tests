@@ -210,7 +210,7 @@ test "a line that comes too late isn't taken as the next reply" with scenarios {
     wait(60s)
     expect receive("Ann").contains("Cid calls to you:")
     expect receive("Cid").contains("Your time ran out")
-    expect send("Cid", "/who") == "In camp: Ann, Bat, Cid."
+    expect send("Cid", "/who") == "In camp: Ann, Bat, Cid. Waiting. [119s]"
     expect send("Cid", "my late question").contains("Bat calls to you: \"Tea?\" Answer as yourself")
   })
 }
@@ -485,7 +485,8 @@ test "of connections that come back together with the same word, one keeps the s
 
     expect replies.count(reply => reply.is_closed()) == 2
     heard = send("Ann", "/who")
-    expect heard.ends_with("In camp: Ann, Cid, Bat.") and not heard.contains("is gone")
+    expect heard.ends_with("In camp: Ann, Cid, Bat. Waiting for Ann, Bat and Cid. [59s]")
+    expect not heard.contains("is gone")
   })
 }
 

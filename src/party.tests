@@ -122,6 +122,7 @@ fn Party.deliver(edit self, post: [Letter]) {
     if text.cut_text("--- Dusk").1 is some(shown) {
       @note_dusk(seat, shown)
     } else if text.contains("s]")
+        and not text.starts_with("In camp:")
         and not text.contains("Hurry")
         and not text.contains("It takes three") {
       expect not @players[seat].is_astray

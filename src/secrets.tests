@@ -117,10 +117,29 @@ fn told_after(party: Party, seat: Seat, probe: Probe) -> List<Text> {
   tried.players[seat].heard
 }
 
-fn expect_same_to(seat: Seat, one: Party, another: Party, holdout: Seat) {
+// If `may_name_others` is set, the names in the last line of /who may differ, but nothing else.
+fn expect_same_to(
+  seat: Seat,
+  one: Party,
+  another: Party,
+  holdout: Seat,
+  may_name_others: Bool = false,
+) {
   for probe in probes(one, seat, holdout) {
-    expect (probe, told_after(one, seat, probe)) == (probe, told_after(another, seat, probe))
+    var told = [told_after(one, seat, probe), told_after(another, seat, probe)]
+    if may_name_others and probe == :say("/who") {
+      for edit heard in told {
+        heard.push(without_names(heard.pop() else panic("no response")))
+      }
+    }
+
+    expect (probe, told[0]) == (probe, told[1])
   }
+}
+
+fn without_names(who: Str) -> Text {
+  (roll_call, wait) = who.cut_text("Waiting for ")
+  "{roll_call}{wait?.cut('.').1 else panic("nobody is named in {who}")}"
 }
 
 fn Party.reply_to_all(edit self, seats: [Seat]) {
@@ -154,10 +173,11 @@ fn party_at(setting: Setting, size: Size, rounds_played: Size) -> Party {
 
 // P0 is as far on in both worlds, and the last player holds the phase open. Those between them have
 // typed nothing in one world, and in the other, any number of lines.
-test "nothing that a player can ask for or bring about depends on who else has replied" {
+test "nothing that a player can try shows who else has replied, but /who outside the answers" {
   size = each(3, 4)
   holdout = size - 1
-  var quiet = party_at(each(Setting.all), size, rounds_played: each(0, 4))
+  setting = each(Setting.all)
+  var quiet = party_at(setting, size, rounds_played: each(0, 4))
   for _ in 0..each(0..=2) { quiet.reply(0, true) }
 
   var busy = copy quiet
@@ -166,7 +186,9 @@ test "nothing that a player can ask for or bring about depends on who else has r
   }
 
   watcher = size
-  for seat in [0, holdout, watcher] { expect_same_to(seat, quiet, busy, holdout) }
+  for seat in [0, holdout, watcher] {
+    expect_same_to(seat, quiet, busy, holdout, may_name_others: setting is :calling | :choosing)
+  }
 }
 
 // Draws the same lots every time, except that each toss of a coin can be turned over.

@@ -46,6 +46,11 @@ fn countdown(time_left: Duration) -> Text { "[{(time_left + 500ms).seconds()}s]"
 
 pub fn reminder(time_left: Duration) -> Text { "The wind is rising. Hurry. {countdown(time_left)}" }
 
+pub fn waiting(awaited: [Text], time_left: Duration) -> Text {
+  clock = countdown(time_left)
+  if awaited.is_empty() { "Waiting. {clock}" } else { "Waiting for {series(awaited)}. {clock}" }
+}
+
 pub fn strayed(is_just_now: Bool) -> Text {
   lead: Str = if is_just_now { "Your time ran out, and you" } else { "You" }
   "\n{lead} have strayed in the dust.\nPress Enter to find the others."
@@ -165,4 +170,11 @@ fn numbered(pieces: [Piece], listed: [Piece]) -> Text {
   pieces
     .map(piece => "{(listed.find(piece) else panic("not listed")) + 1} ({piece.label})")
     .join(", ")
+}
+
+pub fn series(items: [Text]) -> Text {
+  require not items.is_empty()
+
+  last = items.size - 1
+  if last == 0 { items[0] } else { "{items[..last].join(", ")} and {items[last]}" }
 }

@@ -25,3 +25,8 @@ test "the results name the piece's true tent, and never the wind's author" {
 }
 
 expect results([Outcome { piece: :door }], names).ends_with("holding the orange door. LOST.")
+
+expect waiting([], 7s) == "Waiting. [7s]"
+expect waiting(names[..1], 10.499s) == "Waiting for Ann. [10s]"
+expect waiting(names[..2], 41.5s) == "Waiting for Ann and Bat. [42s]"
+expect waiting(names, 0s) == "Waiting for Ann, Bat and Cid. [0s]"
