@@ -32,6 +32,7 @@ test "however people come and go, the ending agrees with their own tally" (
       party.pass_time(4s)
     }
 
+    party.check_who(seat)
     expect party.now - started < 1h
   }
 
@@ -251,6 +252,7 @@ test "whatever players do at dusk, their last choices count, and it ends when it
   while party.is_dusk {
     expect party.now < deadline and party.players.any(player => player.prompt != "")
     seat = rng.below(size)
+    party.check_who(seat)
     match rng.below(8) {
       _ if party.players[seat].session is none => party.connect(seat)
       0 => party.pass_time(20s)
@@ -304,4 +306,28 @@ test "at dusk, everyone's talk is heard, but not a choice that lacks its command
 
     expect player.heard == before.players[seat].heard + expected
   }
+}
+
+// A player who's away when a game starts watches it, and one who comes back changes places.
+test "at any moment of game after game, /who gives the right names and time" (
+  size: FamilySize,
+  seed: u32,
+) {
+  var party = Party.gathered(size), rng = random.new(seed)
+  for _ in 0..150 {
+    party.act_at_random(edit rng)
+    party.pass_time(Duration.from_ms(rng.below(1000)))
+    party.check_who(rng.below(size))
+  }
+}
+
+test "a /who that comes between the deadline and the next tick gives 0s, and buys no time" {
+  var party = Party(3)
+  party.reply(0, true)
+  party.now += each(60s, 60.1s, 65s)
+  var ticked = copy party
+  ticked.pass_time(0s)
+  party.say(0, "/who")
+  expect party.players[0].passage("Waiting")?.ends_with("for P1 and P2. [0s]") == true
+  expect party.camp == ticked.camp
 }

@@ -11,6 +11,7 @@ pub data Player {
   session: Session? = none,
   word: Text = "",         // The last that they were shown.
   has_seat: Bool = false,  // Whether they were in camp when the latest game began.
+  place: Int = 0,          // Lower for those who had come in earlier, when it began.
   heard: List<Text> = [],
   prompt: Text = "",  // The last thing asked of them, until they reply or are told they've strayed.
   deadline: MonotonicTime? = none,  // When that prompt said that their time would run out.
@@ -110,6 +111,7 @@ fn Party.deliver(edit self, post: [Letter]) {
     if text.contains("By noon") {
       for edit player in @players {
         player.has_seat = player.session is not none
+        if player.session is some(session) { player.place = Int(session) }
         player.gifts = none
       }
 
@@ -385,6 +387,41 @@ pub fn Party.reply(edit self, seat: Seat, picks_first: Bool) {
   }
 
   @say(seat, line)
+}
+
+// Tries /who without changing the party, and checks it against what the players have been asked.
+pub fn Party.check_who(self, seat: Seat) {
+  session = @players[seat].session else return
+  var asked = copy @camp, post = List<Letter>()
+  asked.hear(edit post, session, "/who", @now)
+  [Letter { to, text, .. }] = post else panic("/who sent {post.size} letters")
+  expect to == session
+
+  // At night any line finds a player who's astray, and that's all that asking can change.
+  expect asked == @camp or (@players[seat].is_astray and not @is_stormy)
+  expect asked.game?.stage == @camp.game?.stage and asked.game?.deadline == @camp.game?.deadline
+
+  wait = text.cut('\n').1
+  expect (wait is not none) == @camp.is_in_game()
+  line = wait else return
+  is_secret = @is_dusk or @players.any(player => player.prompt.contains("Answer as"))
+  names = @players
+    .filter(player => player.prompt != "" and (player.session == session or not is_secret))
+    .sorted_by(player => player.place)
+    .map(player => player.name)
+  seconds = between(line, "[", "s]").to_int() else panic("no countdown")
+  expect line == match names {
+    [] => "Waiting. [{seconds}s]"
+    [name] => "Waiting for {name}. [{seconds}s]"
+    [.., last] => "Waiting for {names[..names.size - 1].join(", ")} and {last}. [{seconds}s]"
+  }
+
+  // If nobody does anything, the game moves on within half a second of that time.
+  end = @now + Duration.from_seconds(seconds)
+  asked.tick(edit post, end - 501ms)
+  expect asked.game?.stage == @camp.game?.stage
+  asked.tick(edit post, end + 499ms)
+  expect asked.game?.stage != @camp.game?.stage
 }
 
 pub fn Player.passage(self, phrase: Str) -> Text? {
