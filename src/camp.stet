@@ -208,6 +208,14 @@ pub fn Camp.hear(
 ) {
   claim if (old @members).any(member => member.session == session) { not @is_due(now) }
 
+  // Unless the game was already due to move on, /who changes no reply or deadline, and nobody else
+  // is sent anything.
+  claim if is_who(line) and not (old self).is_due(now) {
+    @game?.stage == (old @game)?.stage
+      and @game?.deadline == (old @game)?.deadline
+      and every letter in post[old post.size..] { letter.to == session }
+  }
+
   speaker = @members.first_where(member => member.session == session) else return
   @respond(edit post, speaker, line, now)
   @move_on(edit post, now)
@@ -244,6 +252,14 @@ fn Camp.respond(
     } else {
       (self, post[old post.size].text) == (old self).after_play(speaker, line, now)
     }
+  }
+
+  // Whenever it's asked, /who gets one letter, and changes no reply or deadline.
+  claim if is_who(line) {
+    post == old post + [Letter { to: speaker.session, text: @who(speaker, now) }]
+      and @game?.stage == (old @game)?.stage
+      and @game?.deadline == (old @game)?.deadline
+      and (self == old self or (old @game)?.is_ending() == true)
   }
 
   // A choice is left to `choose`, and only ever counts as its own speaker's.
@@ -283,6 +299,16 @@ fn Camp.respond(
 }
 
 fn Camp.who(self, member: Member, now: MonotonicTime) -> Text {
+  // The wait is told of just during a game, and the camp is due to move on by the time that's
+  // given.
+  claim (tale.waiting called) == @is_in_game()
+  claim before tale.waiting(named, time_left) {
+    @game is some(current)
+      and named == current.awaited(seat_of(member.name, current)).map(seat => current.names[seat])
+      and now + time_left == max(now, current.deadline)
+      and @is_due(now + time_left)
+  }
+
   if @is_in_game() and @game is some(current) {
     awaited = current.awaited(seat_of(member.name, current)).map(seat => current.names[seat])
 

@@ -135,6 +135,20 @@ pub fn Game.waits_for(self, seat: Seat) -> Bool {
 
 // Those who are waited for, as far as one person may know. `asker` is none for a watcher.
 pub fn Game.awaited(self, asker: Seat?) -> List<Seat> {
+  // They're just those who are here and have yet to reply, in the order of their seats. Others than
+  // the asker are only among them while players call, or hand over their pieces.
+  claim every seat: Seat {
+    result.has(seat)
+      == (0 <= seat < @names.size and @presence[seat] == :here and match @stage {
+        :playing(current) =>
+          current.waits_for(seat) and (seat == asker or current.phase is :calling | :choosing)
+        :dusk(current) => seat == asker and current.hand(seat).given is none
+        else => false
+      })
+  }
+
+  claim every at in 1..result.size { result[at - 1] < result[at] }
+
   @seats().filter(seat => @waits_for(seat) and (seat == asker or not @hides_replies()))
 }
 
@@ -358,4 +372,25 @@ pub spec fn Game.looks_like(self, other: Game, seat: Seat) -> Bool {
       and @presence.map(each => each == :gone) == other.presence.map(each => each == :gone)
     else => is_same_so_far and @stage == other.stage
   }
+}
+
+// Whether two games differ in who has yet to call, or to hand over a piece. That's no secret.
+pub spec fn Game.openly_differs(self, other: Game) -> Bool {
+  @stage is :playing(current)
+    and current.phase != :answering
+    and any seat in 0..@names.size { @waits_for(seat) != other.waits_for(seat) }
+}
+
+// Nothing else that's hidden from a player makes a difference to whom they're told of.
+pub proof fn same_awaited(one: Game, another: Game, seat: Seat, asker: Seat?) {
+  require one.looks_like(another, seat), (asker else seat) == seat
+  require not one.openly_differs(another)
+  claim one.awaited(asker) == another.awaited(asker)
+
+  if one.stage is :playing(a) and another.stage is :playing(b) { round.same_prompt(a, b, seat) }
+  filter_same(
+    one.seats(),
+    each => one.waits_for(each) and (each == asker or not one.hides_replies()),
+    each => another.waits_for(each) and (each == asker or not another.hides_replies()),
+  )
 }

@@ -1,6 +1,7 @@
 // Proves that a player can't find out, during a phase, who else has replied or which answer is
-// real, or at dusk, what anyone else took or chose. Each function here does the same thing in two
-// camps that differ only in that, and compares all that they send. Nothing calls them.
+// real, or at dusk, what anyone else took or chose. The one exception is that /who shows who has
+// yet to call, or to hand over a piece. Each function here does the same thing in two camps that
+// differ only in a secret, and compares all that they send. Nothing calls them.
 part of camp
 
 // Whether two camps differ only in what their round or dusk hides from the player at this seat.
@@ -19,6 +20,22 @@ fn Camp.may_sit(self, name: Str, seat: Seat) -> Bool {
 
 fn is_command(line: Str) -> Bool {
   line.starts_with("/") or line.lower_ascii() is "/start" | "/who" | "/help"
+}
+
+fn is_who(line: Str) -> Bool { line.lower_ascii() == "/who" }
+
+spec fn Camp.openly_differs(self, other: Camp) -> Bool {
+  @game is some(one) and other.game is some(another) and one.openly_differs(another)
+}
+
+proof fn same_who(one: Camp, another: Camp, asker: Member, seat: Seat, now: MonotonicTime) {
+  require one.looks_like(another, seat), one.may_sit(asker.name, seat)
+  require not one.openly_differs(another)
+  claim one.who(asker, now) == another.who(asker, now)
+
+  if one.game is some(a) and another.game is some(b) {
+    game.same_awaited(a, b, seat, seat_of(asker.name, a))
+  }
 }
 
 proof fn same_prompt(one: Camp, another: Camp, name: Str, seat: Seat, now: MonotonicTime) {
@@ -42,9 +59,11 @@ pub fn command_betrays_nothing(
 ) -> ProofOnly<Bool> {
   proved require one.looks_like(another, seat), one.may_sit(speaker.name, seat)
   proved require one.game?.stage is some(:playing(_)), is_command(line)
+  proved require not (is_who(line) and one.openly_differs(another))
   claim result
 
   proof same_prompt(one, another, speaker.name, seat, now)
+  proof if is_who(line) { same_who(one, another, speaker, seat, now) }
   var one_post = List<Letter>(), another_post = List<Letter>()
   one.respond(edit one_post, speaker, line, now)
   another.respond(edit another_post, speaker, line, now)
@@ -66,6 +85,7 @@ pub fn dusk_betrays_nothing(
   claim result
 
   proof same_prompt(one, another, speaker.name, seat, now)
+  proof same_who(one, another, speaker, seat, now)
   prove another.is_dusk()
   prove one.presence_of(speaker.name) == another.presence_of(speaker.name)
   var one_post = List<Letter>(), another_post = List<Letter>()
