@@ -1017,3 +1017,13 @@ test "/help says that /who tells of the wait" with scenarios {
     expect send("Ann", "/help").contains("who we are waiting for, and for how long")
   })
 }
+
+test "/who names a full camp with the longest names, however often it's asked" with scenarios {
+  with_server(() => {
+    names = List.filled_by(8, i => "{"風".repeat(19)}{i}")
+    begin_game(names)
+    told = exchange(names[0], "/who\n".repeat(1000))
+    expect told.count("Waiting for {names[..7].join(", ")} and {names[7]}. [59s]") == 1000
+    for name in names[1..] { expect receive(name) == "" }
+  })
+}

@@ -29,7 +29,7 @@ fn main() {
 // In every other camp, one player hangs up instead of giving their first answer. In every camp,
 // another moves to a new connection at that point, while the old one is still open. Where nobody
 // hangs up, every lie is believed, so dusk has its longest list, and everything on it is given
-// back.
+// back. Everyone asks /who before each question and answer.
 fn play(port: net.Port, camp: Int, number: Int) {
   longest_line = "{"салхи ".repeat(45)}12345\r\n"
   longest_lie = "{"салхи ".repeat(45)}54321\r\n"
@@ -39,7 +39,7 @@ fn play(port: net.Port, camp: Int, number: Int) {
   socket.add(name_and_camp.bytes)
 
   var unread = List<u8>(), fate_count = 0, word = "", is_lie_first = false
-  var last_lines = ""
+  var last_lines = "", has_asked_who = false, wait_count = 0
   loop {
     end = unread.find('\n') else {
       unread.extend(socket.next() else panic("the server hung up"))
@@ -57,13 +57,21 @@ fn play(port: net.Port, camp: Int, number: Int) {
       continue
     }
 
-    if line.starts_with("In camp:") and line.count(",") == camp_size - 1 {
+    if line.starts_with("In camp:") and line.count(",") == camp_size - 1 and not has_asked_who {
       socket.add("/start\n".bytes)
     }
 
     if line.starts_with("Call a question") or line.starts_with("Answer as") {
       is_lie = line.contains(" would.") and not has_deserter
-      socket.add(if is_lie { longest_lie.bytes } else { longest_line.bytes })
+      socket.add("/who\n{if is_lie { longest_lie } else { longest_line }}".bytes)
+      has_asked_who = true
+    }
+
+    // Each round has one question, and then two answers, for which only the asker is named.
+    if line.starts_with("Waiting") {
+      expected = if wait_count % 3 == 0 { "p{number}" } else { "Waiting for p{number}. [" }
+      if not line.contains(expected) { panic("p{number} was told: {line}") }
+      wait_count += 1
     }
 
     // The two answers differ only in their last rows, and the second is shown last.
@@ -81,6 +89,7 @@ fn play(port: net.Port, camp: Int, number: Int) {
   }
 
   if fate_count != 5 * camp_size { panic("{fate_count} pieces came down") }
+  if wait_count != 15 { panic("/who told of {wait_count} waits") }
   if not has_deserter and not last_lines.contains("kept 24 of its 40") { panic("{last_lines}") }
   if not last_lines.contains("The ger stood.") { panic("{last_lines}") }
 }
