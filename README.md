@@ -35,6 +35,15 @@ Know your friend, and you save the piece and score 1. Otherwise the wind gets th
 spoke for it scores 2. If the two answers agree, as "Yes." and "yes" do, either counts as your
 friend's.
 
+From `/start` until morning, `/who` also says who is holding you up, and the longest that it can last:
+
+    In camp: Ann, Bat, Cy, Dee.
+    Waiting for Bat and Dee. [40s]
+
+With nobody to name, as in a pause, it says `Waiting. [7s]`. During the answers and at dusk it names
+only you, if you have yet to reply, so others may be waited for too. Their names would be a clue to
+which answer is real, or show who has chosen. Anyone in camp can ask, and nobody else is told.
+
 The ger stands only if, at nightfall, you have more than half of the felt, of the roof and of the
 walls. Then the highest score wins, and ties share the win. If it falls, the wind wins.
 
@@ -87,10 +96,16 @@ Proved, with where each proof stops:
   caller is offered the same choice as if the other answer were the real one, and it doesn't depend
   on which answer came first. Putting that choice into words is only tested.
 - **Who has replied.** During a phase, the response to a command, any other line, an arrival or a
-  departure is the same whoever else has replied, and whichever answers are real. A round's results
-  can't be read before its choosing ends. The proof covers those three steps in the camp, and not
-  the code that calls them, the reminders, or how long a response takes. That a phase has ended is
-  no secret.
+  departure is the same whoever else has replied, and whichever answers are real. The one exception
+  is that `/who` shows who has yet to call, or to hand over a piece. A round's results can't be read
+  before its choosing ends. The proof covers those three steps in the camp, and not the code that
+  calls them, the reminders, or how long a response takes. That a phase has ended is no secret.
+- **The wait.** `/who` changes no reply or deadline, and its response goes to the asker alone. It
+  tells of the wait just from `/start` until morning. It names just the players who are present and
+  have yet to reply, in the order of their seats, but during the answers and at dusk nobody other
+  than the asker. The game is due to move on by the time that it gives. Putting the names into
+  words, rounding the time, that seats follow the roll call at `/start`, and the clock, which looks
+  every tenth of a second, are only tested.
 - **Talk.** From `/start` until dusk or nightfall, the response to a line goes to its speaker alone.
   At dusk, a line sends the others nothing but itself, and not even that if it's taken for a slip.
   This proof stops at the same place. Arrivals and departures are still announced to everyone, by
@@ -128,7 +143,7 @@ forgetting an empty camp, the limits on connections, and cleaning and wrapping w
 
 | Tests | |
 |-|-|
-| src/camp.tests | Generated games, with players who drop and fall silent. Each prompt, deadline, result and score is checked against the players' own record, in party.tests |
+| src/camp.tests | Generated games, with players who drop and fall silent. Each prompt, deadline, result and score, and `/who`, is checked against the players' own record, in party.tests |
 | src/secrets.tests | The real answer's place over 200 whole games, and pairs of games that differ only in a secret |
 | src/main.tests | The real server, on a simulated network and clock |
 | src/steppe.tests | Generated comings and goings, to check when a camp is forgotten |
