@@ -91,6 +91,12 @@ pub fn dusk_betrays_nothing(
   var one_post = List<Letter>(), another_post = List<Letter>()
   one.respond(edit one_post, speaker, line, now)
   another.respond(edit another_post, speaker, line, now)
+
+  // A line may find its speaker, but it never changes who is gone.
+  prove one.game?.presence.map(each => each == :gone)
+    == (old one).game?.presence.map(each => each == :gone)
+  prove another.game?.presence.map(each => each == :gone)
+    == (old another).game?.presence.map(each => each == :gone)
   prove one.looks_like(another, seat)
   proof_only(one_post == another_post and one.looks_like(another, seat))
 }
