@@ -73,66 +73,66 @@ put a message in a name, such as "mine says tea", which the whole camp is shown.
 
 ## How sure it is
 
-Proved, with where each proof stops:
-- **The tents.** By nightfall, each of the ger's pieces is in exactly one of the two tents. It's ours
-  if the caller picked the friend's answer or one that agrees with it, or only the friend answered, or
-  it was given back. The night draws and lists nothing but each tent's own pieces. That the pictures
-  and lists do appear, how they look, and the night's comforts are only tested.
+A round has three phases: calling, answering, and handing over the pieces. A player is present unless
+they're cut off, or astray, which means that their time ran out and they haven't been back since.
+
+Proved:
+- **The tents.** By nightfall, each piece is in exactly one of the two tents. It's ours if the caller
+  picked the friend's answer or one that agrees with it, if only the friend answered, or if it was
+  given back. The night draws and lists each tent from its own pieces.
 - **The stake.** The ger stands just when it has more than half of the felt, of the roof and of the
-  walls. If it does, the winners are just those with the highest score, and if not, there are none.
-  Putting that into words, and the counts in a round's results and at dusk, are only tested.
-- **Dusk.** It comes just when the ger would fall and giving back could save it, and lists just the
-  short layers' pieces that lies took. A `/give` is taken only if all of its numbers are the player's
-  own pieces, and a refused one changes nothing. A choice counts only for its speaker, replaces their
-  last, and stands if they drop. A piece comes back just if the player who took it was giving it when
-  dusk ended. Reading a line as a command, handing every choice on to that rule, and printing the
-  list with its numbers are only tested.
-- **Secrets at dusk.** The response to a line, an arrival or a departure is the same whatever the
-  other players took, scored or chose, and whether or not they've chosen. The response to a command
-  goes to its speaker alone. The proof covers those three steps in the camp, and not the code that
-  calls them. The reminders, that dusk's opening shows each player only their own pieces, and that
-  the night names no giver are only tested. A small family can still work out who took what.
-- **Order.** Each pair of answers is ordered by its own toss of a coin, which is taken to be fair. A
-  caller is offered the same choice as if the other answer were the real one, and it doesn't depend
-  on which answer came first. Putting that choice into words is only tested.
-- **Who has replied.** During a phase, the response to a command, any other line, an arrival or a
-  departure is the same whoever else has replied, and whichever answers are real. The one exception
-  is that `/who` shows who has yet to call, or to hand over a piece. A round's results can't be read
-  before its choosing ends. The proof covers those three steps in the camp, and not the code that
-  calls them, the reminders, or how long a response takes. That a phase has ended is no secret.
-- **The wait.** `/who` changes no reply or deadline, and its response goes to the asker alone. It
-  tells of the wait just from `/start` until morning. It names just the players who are present and
-  have yet to reply, in the order of their seats, but during the answers and at dusk nobody other
-  than the asker. The game is due to move on by the time that it gives. Putting the names into
-  words, rounding the time, that seats follow the roll call at `/start`, and the clock, which looks
-  every tenth of a second, are only tested.
-- **Talk.** From `/start` until dusk or nightfall, the response to a line goes to its speaker alone.
-  At dusk, a line sends the others nothing but itself, and not even that if it's taken for a slip.
-  This proof stops at the same place. Arrivals and departures are still announced to everyone, by
-  name. Which lines are slips, and that talk is heard when it should be, are only tested.
-- **Voices.** Nobody is asked to answer their own call, or to be the wind in their own name. A line
-  only counts as a reply by the player who was asked. Picking the friend's answer saves the piece,
-  and picking the wind's loses it unless the two agree. Which answers agree, matching a connection
-  to its seat, and the names in a prompt are only tested.
-- **Seats.** During a game, whoever gives a seat's name is refused unless they give its word, and
-  the seats' words don't change. A refusal changes nothing, and nobody is told. Someone who's still
-  in camp always gets in with their word. The step that lets them in changes no reply or deadline,
-  and stops nobody from being waited for. Comparing names and words, that a seat's word is the one
-  that its player was shown, and that a dropped player's place is kept are only tested.
-- **Words.** A word is only shown on an arrival, who sees a new one or the one that they gave, or in
-  response to its own player's line. Neither step sends it to anyone else. Carrying text to the
-  right connection, and how many words there are, are only tested. Nothing limits guessing, or stops
-  a player from typing their own word to the camp.
-- **Scores.** A player's score is 1 for each good guess and 2 for each good impersonation whose
-  piece they kept, and nothing else. Printing it, and telling it to them alone until morning, are only tested.
-- **The other tent.** Its voices are made from the believed lies, each once, in the friend's voice,
-  and from no others, even if their pieces came back. Printing them is only tested.
-- **No stalls.** After each arrival, departure, line or tick of the clock, a round or dusk is still
-  open only if its deadline is ahead and a player who's counted as present has yet to reply. A phase
-  gets one or two turns, and dusk two, which no reply or return extends, and neither is cut short on
-  a present player. One who leaves, or lets their time run out, stops being waited for. Each step
-  brings the game nearer to its end. Noticing a closed connection, sending the prompts, the clock
-  itself, and not waiting for the same player again in the next game are only tested.
+  walls. Then those with the highest score win. If it falls, no player does.
+- **Scores.** You get 1 for each good guess, 2 for each good impersonation whose piece you kept, and
+  nothing else. That only you are told your score before morning is only tested.
+- **The other tent.** Its voices are the lies that were believed, and no others. Each is there once,
+  in the friend's voice, even if its piece came back.
+- **Voices.** You're never asked to answer your own call, or to be the wind in your own name. Your
+  line never counts as someone else's reply.
+- **Order.** Each pair of answers is ordered by its own toss of a coin, which is taken to be fair.
+  What you're offered doesn't show which answer is real, or which came first.
+- **Who has replied.** During a phase, nothing that you type, and no coming or going, shows you who
+  else has replied or which answer is real. The exception is that `/who` shows who has yet to call,
+  or to hand over a piece. A round's results can't be read until the handing over ends.
+- **Dusk.** It comes just when the ger would fall and giving back could save it. It lists just the
+  pieces that lies took from the layers that are short. A `/give` that names a piece you didn't take
+  changes nothing. A piece comes back just if its taker's last choice was to give it, even if they
+  then dropped.
+- **Secrets at dusk.** Nothing that you type, and no coming or going, shows you what another player
+  took, scored or chose, or whether they've chosen. That dusk's opening shows you only your own
+  pieces, and that the night names no giver, are only tested. A small family can still work out who
+  took what.
+- **Talk.** From `/start` until dusk or nightfall, only you see the response to your line. At dusk,
+  the others are sent your talk, but never a command, or a line that the game takes for a choice
+  without its `/`, such as `give 1`. Spotting those is only tested, and `give 1.` gets through. That
+  talk is heard when it should be is only tested too.
+- **The wait.** `/who` changes no reply or deadline, and only you see its response. From `/start`
+  until morning, it names just those who are present and have yet to reply, but during the answers
+  and at dusk, only you. The game is due to move on by the time that it gives. The rounding, and that
+  the names follow the roll call at `/start`, are only tested.
+- **No stalls.** A phase, or dusk, lasts until its deadline or until everyone present has replied,
+  whichever is first. The deadline is one or two turns away, and no reply or return extends it. A
+  player who leaves or strays isn't waited for. Each time the game moves on, it's nearer its end.
+  That an astray player stays astray in the next game is only tested.
+- **Seats.** During a game, nobody gets your seat without your word, and the word doesn't change. A
+  wrong word changes nothing, and nobody is told. If you're still in camp, your word always gets you
+  in, with your replies and deadline as they were. That your place is kept after you drop, and that
+  your seat has the word that you were shown, are only tested.
+- **Words.** The game shows your word only to you. It can't stop you from typing it to the camp.
+
+Where the proofs stop:
+- **They don't keep out someone who means harm.** Nothing limits guessing, and a program on the same
+  machine tried nearly all nine million words in under a minute. Anyone in camp who floods it with
+  talk can get the others cut off, and so end their dusk.
+- **They're about what the game decides, and not what reaches your screen.** The wording, the
+  pictures, the names and numbers in a message, and sending it to the right connection are only
+  tested. So are reading a line as a command, and matching a connection to its seat.
+- **Comparing text is only tested:** whether two answers agree, and whether two names or words are
+  the same. REVIEWS.md has cases that it gets wrong.
+- **The clock is only tested,** and so is noticing a closed connection. The clock looks every tenth
+  of a second, so with rounding, the game can move on up to 0.6 seconds after the time shown.
+- **The proofs of secrecy cover the direct response** to a line, an arrival or a departure. Reminders,
+  and what's sent as the game moves on, are only tested, and how long a response takes isn't covered.
+  Everyone sees who comes and goes, and that a phase or dusk has ended.
 
 Checked at run time: the caller, the friend and the wind are three different players. The proofs
 above rely on that check.
