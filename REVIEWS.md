@@ -54,3 +54,51 @@ These follow README.md or NOTES.md, but could hurt a player.
 - **A game can be lost before it starts, with no warning.** Astray players get seats at `/start`, and
   their pieces go to the wind. With three of six astray throughout, the other three saved every
   piece that they held, and the ger fell. `/who` had listed all six as in camp.
+
+## 2027-01-06, a second review, of c10697f
+
+The code is the same as above, so that review's bugs and gaps still stand. Read all of it again, and
+tried these on the built server:
+- About 6,500 whole games of three to eight players, 4,400 of them with a dusk. Both tents, the other
+  tent's voices, dusk's list, the scores and the winners all matched a tally kept outside the program.
+  The real answer came first in 50.0% of 178,000 offers, and memory stayed under 7 MB.
+- Up to 400 connections flooding other camps, with lines that are slow to wrap. A quiet camp still
+  moved on within a tenth of a second of the time that `/who` gave.
+- Forty connections claiming one seat together, three `/start`s at once, a line sent a byte at a
+  time, a server frozen past a deadline, and a restart.
+- Telnet's negotiation, editing keys, other encodings, names and talk that look like HTTP, and 24
+  more pairs of answers that might agree.
+
+### Bugs
+No new one was found.
+
+### For the owner to decide
+These follow README.md or NOTES.md, or neither speaks of them, but they could hurt a player. The
+worst are first.
+- **A departure can show which answer is real.** Bat answered `Tea.` and dropped, 3 seconds into the
+  answers. Ann was told at once that he was gone. Half a minute later she was offered `Tea.` and a
+  sentence of 77 characters, which he had no time to type. Departures are always announced, but
+  this is the very clue that `/who` holds back for the sake of rule 2.
+- **A moment's drop by everyone, as on one Wi-Fi, can lose the whole game.** In round three, all
+  three were cut off with a minute left to hand over their pieces, and began coming back 0.3 seconds
+  later. The felt had already gone to the wind, with no hope of a dusk. They played two more perfect
+  rounds, and the ger fell.
+- **Whoever comes back is told nothing of what they missed.** Those three heard nothing of the felt
+  until night. A player who was cut off at night, and came back after morning, never saw the other
+  tent, the scores or who won.
+- **One slow answer also loses your own piece.** Ann's time ran out on her answer as the wind. The
+  other two chose at once, and everyone read `Ann stood too long`, though she was never shown her
+  two answers. Likewise, if nobody calls in time, the suggested questions are never put to anyone,
+  and the whole round is lost at once.
+- **One `/quit` ends the game of friends who are on their way back.** Bat and Cy were cut off, and
+  Ann typed `/quit`. She wasn't warned, and Bat came back at once to an empty camp with no game.
+- **A word that's typed again can become a name.** After a wrong word, the next prompt asks for a
+  name. Bat typed his word there with spaces, as he may at the word's own prompt, and then his camp.
+  Everyone read `blue wolf 124 comes in out of the wind.`, and those words then took his seat.
+- **A watcher can pass for a player at dusk.** `Су`, in Cyrillic, got in beside `Cy`. The others read
+  `<Су> I gave mine back, so keep yours`. The arrival was announced, but it looks like Cy's return.
+- **Only ASCII closing marks are ignored in answers.** The caller lost the piece over `好。` and `好`,
+  `نعم؟` and `نعم`, and `Maybe…` and `Maybe...`. So too over `‘no’` and `'no'`.
+- **Text that isn't plain UTF-8 is garbled, and its sender isn't told.** `да` and `ок` in Windows-1251
+  both became `��`, and so agreed. `Teq`, a backspace and `a` went out as `Teqa`, and a left arrow
+  as `[D`.
