@@ -1027,3 +1027,43 @@ test "/who names a full camp with the longest names, however often it's asked" w
     for name in names[1..] { expect receive(name) == "" }
   })
 }
+
+const reminder = "Nobody heard that. Type /give with the numbers of pieces to give back, or /keep."
+
+test "at dusk, a mistyped choice gets the reminder, and anything else is talk" with scenarios {
+  with_server(() => {
+    _ = come_to_dusk()
+    slips = ["give 1.", "Keep.", "1.", "give1", `\give 1`, "give #1", "GIVE!", "give 1 and keep 2"]
+    for line in slips { expect (line, send("Bat", line)) == (line, reminder) }
+    for name in ["Ann", "Cid"] { expect receive(name) == "" }
+    expect send("Bat", "/who").contains("Waiting for Bat.")
+
+    for line in ["I give 1", "keep it", "and", "?!"] {
+      expect send("Bat", line) == ""
+      for name in ["Ann", "Cid"] { expect receive(name) == "<Bat> {line}" }
+    }
+
+    _ = all_send(trio, _ => "/keep")
+    _ = send("Bat", "give 1.")
+    expect receive("Ann") == "<Bat> give 1."
+  })
+}
+
+test "a command that's pasted after an invisible character is still a command" with scenarios {
+  with_server(() => {
+    (bat_gives, _) = come_to_dusk()
+    expect send("Bat", "\u{200b}{bat_gives}").starts_with("You have chosen to give back")
+    for name in ["Ann", "Cid"] { expect receive(name) == "" }
+    for name in ["Ann", "Cid"] { _ = send(name, "/keep") }
+    heard = until_morning("Ann")
+    expect heard.contains("The ger stands.") and heard.contains("Cid wins.")
+    expect has_scores(heard, ann: 4, bat: 4, cid: 7)
+
+    _ = send("Ann", "/start")
+    wait(10s)
+    expect send("Ann", "\u{200b}/who")
+      .contains("In camp: Ann, Bat, Cid. Waiting for Ann, Bat and Cid.")
+    _ = all_send(trio, name => "question by {name}")
+    expect send("Bat", "/help").contains(`Ann calls to you: "question by Ann"`)
+  })
+}
