@@ -1,5 +1,7 @@
 // Whole games, checked by what their players are told.
+import clock { FakeRandom }
 import random
+import unicode
 import ./party { Party }
 
 type FamilySize = Int where 3 <= it <= 8
@@ -306,6 +308,106 @@ test "at dusk, everyone's talk is heard, but not a choice that lacks its command
 
     expect player.heard == before.players[seat].heard + expected
   }
+}
+
+const unseen: List<Text> = ["\u{200b}", "\u{feff}", "\u{ad}", "\u{fe0f}", "\u{2800}", "\u{3164}"]
+const choice_words: List<Text> = ["give", "GIVE", "keep", "Keep", "1", "2", "007", "３", "٢"]
+const other_words: List<Text> = ["I", "it", "gives", "givekeep", "kee", "an", "gîve", "өг", "给"]
+
+const marks: List<Text> = [
+  " ",
+  ".",
+  ", ",
+  "!",
+  "#",
+  `\`,
+  "-",
+  "_",
+  "’",
+  " / ",
+  "。",
+  "…",
+  "🐫",
+  "+",
+]
+
+fn pick(edit rng: random.Rng, texts: [Text]) -> Text { rng.choice(texts) else panic("no texts") }
+
+// Puts invisible characters anywhere in a line, and cleans it as a connection does.
+fn pasted(edit rng: random.Rng, line: Str) -> Text {
+  var parts = line.char_list().map(c => "{c}")
+  for _ in 0..rng.below(4) {
+    parts.insert(rng.below(parts.size + 1), pick(edit rng, unseen))
+  }
+
+  typed.clean(parts.join(""))
+}
+
+// Joins words with any marks, which may be left out between a letter and a digit.
+fn punctuated(edit rng: random.Rng, words: [Text]) -> Text {
+  var line = if rng.chance(0.5) { pick(edit rng, marks).replace("/", "(") } else { "" }
+  for at, each in words {
+    line.add(each)
+    may_touch = words.get(at + 1).map(next => is_number(next) != is_number(each)) else true
+    for _ in 0..rng.below(2) + (if may_touch { 0 } else { 1 }) { line.add(pick(edit rng, marks)) }
+  }
+
+  line
+}
+
+fn is_number(text: Str) -> Bool { text.char_list().all(c => unicode.is_digit(c)) }
+
+// P3 watches.
+test "at dusk, a line is kept from the others just if it has nothing but the words of a choice" (
+  seed: u32,
+) {
+  var party = Party.at_dusk(3), rng = random.new(seed)
+  party.add_player()
+  for _ in 0..50 {
+    var words = List.filled_by(rng.below(3), _ => pick(edit rng, choice_words))
+    has_other_word = rng.chance(0.3)
+    is_talk = words.is_empty() or has_other_word
+    if has_other_word { words.push(pick(edit rng, other_words)) }
+    if words.is_empty() or rng.chance(0.3) { words.push("And") }
+    rng.shuffle(edit words)
+    line = pasted(edit rng, punctuated(edit rng, words))
+
+    speaker = rng.below(4)
+    var tried = copy party
+    tried.say(speaker, line)
+    expect tried.camp == party.camp
+    for seat, player in tried.players {
+      expected: List<Text> = match (seat == speaker, is_talk) {
+        (false, true) => ["  <P{speaker}> {line}"]
+        (true, false) => ["Nobody heard that. {tale.dusk_commands}"]
+        else => []
+      }
+
+      expect player.heard[party.players[seat].heard.size..] == expected
+    }
+  }
+}
+
+const commands_to_try: List<Text> = [
+  "/start", "/who", "/HELP", "/give 1", "/give 1 2", "/keep", "/",
+]
+
+test "at any time, a command does the same with invisible characters as without" (seed: u32) {
+  var rng = random.new(seed)
+  var party = if rng.chance(0.5) { Party.gathered(3) } else { Party.at_dusk(3) }
+  for _ in 0..30 {
+    session = rng.choice(party.camp.sessions()) else Session(0)
+    command = pick(edit rng, commands_to_try)
+    line = pasted(edit rng, command)
+    expect (line, party.after_line(session, line)) == (line, party.after_line(session, command))
+    party.act_at_random(edit rng)
+  }
+}
+
+fn Party.after_line(self, session: Session, line: Str) -> (List<Letter>, Camp) {
+  var tried = copy @camp, post = List<Letter>()
+  with Random = FakeRandom { seed: 1 } { tried.hear(edit post, session, line, @now) }
+  (post, tried)
 }
 
 // A player who's away when a game starts watches it, and one who comes back changes places.

@@ -1067,3 +1067,12 @@ test "a command that's pasted after an invisible character is still a command" w
     expect send("Bat", "/help").contains(`Ann calls to you: "question by Ann"`)
   })
 }
+
+test "an invisible character anywhere in /quit makes no difference, at any prompt" with scenarios {
+  with_server(() => {
+    _ = join("Ann")
+    _ = exchange("Bat", each("", "Bat\n", "Ann\ngobi\n", "Bat\ngobi\n"))
+    at = each(0..=5)
+    expect write_bytes("Bat", "{"/quit"[..at]}\u{feff}{"/quit"[at..]}\n", 1s).is_closed()
+  })
+}
