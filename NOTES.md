@@ -68,9 +68,10 @@
   everyone present is asked, and only a choice is a reply. If nobody is present, it ends at once. A
   choice also finds an astray player, but a refused one doesn't. Coming in, or `/help`, shows the
   list and the time left, and shows a player their own score, pieces and choice.
-- At dusk, a line of only numbers, `give` with numbers, or `keep` isn't passed on, even from a
-  watcher, and its sender is reminded of the commands. Case, commas and invisible characters don't
-  matter. Once night falls, such a line is talk again.
+- At dusk, a line of only numbers, `give`, `keep` and `and`, with at least one that isn't `and`, isn't
+  passed on, even from a watcher. It's no choice, and its sender is reminded of the commands. Case
+  and invisible characters are ignored, letters are parted from digits, of any script, and all else
+  counts as a space. Once night falls, such a line is talk again.
 - Every piece that's given comes back, even if it's more than was needed, or too little. Everyone is
   told which, and night follows at once. Morning says who gave back and kept what.
 - Players can talk before a game, at dusk and once night falls, but at no other time. Arrivals and
@@ -94,7 +95,8 @@
 - A name has up to 20 characters: letters and digits, with any spaces, `-`, `'` or `’`. Case doesn't
   matter, and the two apostrophes are the same. An opening quote (`‘`) is refused, and so is an
   invisible mark, such as the Mongolian vowel separator.
-- A line has up to 500 bytes, and one that begins with `/` is a command.
+- A line has up to 500 bytes, and one that begins with `/` is a command. Invisible characters never
+  count in a command, even before its `/`.
 - A line of only invisible characters is an empty line, in talk too.
 - Text is wrapped at 78 columns, and a word that's wider than a row is cut to fit.
 - A connection is closed after 5 silent minutes outside a camp or 2 hours inside one, or if it falls

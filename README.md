@@ -60,6 +60,10 @@ Everyone may talk, and each chooses in secret. `/give 1` gives that piece back, 
 points that it earned, and `/keep` keeps everything. Your last choice counts. At night you see what
 you saved, and what you lost, and hear who's inside it. In the morning everyone owns up.
 
+If you mistype a choice, as `give 1.` or `Keep!`, nobody else sees it, and you're reminded of the
+commands. That only covers a line whose words are all numbers, "give", "keep" or "and". Anything else
+is talk, so everyone reads `I give 1`, `keep it` or `giev 1`.
+
 On entering a camp you're given a private word, such as `brave.camel.417`, and `/help` shows it
 again. If you're cut off, come back with the same name and camp, and give your word. You're in at
 once, even if the server hasn't missed you yet. Whoever loses their word must sit out the game,
@@ -103,8 +107,8 @@ Proved:
   took what.
 - **Talk.** From `/start` until dusk or nightfall, only you see the response to your line. At dusk,
   the others are sent your talk, but never a command, or a line that the game takes for a choice
-  without its `/`, such as `give 1`. Spotting those is only tested, and `give 1.` gets through. That
-  talk is heard when it should be is only tested too.
+  without its `/`, such as `give 1`. Spotting those is only tested, and so is that talk is heard
+  when it should be.
 - **The wait.** `/who` changes no reply or deadline, and only you see its response. From `/start`
   until morning, it names just those who are present and have yet to reply, but during the answers
   and at dusk, only you. The game is due to move on by the time that it gives. The rounding, and that

@@ -1,4 +1,5 @@
 // The last chance to save a ger that would fall: those who took its pieces may give them back.
+import unicode
 import ./errand { Seat }
 import ./ger { Layer, Piece }
 import ./reckoning
@@ -123,11 +124,9 @@ pub fn read_choice(line: Str) -> Choice? {
 
 // Whether a line looks like a choice without its command. As talk, it would give its sender away.
 pub fn is_slip(line: Str) -> Bool {
-  plain = typed.as_read(line).lower_ascii().replace(",", " ")
-  words = plain.words().list()
-  numbers = if words.first() == "give" { words[1..] } else { words[..] }
-  words == ["keep"]
-    or (not numbers.is_empty() and numbers.all(word => word.bytes.all(byte => byte.is_digit())))
+  words = typed.plain_words(line).filter(word => word != "and")
+  not words.is_empty()
+    and words.all(word => word is "give" | "keep" or word.char_list().all(unicode.is_digit))
 }
 
 // Replaces any earlier choice. Returns false if this one is refused.

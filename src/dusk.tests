@@ -92,10 +92,19 @@ test "any other /give is refused whole" {
 
 expect ["", "/", "give 1", "/give1", "/keeper", "/who"].all(line => read_choice(line) is none)
 
-expect ["1", "1 3", "1, 3", "0", "9".repeat(30), "give 1", "Give 1 3", "keep", "KEEP\u{200b}"].all(
-  line => is_slip(line)
-)
+expect [
+  "1",
+  "1 3",
+  "1, 3",
+  "0",
+  "9".repeat(30),
+  "give",
+  "give 1",
+  "Give 1 3",
+  "keep",
+  "KEEP\u{200b}",
+].all(line => is_slip(line))
 
 expect not [
-  "", ",", "give", "give it back", "give 1 back, Bat", "keep it", "1 is mine", "I give 1",
+  "", ",", "and", "give it back", "give 1 back, Bat", "keep it", "1 is mine", "I give 1",
 ].any(line => is_slip(line))

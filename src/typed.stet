@@ -4,14 +4,15 @@ import unicode
 pub const max_name_length = 20
 
 // Drops control characters, and leaves single spaces between the words. A line with nothing to see
-// is empty.
+// is empty. A command loses its invisible characters too, but other lines keep them, for emoji.
 pub fn clean(line: [u8]) -> Text {
   var safe = ""
   for c in line.utf8_lossy().chars {
     if c.is_space() { safe.push(' ') } else if not c.is_unsafe_to_print() { safe.push_char(c) }
   }
 
-  if safe.char_list().all(is_invisible) { "" } else { safe.words().list().join(" ") }
+  first_seen = safe.char_list().first_where(c => not is_invisible(c)) else return ""
+  if first_seen == '/' { as_read(safe) } else { safe.words().list().join(" ") }
 }
 
 // A cleaned line as it reads: without its invisible characters, and with straight apostrophes.
@@ -24,6 +25,20 @@ pub fn as_read(line: Str) -> Text {
   }
 
   seen.words().list().join(" ")
+}
+
+// A cleaned line's runs of letters and runs of digits, in lower case. Anything else that can be
+// seen only parts them.
+pub fn plain_words(line: Str) -> List<Text> {
+  var spaced = "", was_digit = false
+  for c in name_key(as_read(line)).chars {
+    is_digit = unicode.is_digit(c)
+    if is_digit != was_digit { spaced.push(' ') }
+    spaced.push_char(if is_letter_or_digit(c) { c } else { ' ' })
+    was_digit = is_digit
+  }
+
+  spaced.words().map(word => copy word)
 }
 
 // Unicode's own list leaves out the blanks of Braille, hieroglyphs, Khitan and music, and the marks

@@ -17,7 +17,8 @@ test "a line is empty just if none of its characters can be seen" {
       or unicode.is_default_ignorable(c)
       or blanks.contains("{c}")
     line = "{c} \u{200b}{c}"
-    expect (code, clean(line)) == (code, if is_unseen { "" } else { line })
+    expected: Str = if is_unseen { "" } else if c == '/' { "/ /" } else { line }
+    expect (code, clean(line)) == (code, expected)
   }
 }
 
