@@ -1076,3 +1076,45 @@ test "an invisible character anywhere in /quit makes no difference, at any promp
     expect write_bytes("Bat", "{"/quit"[..at]}\u{feff}{"/quit"[at..]}\n", 1s).is_closed()
   })
 }
+
+const lost_notice = "Some of it was lost in the wind."
+
+fn long_talk(line_count: Size) -> Text { "{"word ".repeat(99)}\n".repeat(line_count) }
+
+test "a watcher's flood at dusk cuts nobody off, and costs nobody their choice" with scenarios {
+  with_server(() => {
+    (bat_gives, _) = come_to_dusk()
+    _ = join("Eve")
+    _ = exchange("Eve", long_talk(1000))
+    for name in trio { expect receive(name).count(lost_notice) == 1 }
+
+    _ = exchange("Eve", long_talk(1000))
+    lines = Map.of_pairs([("Ann", "/keep"), ("Bat", bat_gives), ("Cid", "/keep")])
+    replies = all_send(trio, name => lines[name])
+    wait(20s)
+    for at, name in trio {
+      heard = "{replies[at]} {receive(name)}"
+      expect heard.count(lost_notice) == 1 and heard.contains("You have chosen to")
+      expect heard.contains("The ger stands.") and heard.contains("Across the steppe")
+      expect has_scores(heard, ann: 4, bat: 4, cid: 7) and heard.contains("Cid wins.")
+    }
+  })
+}
+
+// Each visit is announced in 100 bytes or more.
+fn visit_often(count: Size) {
+  name = "風".repeat(20)
+  for _ in 0..count {
+    expect write_bytes("stranger", "{name}\ngobi\n/quit\n", 1s).is_closed()
+  }
+}
+
+test "a stranger's comings and goings don't cut off a player who has stopped reading"
+    with scenarios {
+  with_server(() => {
+    _ = join("Ann")
+    visit_often(2200)
+    expect receive("Ann").count(lost_notice) == 1
+    expect send("Ann", "/who") == "In camp: Ann."
+  })
+}
