@@ -1118,3 +1118,17 @@ test "a stranger's comings and goings don't cut off a player who has stopped rea
     expect send("Ann", "/who") == "In camp: Ann."
   })
 }
+
+// The floods fill a part of the network's 64 KB, nearly all of it, or the outbox as well.
+test "whatever the flood, and however long a player doesn't read, they stay and miss no prompt"
+    with scenarios {
+  with_server(() => {
+    for name in trio + ["Eve"] { _ = join(name) }
+    _ = exchange("Eve", long_talk(each(50, 117, 200, 1000)))
+    close("Eve")
+    _ = send("Bat", "/start")
+    wait(each(10s, 1h))
+    heard = send("Ann", "/who")
+    expect heard.count("Call a question to Bat") == 1 and heard.contains("In camp: Ann, Bat, Cid.")
+  })
+}

@@ -1,3 +1,4 @@
+import clock { FakeRandom }
 import random
 
 fn new_steppe() -> Steppe { Steppe { timing: Timing { turn: 60s, pause: 8s } } }
@@ -63,4 +64,68 @@ test "a /quit from a replaced connection doesn't end the game" {
 
   state.quit(edit tx, "gobi", sessions[0])
   expect state.camps.has("gobi")
+}
+
+// What may happen around Ann. Only the first three are others' talk, arrivals and departures.
+type Event = talk | arrival | departure | help | start | tick
+
+// Ann, Bat and Cid come in first, so their sessions are 1 to 3, and Eve's is always the latest.
+fn Steppe.undergo(edit self, event: Event, seed: Int) {
+  var tx = Tx.for_test()
+  with Random = FakeRandom { seed: u64(seed) } {
+    match event {
+      :talk => @hear(edit tx, "gobi", Session(@session_count), "word ".repeat(99))
+      :arrival => _ = @join(edit tx, "gobi", "Eve", "")
+      :departure => @quit(edit tx, "gobi", Session(@session_count))
+      :help => @hear(edit tx, "gobi", Session(1), "/help")
+      :start => @hear(edit tx, "gobi", Session(2), "/start")
+      :tick => @tick(edit tx, "gobi")
+    }
+  }
+
+  for other in [2, 3] { _ = @read_all(Session(other)) }
+}
+
+fn Steppe.read_all(edit self, session: Session) -> Text {
+  mail = @take_mail(session)
+  expect not mail.is_last
+  mail.text
+}
+
+// In a second steppe, Ann reads everything at once, which shows what there was to be sent.
+test "a slow reader misses just the chatter that comes while she's 64 KB behind, and is told so" (
+  seed: u32,
+) {
+  var slow = new_steppe(), tx = Tx.for_test(), rng = random.new(seed)
+  for name in ["Ann", "Bat", "Cid"] { _ = slow.join(edit tx, "gobi", name, "") }
+  ann = Session(1)
+  _ = slow.read_all(ann)
+
+  var quick = copy slow, unread = "", was_told = false
+  for step in 0..12 {
+    events: List<Event> = match rng.below(8) {
+      0..=2 => [Event.arrival] + List.filled(rng.below(130), Event.talk) + [Event.departure]
+      3 => List.filled(rng.below(10), Event.help)
+      4 => [:start]
+      5 | 6 => [:tick]
+      else => []
+    }
+
+    if events == [:tick] { _ = tasks.sleep(60s) }
+    for event in events {
+      slow.undergo(event, step)
+      quick.undergo(event, step)
+      due = quick.read_all(ann)
+      if event is :help | :start | :tick or unread.size < 65_536 {
+        unread.add(due)
+      } else if due != "" and not replace(edit was_told, true) {
+        unread.add("Some of it was lost in the wind.\r\n")
+      }
+    }
+
+    if events.is_empty() or step == 11 {
+      expect slow.read_all(ann) == replace(edit unread, "")
+      was_told = false
+    }
+  }
 }
