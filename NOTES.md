@@ -26,6 +26,7 @@
 13. A player wins only if the ger stands.
 14. Asking `/who` never counts as a reply or changes a deadline, and nobody else is sent anything.
 15. The game moves on by the time that `/who` gives, to the nearest second.
+16. No flood of talk, arrivals or departures gets me cut off, or costs me a prompt.
 
 ## Other rules
 - A ger has five pieces for each player who starts. An absent player's piece goes to the wind, and
@@ -100,4 +101,8 @@
 - A line of only invisible characters is an empty line, in talk too.
 - Text is wrapped at 78 columns, and a word that's wider than a row is cut to fit.
 - A connection is closed after 5 silent minutes outside a camp or 2 hours inside one, or if it falls
-  256 KB behind in reading.
+  256 KB behind in reading. It then has a minute to read what's left. In a camp, its lines are still
+  heard while it isn't reading, and not reading is no other reason to close it.
+- Being behind counts what the server has yet to send, and not what the network holds. A stretch of
+  missed talk, arrivals and departures ends once the reader is less than 64 KB behind, and its
+  notice stands where the first of them would have.

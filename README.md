@@ -72,6 +72,10 @@ though they can watch under another name if the camp has room.
 If you're all cut off together, the round in hand finishes, and the game waits one turn for three of
 you. It ends at once if the last to leave is one of its players, and typed `/quit`.
 
+If you fall 64 KB behind in reading, you miss others' talk, arrivals and departures until you're less
+far behind, and are told `Some of it was lost in the wind.` You never miss anything else. A flooder
+can still fill your screen, and on a slow link your prompts wait behind what's already on its way.
+
 The game can't stop friends who set out to cheat. They can bring in a second player of their own, or
 put a message in a name, such as "mine says tea", which the whole camp is shown.
 
@@ -125,8 +129,7 @@ Proved:
 
 Where the proofs stop:
 - **They don't keep out someone who means harm.** Nothing limits guessing, and a program on the same
-  machine tried nearly all nine million words in under a minute. Anyone in camp who floods it with
-  talk can get the others cut off, and so end their dusk.
+  machine tried nearly all nine million words in under a minute.
 - **They're about what the game decides, and not what reaches your screen.** The wording, the
   pictures, the names and numbers in a message, and sending it to the right connection are only
   tested. So are reading a line as a command, and matching a connection to its seat.
@@ -143,15 +146,17 @@ above rely on that check.
 
 Also only tested: that everyone gets one part of each kind, that the wind's authors aren't named
 before morning, the notice that the tale is invented, closing a replaced connection, keeping and
-forgetting an empty camp, the limits on connections, and cleaning and wrapping what players type.
+forgetting an empty camp, the limits on connections, that a flood cuts nobody off and costs them only
+talk and notices, and cleaning and wrapping what players type.
 
 | Tests | |
 |-|-|
 | src/camp.tests | Generated games, with players who drop and fall silent. Each prompt, deadline, result and score, and `/who`, is checked against the players' own record, in party.tests |
 | src/secrets.tests | The real answer's place over 200 whole games, and pairs of games that differ only in a secret |
 | src/main.tests | The real server, on a simulated network and clock |
-| src/steppe.tests | Generated comings and goings, to check when a camp is forgotten |
+| src/steppe.tests | Generated comings and goings, to check when a camp is forgotten, and generated floods, to check what a slow reader gets |
 | test/run.stet | 25 full camps at once, on the built server, half of them with the longest dusk |
+| test/flood.stet | A dusk that a watcher floods, on the built server |
 
 ## The code
 

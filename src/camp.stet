@@ -130,7 +130,7 @@ fn Camp.admit(edit self, edit post: List<Letter>, arrival: Arrival, now: Monoton
     fail Refusal.camp_full
   }
 
-  @announce(edit post, arrival_notice(name))
+  @announce(edit post, arrival_notice(name), is_chatter: true)
   @members.push(member)
   @set_presence(name, :here)
   advice: Text = if not @is_in_game() {
@@ -195,7 +195,7 @@ fn Camp.dismiss(edit self, edit post: List<Letter>, at: Size) {
 
   member = @members.remove(at)
   @set_presence(member.name, :gone)
-  @announce(edit post, "{member.name} is gone into the dust.")
+  @announce(edit post, "{member.name} is gone into the dust.", is_chatter: true)
 }
 
 // Acts on a cleaned line from a member.
@@ -363,14 +363,16 @@ fn Camp.plead(self, edit post: List<Letter>, speaker: Member, line: Str) -> Text
 fn Camp.chat(self, edit post: List<Letter>, speaker: Member, line: Str) {
   claim post
     == old post
-      + @members
-        .filter(member => not line.is_empty() and member != speaker)
-        .map(member => Letter { to: member.session, text: said(speaker.name, line) })
+      + @members.filter(member => not line.is_empty() and member != speaker).map(member => Letter {
+        to: member.session,
+        text: said(speaker.name, line),
+        is_chatter: true,
+      })
 
   if line.is_empty() { return }
   for member in @members {
     if member != speaker {
-      post.push(Letter { to: member.session, text: said(speaker.name, line) })
+      post.push(Letter { to: member.session, text: said(speaker.name, line), is_chatter: true })
     }
   }
 }
@@ -557,8 +559,8 @@ fn seat_of(name: Str, current: Game) -> Seat? {
 
 fn Camp.roll_call(self) -> Text { "In camp: {@members.map(member => member.name).join(", ")}." }
 
-fn Camp.announce(self, edit post: List<Letter>, text: Str) {
-  claim post == old post + @members.map(member => Letter { to: member.session, text })
+fn Camp.announce(self, edit post: List<Letter>, text: Str, is_chatter: Bool = false) {
+  claim post == old post + @members.map(member => Letter { to: member.session, text, is_chatter })
 
-  for member in @members { post.push(Letter { to: member.session, text }) }
+  for member in @members { post.push(Letter { to: member.session, text, is_chatter }) }
 }

@@ -1,4 +1,5 @@
 // These tests run the real main on a simulated network and clock.
+import net
 import tasks
 import unicode
 import server/scenarios { checkpoint, close, send_sigterm, wait, write_bytes }
@@ -15,6 +16,20 @@ fn exchange(connection: Str, bytes: [u8]) -> Text {
 fn send(connection: Str, line: Str) -> Text { exchange(connection, "{line}\r\n") }
 
 fn receive(connection: Str) -> Text { exchange(connection, "") }
+
+// A connection that can be written to without being read.
+fn open_with(lines: Str) -> net.Conn {
+  socket = net.connect("127.0.0.1", 8090)
+  socket.add(lines.bytes)
+  wait(200ms)
+  socket
+}
+
+fn read_until_closed(socket: net.Conn) -> Text {
+  var heard = List<u8>()
+  while socket.next() is some(bytes) { heard.extend(bytes) }
+  heard.utf8_lossy().words().list().join(" ")
+}
 
 // Each player's connection has the player's name.
 fn join(name: Str, camp: Str = "gobi") -> Text { send(name, "{name}\n{camp}") }
@@ -91,15 +106,22 @@ test "of players who arrive together, one gets a name and eight get in" with sce
   })
 }
 
-test "a player who stops reading is let go, and the rest carry on" with scenarios {
+test "a player who keeps asking and stops reading is let go, and the rest carry on" with scenarios {
   with_server(() => {
-    _ = join("Ann")
+    ann = open_with("Ann\ngobi\n")
     _ = join("Bat")
-    for _ in 0..8 { _ = exchange("Bat", "{"a".repeat(499)}\n".repeat(100)) }
+    _ = exchange("Bat", long_talk(each(0, 1000)))
+    ann.add("/help\n".repeat(400).bytes)
+    wait(10s)
     expect send("Bat", "/who").contains("In camp: Ann, Bat.")
 
-    backlog = write_bytes("Ann", "", 1s)
-    expect backlog.bytes().ends_with("You fell too far behind.\r\n") and backlog.is_closed()
+    // She's let go once she has read her last words, or has had a minute to.
+    if each(true, false) {
+      expect read_until_closed(ann).ends_with("You fell too far behind.")
+    } else {
+      wait(60s)
+    }
+
     expect receive("Bat") == "Ann is gone into the dust."
   })
 }
@@ -1130,5 +1152,32 @@ test "whatever the flood, and however long a player doesn't read, they stay and 
     wait(each(10s, 1h))
     heard = send("Ann", "/who")
     expect heard.count("Call a question to Bat") == 1 and heard.contains("In camp: Ann, Bat, Cid.")
+  })
+}
+
+test "a player whose mail is held up by a flood can still choose, and is answered" with scenarios {
+  with_server(() => {
+    (bat_gives, _) = come_to_dusk()
+    bat = open_with("Bat\ngobi\n{word_of("Bat")}\n")
+    _ = join("Eve")
+    _ = exchange("Eve", long_talk(1000))
+    for name in ["Ann", "Cid"] { _ = send(name, "/keep") }
+    bat.add("{bat_gives}\n{"a".repeat(501)}\n/quit\n".bytes)
+    wait(5s)
+    expect receive("Ann").contains("The ger stands.")
+    heard = read_until_closed(bat).cut_text(lost_notice).1 else panic("nothing was lost")
+    expect heard.starts_with(" You have chosen to give back") and heard.contains("The ger stands.")
+    expect heard.ends_with("Say it shorter. You walk out into the dust.")
+  })
+}
+
+test "a player whose mail is held up is still let go after two silent hours" with scenarios {
+  with_server(() => {
+    for name in ["Ann", "Bat"] { _ = join(name) }
+    _ = exchange("Bat", long_talk(1000))
+    wait(2h - 1m)
+    expect send("Bat", "/who") == "In camp: Ann, Bat."
+    wait(3m)
+    expect receive("Bat") == "Ann is gone into the dust."
   })
 }

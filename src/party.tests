@@ -93,7 +93,13 @@ pub fn Party.add_player(edit self) {
 }
 
 fn Party.deliver(edit self, post: [Letter]) {
-  for Letter { to, text, is_last } in post {
+  for Letter { to, text, is_last, is_chatter } in post {
+    // Others' talk, arrivals and departures can be missed, and nothing else.
+    expect is_chatter
+      == (text.starts_with("  <")
+        or text.ends_with("comes in out of the wind.")
+        or text.ends_with("is gone into the dust."))
+
     // Nobody is sent another's word, and nor is a connection that has been replaced.
     expect @players.all(
       each => each.session == to or each.word == "" or not text.contains(each.word)

@@ -7,8 +7,9 @@ const width = 78
 // Identifies one connection. A player who reconnects has a new one.
 pub type Session = distinct Int
 
-// If `is_last` is set, the connection ends once the letter has been sent.
-pub data Letter { to: Session, text: Text, is_last: Bool = false }
+// If `is_last` is set, the connection ends once the letter has been sent. Chatter is someone else's
+// talk, arrival or departure, which a reader who's far behind goes without.
+pub data Letter { to: Session, text: Text, is_last: Bool = false, is_chatter: Bool = false }
 
 // Wraps long lines, and ends every line as telnet expects.
 pub fn lay_out(text: Str) -> Text {

@@ -8,13 +8,19 @@ import ./post { Letter, Session }
 // A player who falls further behind than this is disconnected, and never waited for.
 pub const max_outbox_size = 256 << 10
 
+// A player who's this far behind misses chatter, so that nobody else can fill their outbox.
+const chatter_limit = 64 << 10
+
 const tick_interval = 100ms
 const mail_added = tasks.Notify.new()
 
 pub shared port Shared = SharedState<Steppe>
 
-// If `is_last` is set, the connection ends once the text has been sent.
-pub data Outbox { text: Text = "", is_last: Bool = false }
+pub data Outbox {
+  unsent: List<u8> = [],
+  is_last: Bool = false,     // The connection ends once these bytes have been sent.
+  has_missed: Bool = false,  // They've been told that chatter was lost, and have yet to catch up.
+}
 
 pub type Steppe {
   timing: Timing,
@@ -108,18 +114,31 @@ fn Steppe.disband(edit self, edit tx: Tx, camp_key: Str) {
 
 pub fn Steppe.has_mail(self, session: Session) -> Bool { @outboxes.at(session) != Outbox {} }
 
-pub fn Steppe.take_mail(edit self, session: Session) -> Outbox {
-  replace(edit @outboxes.at_to_edit(session), Outbox {})
+// Mail stays in the outbox until it's marked as sent.
+pub fn Steppe.mail(self, session: Session) -> Outbox { @outboxes.at(session) }
+
+pub fn Steppe.mark_sent(edit self, session: Session, size: Size) {
+  edit outbox = @outboxes.at_to_edit(session)
+  outbox.unsent.remove_range(0, size)
+  if outbox.unsent.size < chatter_limit { outbox.has_missed = false }
 }
 
-fn Steppe.deliver(edit self, edit tx: Tx, letters: [Letter]) {
+pub fn Steppe.deliver(edit self, edit tx: Tx, letters: [Letter]) {
   for letter in letters {
-    edit outbox = @outboxes.at_to_edit(letter.to)
-    if outbox.is_last { continue }
-    text = post.lay_out(letter.text)
-    is_full = outbox.text.size + text.size > max_outbox_size
-    outbox.is_last = is_full or letter.is_last
-    outbox.text.add(if is_full { post.lay_out("You fell too far behind.") } else { text })
+    // A change copies each outbox that it edits, which a flood would make it do for every line.
+    if @outboxes.at(letter.to).ignores(letter) { continue }
+    @outboxes.at_to_edit(letter.to).add(letter)
     tx.wake_all(mail_signal(letter.to))
   }
+}
+
+fn Outbox.ignores(self, letter: Letter) -> Bool { @is_last or (letter.is_chatter and @has_missed) }
+
+fn Outbox.add(edit self, letter: Letter) {
+  is_missed = letter.is_chatter and @unsent.size >= chatter_limit
+  if is_missed { @has_missed = true }
+  text = post.lay_out(if is_missed { "Some of it was lost in the wind." } else { letter.text })
+  is_full = @unsent.size + text.size > max_outbox_size
+  @is_last = is_full or letter.is_last
+  @unsent.extend(if is_full { post.lay_out("You fell too far behind.") } else { text })
 }

@@ -7,7 +7,7 @@ test "a disbanded camp's players are let go, and leave nothing behind" {
   var state = new_steppe(), tx = Tx.for_test()
   ann = state.join(edit tx, "gobi", "Ann", "")
   state.disband(edit tx, "gobi")
-  expect state.take_mail(ann).is_last
+  expect state.mail(ann).is_last
 
   // Her connection ends only after a new camp has taken the name.
   bat = state.join(edit tx, "gobi", "Bat", "")
@@ -55,7 +55,7 @@ test "a /quit from a replaced connection doesn't end the game" {
   var state = new_steppe(), tx = Tx.for_test()
   sessions = ["Ann", "Bat", "Cid"].map(name => state.join(edit tx, "gobi", name, ""))
   state.hear(edit tx, "gobi", sessions[0], "/start")
-  welcome = state.take_mail(sessions[0]).text
+  welcome = state.read_all(sessions[0])
   word = welcome.cut_text("Your word: ").1?.lines()[0] else panic("no word")
   ann = state.join(edit tx, "gobi", "Ann", word)
   for session in [sessions[1], sessions[2], ann].first_items(each(2, 3)) {
@@ -87,9 +87,10 @@ fn Steppe.undergo(edit self, event: Event, seed: Int) {
 }
 
 fn Steppe.read_all(edit self, session: Session) -> Text {
-  mail = @take_mail(session)
+  mail = @mail(session)
   expect not mail.is_last
-  mail.text
+  @mark_sent(session, mail.unsent.size)
+  mail.unsent.utf8_lossy()
 }
 
 // In a second steppe, Ann reads everything at once, which shows what there was to be sent.

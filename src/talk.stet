@@ -4,7 +4,7 @@ import shared_state
 import tasks
 import server/listener
 import ./camp
-import ./post { Session }
+import ./post { Letter, Session }
 import ./steppe { Shared }
 import ./typed
 
@@ -112,10 +112,11 @@ fn ask_for_word(edit connection: listener.Connection) -> Text? {
 
 fn carry_lines(edit connection: listener.Connection, visit: Visit) {
   var is_in_long_line = false
+  connection.flush()
   loop {
-    mail = shared_state.change(Shared, (state, _) => state.take_mail(visit.session))
-    connection.send(mail.text)
-    if mail.is_last { return }
+    mail = shared_state.read(Shared, state => state.mail(visit.session))
+    if mail.is_last { return connection.send(mail.unsent) }
+    if not mail.unsent.is_empty() { offer(connection, visit.session, mail.unsent) }
 
     connection.mark_idle()
     received = connection.read_line_or(
@@ -123,7 +124,10 @@ fn carry_lines(edit connection: listener.Connection, visit: Visit) {
       steppe.mail_signal(visit.session),
       () => shared_state.read(Shared, state => state.has_mail(visit.session)),
     ) catch :too_long {
-      if not is_in_long_line { say(edit connection, too_long) }
+      if not is_in_long_line {
+        refusal = Letter { to: visit.session, text: too_long }
+        shared_state.change(Shared, (state, tx) => state.deliver(edit tx, [refusal]))
+      }
 
       // `skip_line` would hold back the mail until the line ends, which it may never do.
       (dropped, rest) = connection.buffered().cut('\n')
@@ -135,7 +139,9 @@ fn carry_lines(edit connection: listener.Connection, visit: Visit) {
     line = typed.clean(received else continue)
     if replace(edit is_in_long_line, false) { continue }
     if is_quit(line) {
+      last_mail = shared_state.read(Shared, state => state.mail(visit.session))
       shared_state.change(Shared, (state, tx) => state.quit(edit tx, visit.camp_key, visit.session))
+      connection.send(last_mail.unsent)
       return say(edit connection, "You walk out into the dust.")
     }
 
@@ -144,6 +150,15 @@ fn carry_lines(edit connection: listener.Connection, visit: Visit) {
       (state, tx) => state.hear(edit tx, visit.camp_key, visit.session, line),
     )
   }
+}
+
+// Sends as much as the client will take. `send` would give up on one that takes nothing for a
+// minute, which anyone could bring about by a flood, and wouldn't hear their lines in the meantime.
+fn offer(connection: listener.Connection, session: Session, bytes: [u8]) {
+  patience = if connection.buffered().has('\n') { 0s } else { 1s }
+  (ending, sent) = net.write_counted(connection.socket, bytes, idle: patience)
+  if ending is :closed { fail listener.EndReason.aborted }
+  shared_state.change(Shared, (state, _) => state.mark_sent(session, sent))
 }
 
 fn is_quit(line: Str) -> Bool { line.lower_ascii() == "/quit" }
