@@ -1181,3 +1181,19 @@ test "a player whose mail is held up is still let go after two silent hours" wit
     expect receive("Bat") == "Ann is gone into the dust."
   })
 }
+
+test "a stranger's wrong words neither find a word nor lock its player out" with scenarios {
+  with_server(() => {
+    begin_game(trio)
+    word = word_of("Bat")
+    close("Bat")
+    guesses = List.filled_by(10_000, i => "Bat\ngobi\nbrave.camel.quiet.river.{i}\n")
+    for batch in guesses.chunks(1000) {
+      expect exchange("stranger", batch.join("")).count(refused) == 1000
+    }
+
+    welcome = come_back("Bat", word.upper_ascii().replace(".", " "))
+    expect welcome.contains("You find the others again.") and word_of("Bat again") == word
+    expect word.split('.').count() == 5
+  })
+}
