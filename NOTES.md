@@ -79,9 +79,9 @@
   departures are always announced, and `/who` lists watchers too.
 - A camp holds eight, counting the seats of players cut off from a game until it's over. Latecomers
   watch.
-- A player's word is one of nine million, and no two in a camp are the same. Its case, dots and
-  spaces don't matter. It stays the same while they're in the camp or hold a seat. One that a player
-  types as talk, a question or an answer is passed on like any other text.
+- A player's word is one of 900 billion, all equally likely, and no two in a camp are the same. Its
+  case, dots and spaces don't matter. It stays the same while they're in the camp or hold a seat. One
+  that a player types as talk, a question or an answer is passed on like any other text.
 - A name that's in use in a camp, or holds a seat in its game, needs its word. A wrong or empty one
   changes nothing, and nobody there is told. There's no limit on tries. A game lasts from `/start`
   until morning.

@@ -64,9 +64,9 @@ If you mistype a choice, as `give 1.` or `Keep!`, nobody else sees it, and you'r
 commands. That only covers a line whose words are all numbers, "give", "keep" or "and". Anything else
 is talk, so everyone reads `I give 1`, `keep it` or `giev 1`.
 
-On entering a camp you're given a private word, such as `brave.camel.417`, and `/help` shows it
-again. If you're cut off, come back with the same name and camp, and give your word. You're in at
-once, even if the server hasn't missed you yet. Whoever loses their word must sit out the game,
+On entering a camp you're given a private word, such as `brave.camel.quiet.river.4170`, and `/help`
+shows it again. If you're cut off, come back with the same name and camp, and give your word. You're
+in at once, even if the server hasn't missed you yet. Whoever loses their word must sit out the game,
 though they can watch under another name if the camp has room.
 
 If you're all cut off together, the round in hand finishes, and the game waits one turn for three of
@@ -128,8 +128,8 @@ Proved:
 - **Words.** The game shows your word only to you. It can't stop you from typing it to the camp.
 
 Where the proofs stop:
-- **They don't keep out someone who means harm.** Nothing limits guessing, and a program on the same
-  machine tried nearly all nine million words in under a minute.
+- **They don't say that a word is hard to guess.** Nothing limits guessing, so that a guesser can't
+  lock you out. That a word is one of over 500 billion, all equally likely, is only tested.
 - **They're about what the game decides, and not what reaches your screen.** The wording, the
   pictures, the names and numbers in a message, and sending it to the right connection are only
   tested. So are reading a line as a command, and matching a connection to its seat.

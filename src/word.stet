@@ -1,14 +1,17 @@
-// A player's private word, such as brave.camel.417, which gets them back into their camp.
+// A player's private word, such as brave.camel.quiet.river.4170, which gets them back into their
+// camp.
 
 // The text is private, so a word can't be put in a letter except by `spell`.
 pub type Word { text: Text }
 
-// One of nine million. Its dots keep a word that's typed at the wrong prompt from passing for a
-// name, which the whole camp would be told.
+// One of 900 billion, since nothing limits guessing. Its dots keep a word that's typed at the wrong
+// prompt from passing for a name, which the whole camp would be told.
 pub fn Word.draw() -> Word {
-  adjective = adjectives[Random.below(adjectives.size)]
-  noun = nouns[Random.below(nouns.size)]
-  Word { text: "{adjective}.{noun}.{100 + Random.below(900)}" }
+  Word { text: "{draw_pair()}.{draw_pair()}.{1000 + Random.below(9000)}" }
+}
+
+fn draw_pair() -> Text {
+  "{adjectives[Random.below(adjectives.size)]}.{nouns[Random.below(nouns.size)]}"
 }
 
 pub fn Word.spell(self) -> Text { @text }
