@@ -1197,3 +1197,46 @@ test "a stranger's wrong words neither find a word nor lock its player out" with
     expect word.split('.').count() == 5
   })
 }
+
+test "a friend's leaving during the answers is told only when they end" with scenarios {
+  with_server(() => {
+    begin_game(trio)
+    _ = all_send(trio, _ => "Tea?")
+    _ = send("Bat", "Tea.")
+    close("Bat")
+    for name in ["Ann", "Cid"] { expect receive(name) == "" }
+    expect send("Ann", "/who").starts_with("In camp: Ann, Bat, Cid.")
+    expect join("Eve").contains("In camp: Ann, Bat, Cid, Eve.")
+    for name in ["Ann", "Cid"] { expect receive(name) == "Eve comes in out of the wind." }
+
+    _ = send("Ann", "truth\nlie")
+    _ = send("Cid", "truth")
+    expect send("Cid", "a long lie").contains("Bat is gone into the dust.")
+    expect receive("Eve") == "Bat is gone into the dust."
+    offer = receive("Ann")
+    expect offer.starts_with("Bat is gone into the dust. You called to Bat:")
+    expect offer.contains(`"Tea."`) and offer.contains(`"a long lie"`)
+    expect send("Ann", "/who").starts_with("In camp: Ann, Cid, Eve.")
+  })
+}
+
+test "a friend who leaves and comes back during the answers is never mentioned" with scenarios {
+  with_server(() => {
+    begin_game(trio)
+    word = word_of("Bat")
+    _ = all_send(trio, _ => "Tea?")
+    close("Bat")
+    name = each("Bat", "BAT")
+    expect come_back(name, word).contains("Answer as yourself.")
+    for other in ["Ann", "Cid"] { expect receive(other) == "" }
+    expect send("Ann", "/who").starts_with("In camp: Ann, Bat, Cid.")
+
+    for heard in all_send(["Ann", "{name} again", "Cid"], _ => "truth\nlie") {
+      expect heard.contains("Two answers")
+      expect not heard.contains("is gone") and not heard.contains("comes in")
+    }
+
+    close("{name} again")
+    for other in ["Ann", "Cid"] { expect receive(other) == "{name} is gone into the dust." }
+  })
+}
