@@ -119,6 +119,15 @@ fn Camp.admit(edit self, edit post: List<Letter>, arrival: Arrival, now: Monoton
       or letter.text == arrival_notice(arrival.name)
   }
 
+  // If a player comes back during the answers, only their own connections are told.
+  claim if (old self).is_in_answers(arrival.name) {
+    every letter in post[old post.size..] {
+      letter.to == arrival.session or any member in old @members {
+        letter.to == member.session and typed.is_same_name(member.name, arrival.name)
+      }
+    }
+  }
+
   Arrival { session, name, .. } = arrival
   member = Member { session, name, word: @word_for(arrival) }
   has_seat = @presence_of(name) is not none
@@ -192,6 +201,9 @@ fn Camp.dismiss(edit self, edit post: List<Letter>, at: Size) {
   claim if @game is some(current) and seat_of((old @members)[at].name, current) is some(seat) {
     not current.waits_for(seat)
   }
+
+  // If a player leaves during the answers, nobody is told.
+  claim if (old self).is_in_answers((old @members)[at].name) { post == old post }
 
   member = @members.remove(at)
   @set_presence(member.name, :gone)
@@ -550,6 +562,14 @@ fn Camp.set_presence(edit self, name: Str, presence: Presence) {
   if edit @game is some(current) and seat_of(name, current) is some(seat) {
     current.set_presence(seat, presence)
   }
+}
+
+// Whether this is the name of a player, and their round's answers are being written.
+spec fn Camp.is_in_answers(self, name: Str) -> Bool {
+  @game is some(current)
+    and current.stage is :playing(round)
+    and round.phase == :answering
+    and seat_of(name, current) is not none
 }
 
 // A member who came after the game began has no seat.

@@ -8,6 +8,7 @@ import ./post { Letter, Session }
 
 pub data Player {
   name: Text,
+  spelling: Text = "",  // The name as they typed it on their latest connection.
   session: Session? = none,
   word: Text = "",         // The last that they were shown.
   has_seat: Bool = false,  // Whether they were in camp when the latest game began.
@@ -92,13 +93,14 @@ pub fn Party.add_player(edit self) {
   @connect(@players.size - 1)
 }
 
+pub fn is_notice(text: Str) -> Bool {
+  text.ends_with("comes in out of the wind.") or text.ends_with("is gone into the dust.")
+}
+
 fn Party.deliver(edit self, post: [Letter]) {
   for Letter { to, text, is_last, is_chatter } in post {
     // Others' talk, arrivals and departures can be missed, and nothing else.
-    expect is_chatter
-      == (text.starts_with("  <")
-        or text.ends_with("comes in out of the wind.")
-        or text.ends_with("is gone into the dust."))
+    expect is_chatter == (text.starts_with("  <") or is_notice(text))
 
     // Nobody is sent another's word, and nor is a connection that has been replaced.
     expect @players.all(
@@ -306,8 +308,9 @@ pub fn Party.arrival(self, name: Str, given_word: Str) -> Arrival {
 }
 
 // The player gives their word, if they've been shown one.
-pub fn Party.connect(edit self, seat: Seat) {
-  arrival = @arrival(@players[seat].name, @players[seat].word)
+pub fn Party.connect(edit self, seat: Seat, spelling: Str? = none) {
+  arrival = @arrival(spelling else @players[seat].name, @players[seat].word)
+  @players[seat].spelling = arrival.name
   @serial += 1
   @players[seat].session = arrival.session
   @players[seat].is_astray = false
@@ -407,10 +410,16 @@ pub fn Party.check_who(self, seat: Seat) {
   expect asked == @camp or (@players[seat].is_astray and not @is_stormy)
   expect asked.game?.stage == @camp.game?.stage and asked.game?.deadline == @camp.game?.deadline
 
-  wait = text.cut('\n').1
+  // Outside the answers, the roll call has those who are connected, in the order that they came.
+  (roll_call, wait) = text.cut('\n')
+  is_answering = @players.any(player => player.prompt.contains("Answer as"))
+  connected = @players.filter_map(player => player.session.map(each => (Int(each), player.spelling)))
+  expect is_answering
+    or roll_call == "In camp: {connected.sorted().map(((_, name)) => name).join(", ")}."
+
   expect (wait is not none) == @camp.is_in_game()
   line = wait else return
-  is_secret = @is_dusk or @players.any(player => player.prompt.contains("Answer as"))
+  is_secret = @is_dusk or is_answering
   names = @players
     .filter(player => player.prompt != "" and (player.session == session or not is_secret))
     .sorted_by(player => player.place)

@@ -2,7 +2,7 @@
 // what another player took or chose at dusk.
 import random
 import ./errand { Seat }
-import ./party { Call, Party }
+import ./party { Call, Party, is_notice }
 import ./post { Letter }
 
 // Plays all five rounds, with the players replying in any order.
@@ -103,6 +103,7 @@ fn told_after(party: Party, seat: Seat, probe: Probe) -> List<Text> {
     :say(line) => tried.say(seat, line)
     :come_back => tried.reconnect(seat)
     :change_connection(other) => tried.connect(other)
+    :send_away(other) if party.players[other].session is none => tried.connect(other)
     :send_away(other) => tried.reconnect(other)
     :bring_friend => tried.add_player()
     :wait(time) => tried.pass_time(time)
@@ -188,6 +189,83 @@ test "nothing that a player can try shows who else has replied, but /who outside
   watcher = size
   for seat in [0, holdout, watcher] {
     expect_same_to(seat, quiet, busy, holdout, may_name_others: setting is :calling | :choosing)
+  }
+}
+
+// A player leaves, comes back or changes connections, and may spell their name another way.
+fn Party.come_or_go(edit self, seat: Seat, edit rng: random.Rng) {
+  if @players[seat].session is not none and rng.chance(0.6) { return @disconnect(seat) }
+  @connect(seat, if rng.chance(0.5) { "P{seat}" } else { "p{seat}" })
+}
+
+// A game for five whose answers have just begun, after some coming and going. P0 has stayed, and P5
+// and P6 watch.
+fn unsettled_party(edit rng: random.Rng) -> Party {
+  var party = party_at(:calling, 5, rounds_played: 0)
+  party.add_player()
+  for _ in 0..rng.below(8) { party.come_or_go(1 + rng.below(5), edit rng) }
+  for seat in reverse 0..5 {
+    if party.players[seat].prompt != "" { party.reply(seat, true) }
+  }
+
+  party
+}
+
+// P0 holds the answers open. Watchers, and the one who's looking, come and go in both worlds.
+test "during the answers, nothing that anyone can try shows that a player left or came back" (
+  seed: u32,
+) {
+  var rng = random.new(seed)
+  var quiet = unsettled_party(edit rng)
+  seat = rng.below(7)
+  if quiet.players[seat].session is none { quiet.connect(seat) }
+
+  var busy = copy quiet
+  for _ in 0..1 + rng.below(6) {
+    mover = 1 + rng.below(6)
+    if mover == seat { continue }
+    var same_rng = copy rng
+    if mover >= 5 { quiet.come_or_go(mover, edit same_rng) }
+    busy.come_or_go(mover, edit rng)
+  }
+
+  expect_same_to(seat, quiet, busy, holdout: 0)
+}
+
+test "when the answers end, everyone is first told who else is gone or back, in the order of /start" (
+  seed: u32,
+) {
+  var rng = random.new(seed)
+  var party = unsettled_party(edit rng)
+  before = copy party.players
+  for _ in 0..rng.below(8) { party.come_or_go(1 + rng.below(4), edit rng) }
+  for edit player in party.players { player.heard.clear() }
+
+  // They end when time runs out, or when the last player who's awaited leaves.
+  if rng.chance(0.5) {
+    party.pass_time(120s)
+  } else {
+    for seat in 1..5 {
+      while party.players[seat].prompt != "" { party.reply(seat, true) }
+      party.players[seat].heard.clear()
+    }
+
+    party.disconnect(0)
+  }
+
+  for seat, player in party.players {
+    if player.session is none { continue }
+    var news = List<Text>()
+    for at, other in party.players[..5] {
+      match (before[at].session, other.session) {
+        (some(_), none) => news.push("{before[at].spelling} is gone into the dust.")
+        (none, some(_)) if at != seat => news.push("{other.spelling} comes in out of the wind.")
+        else => {}
+      }
+    }
+
+    expect player.heard.first_items(news.size) == news
+    expect player.heard.count(text => is_notice(text)) == news.size
   }
 }
 
