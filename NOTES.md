@@ -27,6 +27,7 @@
 14. Asking `/who` never counts as a reply or changes a deadline, and nobody else is sent anything.
 15. The game moves on by the time that `/who` gives, to the nearest second.
 16. No flood of talk, arrivals or departures gets me cut off, or costs me a prompt.
+17. Until the answers end, nothing shows me that another player has left or come back during them.
 
 ## Other rules
 - A ger has five pieces for each player who starts. An absent player's piece goes to the wind, and
@@ -75,8 +76,14 @@
   counts as a space. Once night falls, such a line is talk again.
 - Every piece that's given comes back, even if it's more than was needed, or too little. Everyone is
   told which, and night follows at once. Morning says who gave back and kept what.
-- Players can talk before a game, at dusk and once night falls, but at no other time. Arrivals and
-  departures are always announced, and `/who` lists watchers too.
+- Players can talk before a game, at dusk and once night falls, but at no other time. `/who` lists
+  watchers too.
+- Arrivals and departures are announced at once, except a player's during the answers. Until those
+  end, a roll call has the players who were connected when they began, in the same order and
+  spelling. A player who wasn't, and has come back, also sees their own name, last.
+- When the answers end, and before anything else, the others are told of each player who was
+  connected when they began and now isn't, or the reverse, in the order of the roll call at `/start`.
+  The roll call is then in the order of arrival again, so one who left and came back has moved down.
 - A camp holds eight, counting the seats of players cut off from a game until it's over. Latecomers
   watch.
 - A player's word is one of 900 billion, all equally likely, and no two in a camp are the same. Its
@@ -86,7 +93,7 @@
   changes nothing, and nobody there is told. There's no limit on tries. A game lasts from `/start`
   until morning.
 - The right word gets a player in at once, even in a full camp, and their old connection is told why
-  and closed. Their replies and their deadline stand. The others are told that they've come in.
+  and closed. Their replies and their deadline stand. The others are told as of any arrival.
 - Between games, the name of a player who's gone or astray is free, and comes with a new word. An
   astray player's old connection is then closed. If a name comes free while someone is being asked
   for its word, they get in whatever they type, unless the camp is full.

@@ -44,6 +44,10 @@ With nobody to name, as in a pause, it says `Waiting. [7s]`. During the answers 
 only you, if you have yet to reply, so others may be waited for too. Their names would be a clue to
 which answer is real, or show who has chosen. Anyone in camp can ask, and nobody else is told.
 
+When a friend left would be a clue too. So if a player leaves or comes back during the answers, you
+aren't told until they end, and the roll call doesn't show it. One who left and came back isn't
+mentioned.
+
 The ger stands only if, at nightfall, you have more than half of the felt, of the roof and of the
 walls. Then the highest score wins, and ties share the win. If it falls, the wind wins.
 

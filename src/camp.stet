@@ -33,6 +33,9 @@ pub data Arrival { session: Session, name: Text, given_word: Text, new_word: Wor
 pub type Camp {
   timing: Timing,
   members: List<Member> = [],
+  // The members' names, as far as the camp has been told. During the answers, it isn't told of its
+  // players' comings and goings.
+  roll: List<Text> = [],
   // A game is kept after it's over, until the next one starts, since it knows who is astray.
   game: Game? = none,
   // The words of that game's players, by seat, which are kept while they're cut off.
@@ -121,7 +124,7 @@ fn Camp.admit(edit self, edit post: List<Letter>, arrival: Arrival, now: Monoton
 
   // If a player comes back during the answers, only their own connections are told.
   claim if (old self).is_in_answers(arrival.name) {
-    every letter in post[old post.size..] {
+    @roll == old @roll and every letter in post[old post.size..] {
       letter.to == arrival.session or any member in old @members {
         letter.to == member.session and typed.is_same_name(member.name, arrival.name)
       }
@@ -139,7 +142,12 @@ fn Camp.admit(edit self, edit post: List<Letter>, arrival: Arrival, now: Monoton
     fail Refusal.camp_full
   }
 
-  @announce(edit post, arrival_notice(name), is_chatter: true)
+  if not @hides_whereabouts(name) {
+    @announce(edit post, arrival_notice(name), is_chatter: true)
+    @roll.retain(listed => not typed.is_same_name(listed, name))
+    @roll.push(name)
+  }
+
   @members.push(member)
   @set_presence(name, :here)
   advice: Text = if not @is_in_game() {
@@ -150,7 +158,10 @@ fn Camp.admit(edit self, edit post: List<Letter>, arrival: Arrival, now: Monoton
     "They are already at work. You can watch, and play in the next game.{@prompt_for(name, now) else ""}"
   }
 
-  post.push(Letter { to: session, text: "\n{member.word_notice()}\n\n{@roll_call()}\n{advice}" })
+  post.push(Letter {
+    to: session,
+    text: "\n{member.word_notice()}\n\n{@roll_call(name)}\n{advice}",
+  })
 }
 
 const replaced_notice = "You have come back on another connection."
@@ -203,11 +214,37 @@ fn Camp.dismiss(edit self, edit post: List<Letter>, at: Size) {
   }
 
   // If a player leaves during the answers, nobody is told.
-  claim if (old self).is_in_answers((old @members)[at].name) { post == old post }
+  claim if (old self).is_in_answers((old @members)[at].name) {
+    post == old post and @roll == old @roll
+  }
 
   member = @members.remove(at)
   @set_presence(member.name, :gone)
-  @announce(edit post, "{member.name} is gone into the dust.", is_chatter: true)
+  if not @hides_whereabouts(member.name) {
+    @announce(edit post, departure_notice(member.name), is_chatter: true)
+    @roll.retain(listed => not typed.is_same_name(listed, member.name))
+  }
+}
+
+fn departure_notice(name: Str) -> Text { "{name} is gone into the dust." }
+
+// When a friend left, or came back, says how long they had to type, and so which answer is theirs.
+fn Camp.hides_whereabouts(self, name: Str) -> Bool {
+  @game is some(current) and current.is_answering() and seat_of(name, current) is not none
+}
+
+// Once the answers have ended, tells the camp which players have gone or come since they began.
+fn Camp.update_roll(edit self, edit post: List<Letter>, players: [Text]) {
+  for player in players {
+    listed = @roll.first_where(name => typed.is_same_name(name, player))
+    match (listed, @members.first_where(member => typed.is_same_name(member.name, player))) {
+      (some(name), none) => @announce(edit post, departure_notice(name), is_chatter: true)
+      (none, some(member)) => @tell_others(edit post, member, arrival_notice(member.name))
+      else => {}
+    }
+  }
+
+  @roll = @members.map(member => member.name)
 }
 
 // Acts on a cleaned line from a member.
@@ -294,7 +331,7 @@ fn Camp.respond(
   if @game?.is_ending() == true { @set_presence(speaker.name, :here) }
 
   response: Text? = match line.lower_ascii() {
-    "/start" => @start(edit post, now)
+    "/start" => @start(edit post, speaker, now)
     "/who" => @who(speaker, now)
     "/help" => @help(speaker, now)
     _ if dusk.read_choice(line) is some(choice) => @choose(speaker, choice)
@@ -325,9 +362,9 @@ fn Camp.who(self, member: Member, now: MonotonicTime) -> Text {
     awaited = current.awaited(seat_of(member.name, current)).map(seat => current.names[seat])
 
     // A line can come after the deadline, and before the tick that would have noticed it.
-    "{@roll_call()}\n{tale.waiting(awaited, max(current.deadline - now, 0s))}"
+    "{@roll_call(member.name)}\n{tale.waiting(awaited, max(current.deadline - now, 0s))}"
   } else {
-    @roll_call()
+    @roll_call(member.name)
   }
 }
 
@@ -336,9 +373,12 @@ fn Camp.help(self, member: Member, now: MonotonicTime) -> Text {
 }
 
 // Returns the reason if a game can't start.
-fn Camp.start(edit self, edit post: List<Letter>, now: MonotonicTime) -> Text? {
+fn Camp.start(edit self, edit post: List<Letter>, speaker: Member, now: MonotonicTime) -> Text? {
   if @is_in_game() { return "A game is already under way." }
-  if @members.size < min_players { return "It takes three to bring down a ger. {@roll_call()}" }
+  if @members.size < min_players {
+    return "It takes three to bring down a ger. {@roll_call(speaker.name)}"
+  }
+
   strays = @members.filter(member => @presence_of(member.name) == :astray)
   @game = Game(@members.map(member => member.name), @timing, now)
   @seat_words = @members.map(member => member.word)
@@ -381,10 +421,18 @@ fn Camp.chat(self, edit post: List<Letter>, speaker: Member, line: Str) {
         is_chatter: true,
       })
 
-  if line.is_empty() { return }
+  if not line.is_empty() { @tell_others(edit post, speaker, said(speaker.name, line)) }
+}
+
+fn Camp.tell_others(self, edit post: List<Letter>, subject: Member, text: Str) {
+  claim post
+    == old post + @members
+      .filter(member => member != subject)
+      .map(member => Letter { to: member.session, text, is_chatter: true })
+
   for member in @members {
-    if member != speaker {
-      post.push(Letter { to: member.session, text: said(speaker.name, line), is_chatter: true })
+    if member != subject {
+      post.push(Letter { to: member.session, text, is_chatter: true })
     }
   }
 }
@@ -464,8 +512,14 @@ fn Camp.move_on(edit self, edit post: List<Letter>, now: MonotonicTime) {
   while @is_due(now) {
     edit current = @game else panic("only a game is ever due")
     was_dusk = current.stage is :dusk(_)
+    was_answering = current.is_answering()
     too_slow = current.advance(now)
-    if was_dusk { @announce(edit post, ending.gifts(current.outcomes)) }
+    if was_dusk {
+      @announce(edit post, ending.gifts(current.outcomes))
+    } else if was_answering {
+      @update_roll(edit post, current.names)
+    }
+
     for member in @members {
       post.extend(@narration(member, too_slow, now)
         .map(text => Letter { to: member.session, text }))
@@ -577,7 +631,11 @@ fn seat_of(name: Str, current: Game) -> Seat? {
   current.names.find_where(seated => typed.is_same_name(seated, name))
 }
 
-fn Camp.roll_call(self) -> Text { "In camp: {@members.map(member => member.name).join(", ")}." }
+// A player who came back during the answers may not be on the roll, but knows that they're here.
+fn Camp.roll_call(self, asker: Str) -> Text {
+  is_listed = @roll.any(name => typed.is_same_name(name, asker))
+  "In camp: {@roll.join(", ")}{if is_listed { "" } else { ", {asker}" }}."
+}
 
 fn Camp.announce(self, edit post: List<Letter>, text: Str, is_chatter: Bool = false) {
   claim post == old post + @members.map(member => Letter { to: member.session, text, is_chatter })

@@ -154,8 +154,10 @@ pub fn Game.awaited(self, asker: Seat?) -> List<Seat> {
 
 // Whether a friend was quick to answer is a clue to which answer is theirs, and at dusk even having
 // chosen is a secret.
-fn Game.hides_replies(self) -> Bool {
-  @stage is :dusk(_) or (@stage is :playing(current) and current.phase == :answering)
+fn Game.hides_replies(self) -> Bool { @stage is :dusk(_) or @is_answering() }
+
+pub fn Game.is_answering(self) -> Bool {
+  @stage is :playing(current) and current.phase == :answering
 }
 
 pub fn Game.prompt(self, seat: Seat) -> Prompt? {

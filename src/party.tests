@@ -413,7 +413,8 @@ pub fn Party.check_who(self, seat: Seat) {
   // Outside the answers, the roll call has those who are connected, in the order that they came.
   (roll_call, wait) = text.cut('\n')
   is_answering = @players.any(player => player.prompt.contains("Answer as"))
-  connected = @players.filter_map(player => player.session.map(each => (Int(each), player.spelling)))
+  connected =
+    @players.filter_map(player => player.session.map(each => (Int(each), player.spelling)))
   expect is_answering
     or roll_call == "In camp: {connected.sorted().map(((_, name)) => name).join(", ")}."
 

@@ -229,6 +229,7 @@ test "during the answers, nothing that anyone can try shows that a player left o
     busy.come_or_go(mover, edit rng)
   }
 
+  quiet.serial = busy.serial  // So that a probe draws the same new word in both.
   expect_same_to(seat, quiet, busy, holdout: 0)
 }
 

@@ -7,6 +7,7 @@ part of camp
 // Whether two camps differ only in what their round or dusk hides from the player at this seat.
 spec fn Camp.looks_like(self, other: Camp, seat: Seat) -> Bool {
   @members == other.members
+    and @roll == other.roll
     and @seat_words == other.seat_words
     and @game is some(one)
     and other.game is some(another)
@@ -41,7 +42,7 @@ proof fn same_who(one: Camp, another: Camp, asker: Member, seat: Seat, now: Mono
 proof fn same_prompt(one: Camp, another: Camp, name: Str, seat: Seat, now: MonotonicTime) {
   require one.looks_like(another, seat), one.may_sit(name, seat)
   claim one.prompt_for(name, now) == another.prompt_for(name, now)
-  claim one.roll_call() == another.roll_call()
+  claim one.roll_call(name) == another.roll_call(name)
   claim one.welcome_back(name, now) == another.welcome_back(name, now)
 
   if one.game?.stage is some(:playing(a)) and another.game?.stage is some(:playing(b)) {
