@@ -105,6 +105,9 @@ Proved:
 - **Who has replied.** During a phase, nothing that you type, and no coming or going, shows you who
   else has replied or which answer is real. The exception is that `/who` shows who has yet to call,
   or to hand over a piece. A round's results can't be read until the handing over ends.
+- **Who has left.** If a player leaves or comes back during the answers, then until they end,
+  nobody else is told, and the response to anyone else's line stays the same. The roll call that
+  someone gets on coming in, and what's told when the answers end, are only tested.
 - **Dusk.** It comes just when the ger would fall and giving back could save it. It lists just the
   pieces that lies took from the layers that are short. A `/give` that names a piece you didn't take
   changes nothing. A piece comes back just if its taker's last choice was to give it, even if they
@@ -143,7 +146,8 @@ Where the proofs stop:
   of a second, so with rounding, the game can move on up to 0.6 seconds after the time shown.
 - **The proofs of secrecy cover the direct response** to a line, an arrival or a departure. Reminders,
   and what's sent as the game moves on, are only tested, and how long a response takes isn't covered.
-  Everyone sees who comes and goes, and that a phase or dusk has ended.
+  Everyone sees that a phase or dusk has ended, which it may do because the last who was awaited
+  has left. Outside the answers, they also see who comes and goes.
 
 Checked at run time: the caller, the friend and the wind are three different players. The proofs
 above rely on that check.

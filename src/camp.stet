@@ -122,9 +122,10 @@ fn Camp.admit(edit self, edit post: List<Letter>, arrival: Arrival, now: Monoton
       or letter.text == arrival_notice(arrival.name)
   }
 
-  // If a player comes back during the answers, only their own connections are told.
+  // If a player comes back during the answers, only their own connections are told, and nobody else
+  // can find out.
   claim if (old self).is_in_answers(arrival.name) {
-    @roll == old @roll and every letter in post[old post.size..] {
+    @is_unchanged_to_others(old self, arrival.name) and every letter in post[old post.size..] {
       letter.to == arrival.session or any member in old @members {
         letter.to == member.session and typed.is_same_name(member.name, arrival.name)
       }
@@ -213,9 +214,9 @@ fn Camp.dismiss(edit self, edit post: List<Letter>, at: Size) {
     not current.waits_for(seat)
   }
 
-  // If a player leaves during the answers, nobody is told.
+  // If a player leaves during the answers, nobody is told, or can find out.
   claim if (old self).is_in_answers((old @members)[at].name) {
-    post == old post and @roll == old @roll
+    post == old post and @is_unchanged_to_others(old self, (old @members)[at].name)
   }
 
   member = @members.remove(at)
@@ -624,6 +625,13 @@ spec fn Camp.is_in_answers(self, name: Str) -> Bool {
     and current.stage is :playing(round)
     and round.phase == :answering
     and seat_of(name, current) is not none
+}
+
+// `absence_betrays_nothing` shows that no line of another member's can tell two such camps apart.
+spec fn Camp.is_unchanged_to_others(self, before: Camp, name: Str) -> Bool {
+  @game is some(current) and every seat: Seat {
+    seat_of(name, current) == seat or @differs_only_in_company(before, seat)
+  }
 }
 
 // A member who came after the game began has no seat.

@@ -396,3 +396,16 @@ pub proof fn same_awaited(one: Game, another: Game, seat: Seat, asker: Seat?) {
     each => another.waits_for(each) and (each == asker or not another.hides_replies()),
   )
 }
+
+// Nor, during the answers, does who else is present.
+pub proof fn same_awaited_in_answers(one: Game, another: Game, seat: Seat, asker: Seat?) {
+  require one.is_answering(), one.stage == another.stage, one.names == another.names
+  require one.presence.get(seat) == another.presence.get(seat), (asker else seat) == seat
+  claim one.awaited(asker) == another.awaited(asker)
+
+  filter_same(
+    one.seats(),
+    each => one.waits_for(each) and (each == asker or not one.hides_replies()),
+    each => another.waits_for(each) and (each == asker or not another.hides_replies()),
+  )
+}

@@ -1,7 +1,8 @@
 // Proves that a player can't find out, during a phase, who else has replied or which answer is
-// real, or at dusk, what anyone else took or chose. The one exception is that /who shows who has
-// yet to call, or to hand over a piece. Each function here does the same thing in two camps that
-// differ only in a secret, and compares all that they send. Nothing calls them.
+// real, during the answers, who has left or come back, or at dusk, what anyone else took or chose.
+// The one exception is that /who shows who has yet to call, or to hand over a piece. Each function
+// here does the same thing in two camps that differ only in a secret, and compares all that they
+// send. Nothing calls them.
 part of camp
 
 // Whether two camps differ only in what their round or dusk hides from the player at this seat.
@@ -200,4 +201,51 @@ pub fn joining_betrays_nothing(
   proof_only(
     one_refusal == another_refusal and one_post == another_post and one.looks_like(another, seat)
   )
+}
+
+// Whether two camps are in the same answers, and differ at most in who else is connected.
+spec fn Camp.differs_only_in_company(self, other: Camp, seat: Seat) -> Bool {
+  @roll == other.roll
+    and @game is some(one)
+    and other.game is some(another)
+    and one.is_answering()
+    and one.stage == another.stage
+    and one.names == another.names
+    and one.deadline == another.deadline
+    and one.presence.get(seat) == another.presence.get(seat)
+}
+
+// This covers any line during the answers, whether it's a command or not.
+pub fn absence_betrays_nothing(
+  edit one: Camp,
+  edit another: Camp,
+  speaker: Member,
+  seat: Seat,
+  line: Str,
+  now: MonotonicTime,
+) -> ProofOnly<Bool> {
+  proved require one.differs_only_in_company(another, seat), one.may_sit(speaker.name, seat)
+  claim result
+
+  proof same_who_if_absent(one, another, speaker, seat, now)
+  var one_post = List<Letter>(), another_post = List<Letter>()
+  one.respond(edit one_post, speaker, line, now)
+  another.respond(edit another_post, speaker, line, now)
+  proof_only(one_post == another_post)
+}
+
+proof fn same_who_if_absent(
+  one: Camp,
+  another: Camp,
+  asker: Member,
+  seat: Seat,
+  now: MonotonicTime,
+) {
+  require one.differs_only_in_company(another, seat), one.may_sit(asker.name, seat)
+  claim one.who(asker, now) == another.who(asker, now)
+  claim one.prompt_for(asker.name, now) == another.prompt_for(asker.name, now)
+
+  if one.game is some(a) and another.game is some(b) {
+    game.same_awaited_in_answers(a, b, seat, seat_of(asker.name, a))
+  }
 }
