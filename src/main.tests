@@ -1240,3 +1240,31 @@ test "a friend who leaves and comes back during the answers is never mentioned" 
     for other in ["Ann", "Cid"] { expect receive(other) == "{name} is gone into the dust." }
   })
 }
+
+test "Turkish answers agree if they differ only in case" with scenarios {
+  with_server(() => {
+    (truth, lie, agrees) =
+      each(("İyi", "iyi", true), ("HAYIR", "hayır", true), ("göl", "gol", false))
+    begin_game(trio)
+    _ = all_send(trio, _ => "Tea?")
+    _ = send("Bat", "{truth}\nlie")
+    _ = send("Cid", "truth\n{lie}")
+    prompt = send("Ann", "truth\nlie")
+    expect prompt.contains("\"{truth}\"") and prompt.contains("\"{lie}\"")
+
+    _ = send("Ann", if prompt.contains("1. \"{lie}\"") { "1" } else { "2" })
+    wait(4m)
+    heard = receive("Ann")
+    expect heard.contains("The voices agreed.") == agrees and heard.contains("SAVED.") == agrees
+    expect heard.contains(if agrees { "Ann: 1 point." } else { "Ann: 0 points." })
+    expect heard.contains(if agrees { "Cid: 0 points." } else { "Cid: 2 points." })
+  })
+}
+
+test "Turkish names and camps are the same in either case" with scenarios {
+  with_server(() => {
+    _ = join("İpek", "İzmir")
+    expect join("Ann", "izmir").contains("In camp: İpek, Ann.")
+    expect join("ipek", "izmir").ends_with("what is your word?")
+  })
+}
