@@ -1,3 +1,6 @@
+import random
+import unicode
+
 fn new_errand() -> Errand {
   Errand(:stove, Cast { caller: 0, friend: 1, wind: 2 }, "Tea?")
 }
@@ -112,4 +115,50 @@ test "an invisible character makes no difference, wherever it is in an answer" {
   }
 
   expect answers_agree("{unseen} not {unseen} yet {unseen}", "Not yet.")
+}
+
+// Each row has the ways to type one letter, in either case and in any language.
+const letters: List<List<Text>> = [
+  ["i", "I", "ı", "İ", "I\u{307}", "i\u{307}"],
+  ["î", "Î", "ı\u{302}", "İ\u{302}"],
+  ["ị", "Ị", "İ\u{323}", "Ị\u{307}"],
+  ["l", "L"],
+  ["o", "O"],
+  ["ö", "Ö", "O\u{308}"],
+  ["z", "Z"],
+  ["ż", "Ż", "Z\u{307}"],
+  ["σ", "ς", "Σ"],
+  ["і", "І"],
+]
+
+fn spelled(rows: [Int], edit rng: random.Rng) -> Text {
+  rows.map(row => rng.choice(letters[row]) else panic("no letter")).join("")
+}
+
+test "two answers agree, and two names are the same, just if they have the same letters" (
+  seed: u32,
+) {
+  var rng = random.new(seed)
+  rows = List.filled_by(1 + rng.below(5), _ => rng.below(letters.size))
+  for at in 0..rows.size {
+    for row in 0..letters.size {
+      var other_rows = copy rows
+      other_rows[at] = row
+      (one, another) = (spelled(rows, edit rng), spelled(other_rows, edit rng))
+      is_same = rows == other_rows
+      expect (one, another, answers_agree(one, another)) == (one, another, is_same)
+      expect (one, another, typed.is_same_name(one, another)) == (one, another, is_same)
+    }
+  }
+}
+
+test "every letter agrees with its own capital, and with its own small letter" {
+  for code in 0..0x20000 {
+    c = Char.of(u32(code)) else continue
+    for other in [unicode.upper_char(c), unicode.lower_char(c)] {
+      if other == c { continue }
+      expect (c, answers_agree("{c}", "{other}"), typed.is_same_name("{c}", "{other}"))
+        == (c, true, true)
+    }
+  }
 }

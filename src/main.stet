@@ -3,6 +3,7 @@
 import cli
 import net
 import tasks
+import unicode
 import server/listener
 import ./camp
 import ./dusk
@@ -11,6 +12,7 @@ import ./game { Timing }
 import ./round
 import ./steppe { Shared }
 import ./talk
+import ./typed
 import ./word
 
 // Outside errand.stet, only `finish` can tell which answer is real. It's called in one place, once
@@ -27,6 +29,9 @@ claim never uses game.Game.choose except [camp.Camp.respond]
 
 // A word is only put into text by the two functions that claim whose it is, and who gets it.
 claim never uses word.Word.spell except [camp.Camp.admit, camp.Camp.respond]
+
+// Answers, names and camps all ignore case by one rule.
+claim never uses unicode.name_key except [typed.name_key]
 
 // Serves The Other Tent, a game for three to eight friends.
 data Options is cli.Cli {
