@@ -103,6 +103,8 @@
 - A name has up to 20 characters: letters and digits, with any spaces, `-`, `'` or `’`. Case doesn't
   matter, and the two apostrophes are the same. An opening quote (`‘`) is refused, and so is an
   invisible mark, such as the Mongolian vowel separator.
+- `I`, `İ`, `ı` and `i` are one letter in answers, names, camps and words, and in spotting a mistyped
+  choice at dusk. A command needs its English letters.
 - A line has up to 500 bytes, and one that begins with `/` is a command. Invisible characters never
   count in a command, even before its `/`.
 - A line of only invisible characters is an empty line, in talk too.

@@ -33,7 +33,8 @@ the wind, in someone else's name. Then this comes back:
 
 Know your friend, and you save the piece and score 1. Otherwise the wind gets the piece, and whoever
 spoke for it scores 2. If the two answers agree, as "Yes." and "yes" do, either counts as your
-friend's.
+friend's. The game can't know your language, so `I`, `İ`, `ı` and `i` all count as one letter, in
+answers, names and camps. `HAYIR` agrees with `hayır`, but so does `kır` with `kir`.
 
 From `/start` until morning, `/who` also says who is holding you up, and the longest that it can last:
 

@@ -311,7 +311,11 @@ test "at dusk, everyone's talk is heard, but not a choice that lacks its command
 }
 
 const unseen: List<Text> = ["\u{200b}", "\u{feff}", "\u{ad}", "\u{fe0f}", "\u{2800}", "\u{3164}"]
-const choice_words: List<Text> = ["give", "GIVE", "keep", "Keep", "1", "2", "007", "３", "٢"]
+
+const choice_words: List<Text> = [
+  "give", "GIVE", "GİVE", "keep", "Keep", "1", "2", "007", "３", "٢",
+]
+
 const other_words: List<Text> = ["I", "it", "gives", "givekeep", "kee", "an", "gîve", "өг", "给"]
 
 const marks: List<Text> = [

@@ -1,6 +1,5 @@
 // One piece's way out of the ger: a question, two answers and a choice. Which answer is real stays
 // private to this module until the errand has ended.
-import unicode
 import ./ger { Piece }
 import ./typed
 
@@ -167,7 +166,7 @@ pub fn answers_agree(true_answer: Text?, false_answer: Text?) -> Bool {
   truth == lie or (wording(truth) != "" and wording(truth) == wording(lie))
 }
 
-fn wording(answer: Str) -> Text { unicode.name_key(answer.trim_end_chars(closing_marks)) }
+fn wording(answer: Str) -> Text { typed.name_key(answer.trim_end_chars(closing_marks)) }
 
 // The errand in which the friend and the wind wrote each other's answers, or kept each other's
 // silence, and the coin fell the other way.

@@ -55,8 +55,21 @@ pub fn is_name(text: Str) -> Bool {
   chars.size <= max_name_length and chars.any(is_letter_or_digit) and chars.all(is_name_char)
 }
 
-// Phones type a curly apostrophe unasked, so it's the same as a straight one.
-pub fn name_key(name: Str) -> Text { unicode.name_key(name.replace("’", "'")) }
+// Phones type a curly apostrophe unasked, so it's the same as a straight one. Turkish pairs I with
+// ı and İ with i, and we can't know the language, so all four are one letter.
+pub fn name_key(name: Str) -> Text {
+  folded = unicode.name_key(name.replace("’", "'"))
+  if not folded.contains("ı") and not folded.contains("\u{307}") { return folded }
+
+  // İ is folded to i and a dot above, and other accents can come between the two.
+  var key = "", is_on_i = false
+  for c in unicode.nfd(folded).replace("ı", "i").chars {
+    if not is_accent(c) { is_on_i = c == 'i' }
+    if not (is_on_i and c == '\u{307}') { key.push_char(c) }
+  }
+
+  unicode.nfc(key)
+}
 
 pub fn is_same_name(a: Str, b: Str) -> Bool { name_key(a) == name_key(b) }
 
@@ -64,9 +77,10 @@ fn is_letter_or_digit(c: Char) -> Bool { unicode.is_letter(c) or unicode.is_digi
 
 fn is_name_char(c: Char) -> Bool {
   if unicode.is_default_ignorable(c) { return false }
-  is_accent = unicode.category(c) is :nonspacing_mark | :spacing_mark
-  is_letter_or_digit(c) or is_accent or c is ' ' | '-' | '\'' | '’'
+  is_letter_or_digit(c) or is_accent(c) or c is ' ' | '-' | '\'' | '’'
 }
+
+fn is_accent(c: Char) -> Bool { unicode.category(c) is :nonspacing_mark | :spacing_mark }
 
 expect clean("  two \t words\r") == "two words"
 expect clean("\u{1b}[2Jgone\u{202e}") == "[2Jgone"

@@ -1,5 +1,6 @@
 // A player's private word, such as brave.camel.quiet.river.4170, which gets them back into their
 // camp.
+import ./typed
 
 // The text is private, so a word can't be put in a letter except by `spell`.
 pub type Word { text: Text }
@@ -19,7 +20,7 @@ pub fn Word.spell(self) -> Text { @text }
 pub fn Word.matches(self, line: Str) -> Bool { comparable(line) == comparable(@text) }
 
 // Someone who remembers their word may not remember its dots.
-fn comparable(text: Str) -> Text { text.lower_ascii().replace(".", "").replace(" ", "") }
+fn comparable(text: Str) -> Text { typed.name_key(text).replace(".", "").replace(" ", "") }
 
 const adjectives: List<Text> = [
   "able", "big", "black", "blue", "bold", "brave", "brief", "bright", "brisk", "brown", "busy",

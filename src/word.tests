@@ -1,5 +1,3 @@
-import ./typed
-
 test "a word is matched in any case, with or without its dots, and by nothing else" {
   word = Word { text: "brave.camel.417" }
   expect word.matches(
@@ -7,6 +5,8 @@ test "a word is matched in any case, with or without its dots, and by nothing el
   )
   expect not word.matches(each("", ".", "brave.camel", "brave.camel.41", "brave.camel.4170"))
 }
+
+expect Word { text: "brave.camel.quiet.river.4170" }.matches("BRAVE CAMEL QUİET RİVER 4170")
 
 test "no two ways of drawing a word can be typed alike" {
   pairs = adjectives.flat_map(adjective => nouns.map(noun => comparable(adjective + noun)))
