@@ -1,11 +1,7 @@
 # Notes
 
 ## Open questions
-- **Should `/who` name the others during the answers, or at dusk?** The ticket asks for names
-  throughout, but there it names nobody but the asker. Seeing whether my friend was quick or slow is
-  a clue to which answer is theirs (rule 2), and a name at dusk shows who hasn't chosen (rule 11).
-  So there, `Waiting for Ann.` or `Waiting.` says nothing about the others. Naming them would mean
-  giving up part of those rules.
+None.
 
 ## Rules that must always hold
 1. Every piece of our ger ends up in exactly one of the two tents.
