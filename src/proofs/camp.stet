@@ -193,6 +193,8 @@ pub fn joining_betrays_nothing(
   proved require one.looks_like(another, seat), one.may_sit(arrival.name, seat)
   claim result
 
+  prove one.word_of(arrival.name) == another.word_of(arrival.name)
+  prove one.kept_seat_count() == another.kept_seat_count()
   var one_post = List<Letter>(), another_post = List<Letter>()
   one_refusal = one.refusal(edit one_post, arrival, now)
   another_refusal = another.refusal(edit another_post, arrival, now)
