@@ -1,5 +1,8 @@
 # Reviews
 
+Since mended: the first review's bugs 1 and 2, the guessable word, the choice that went out as talk,
+and the departure during the answers. `/who` is settled as it stands. The other findings are open.
+
 ## 2027-01-06, of 8e83981
 
 Read all of the code, and played the built server over real sockets: whole games, dusk with odd
