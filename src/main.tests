@@ -1268,3 +1268,82 @@ test "Turkish names and camps are the same in either case" with scenarios {
     expect join("ipek", "izmir").ends_with("what is your word?")
   })
 }
+
+test "a player who was gone when the answers began, and comes back, is only on their own roll call"
+    with scenarios {
+  with_server(() => {
+    begin_game(quartet)
+    word = word_of("Bat")
+    close("Bat")
+    _ = all_send(["Ann", "Cy", "Dee"], _ => "Tea?")
+    expect come_back("Bat", word).contains("In camp: Ann, Cy, Dee, Bat.")
+    expect send("Bat again", "/who").starts_with("In camp: Ann, Cy, Dee, Bat.")
+    expect receive("Ann") == ""
+    expect send("Ann", "/who").starts_with("In camp: Ann, Cy, Dee.")
+  })
+}
+
+test "once the answers end, a player who left and came back has moved down the roll call"
+    with scenarios {
+  with_server(() => {
+    begin_game(trio)
+    word = word_of("Bat")
+    _ = all_send(trio, _ => "Tea?")
+    close("Bat")
+    _ = come_back("Bat", word)
+    offered = checkpoint().at
+    _ = all_send(["Ann", "Bat again", "Cid"], _ => "truth\nlie")
+    wait_until(offered, 5s)
+    expect send("Ann", "/who") == "In camp: Ann, Cid, Bat. Waiting for Ann, Bat and Cid. [55s]"
+  })
+}
+
+test "if a name comes free while its word is being asked for, any line gets in, unheard"
+    with scenarios {
+  with_server(() => {
+    _ = join("Ann")
+    word = word_in(join("Bat"))
+    _ = receive("Ann")
+    expect join("BAT").ends_with("what is your word?")
+    _ = send("Bat", "/quit")
+    welcome = send("BAT", "oops")
+    expect word_in(welcome) != word and welcome.contains("In camp: Ann, BAT.")
+    expect receive("Ann") == "Bat is gone into the dust. BAT comes in out of the wind."
+  })
+}
+
+test "at dusk, a line that's nearly a command gets the list of commands, and does nothing else"
+    with scenarios {
+  with_server(() => {
+    _ = come_to_dusk()
+    commands = "The commands are /start, /who, /help, /give, /keep and /quit."
+    for line in ["/GİVE 1", "/GİVE 2", "/who now", "/quit now", "/"] {
+      expect (line, send("Bat", line)) == (line, commands)
+    }
+
+    for name in ["Ann", "Cid"] { expect receive(name) == "" }
+    expect send("Bat", "/who").contains("Waiting for Bat.")
+  })
+}
+
+test "a name can't have an opening quote or an invisible mark" with scenarios {
+  with_server(() => {
+    _ = receive("Ann")
+    for name in ["O‘Neil", "Ba\u{180e}t"] {
+      expect send("Ann", name) == "Use 1 to 20 letters or digits."
+    }
+
+    expect send("Ann", "O’Neil").starts_with("Which camp?")
+  })
+}
+
+test "a turn of no time, or a negative pause, is refused" with scenarios {
+  scenarios.run(main, autostart: false, () => {
+    (option, complaint) = each(
+      ("--turn 0s", "--turn has to be more than 0s"),
+      ("--pause=-1s", "--pause has to be a length of time"),
+    )
+    ended = scenarios.run_command("--listen 127.0.0.1:8090 {option}")
+    expect ended.exit_code == 2 and ended.stdout == "" and ended.stderr.contains(complaint)
+  })
+}

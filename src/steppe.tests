@@ -130,3 +130,18 @@ test "a slow reader misses just the chatter that comes while she's 64 KB behind,
     }
   }
 }
+
+test "a reader who's less than 64 KB behind again hears talk, and is told of the next loss too" {
+  var state = new_steppe(), tx = Tx.for_test()
+  ann = state.join(edit tx, "gobi", "Ann", "")
+  eve = state.join(edit tx, "gobi", "Eve", "")
+  flood = List.filled(200, "word ".repeat(99))
+  for line in flood { state.hear(edit tx, "gobi", eve, line) }
+  state.mark_sent(ann, state.mail(ann).unsent.size - 60 * 1024)
+  state.hear(edit tx, "gobi", eve, "hello")
+  for line in flood { state.hear(edit tx, "gobi", eve, line) }
+
+  rest = state.read_all(ann)
+  stretches = rest.split_text("Some of it was lost in the wind.\r\n").list()
+  expect stretches.size == 3 and stretches[1].starts_with("  <Eve> hello\r\n")
+}
