@@ -64,6 +64,17 @@ fn Camp.tell_others(self, edit post: List<Letter>, subject: Member, text: Str) {
   }
 }
 
+fn find_name(name: Str, names: [Text]) -> Size? {
+  names.find_where(each => typed.is_same_name(each, name))
+}
+
+fn Camp.find_member(self, name: Str) -> Size? {
+  @members.find_where(member => typed.is_same_name(member.name, name))
+}
+
+// A member who came after the game began has no seat.
+fn seat_of(name: Str, current: Game) -> Seat? { find_name(name, current.names) }
+
 fn Camp.presence_of(self, name: Str) -> Presence? {
   current = try @game
   current.presence[try seat_of(name, current)]
@@ -73,11 +84,6 @@ fn Camp.set_presence(edit self, name: Str, presence: Presence) {
   if edit @game is some(current) and seat_of(name, current) is some(seat) {
     current.set_presence(seat, presence)
   }
-}
-
-// A member who came after the game began has no seat.
-fn seat_of(name: Str, current: Game) -> Seat? {
-  current.names.find_where(seated => typed.is_same_name(seated, name))
 }
 
 fn Camp.announce(self, edit post: List<Letter>, text: Str, is_chatter: Bool = false) {

@@ -79,7 +79,7 @@ fn Camp.admit(edit self, edit post: List<Letter>, arrival: Arrival, now: Monoton
   has_seat = @presence_of(name) is not none
 
   // A connection can die unnoticed, so a new one takes its place, without the player ever leaving.
-  if @members.find_where(each => typed.is_same_name(each.name, name)) is some(at) {
+  if @find_member(name) is some(at) {
     post.push(Letter { to: @members.remove(at).session, text: replaced_notice, is_last: true })
   } else if @members.size + (if has_seat { 0 } else { @kept_seat_count() }) >= max_players {
     fail Refusal.camp_full
@@ -87,7 +87,7 @@ fn Camp.admit(edit self, edit post: List<Letter>, arrival: Arrival, now: Monoton
 
   if not @hides_whereabouts(name) {
     @announce(edit post, arrival_notice(name), is_chatter: true)
-    @roll.retain(listed => not typed.is_same_name(listed, name))
+    @remove_from_roll(name)
     @roll.push(name)
   }
 
@@ -121,7 +121,7 @@ fn Camp.word_of(self, name: Str) -> Word? {
     return @seat_words[seat]
   }
 
-  @members.first_where(member => typed.is_same_name(member.name, name))?.word
+  @members[try @find_member(name)].word
 }
 
 fn Member.word_notice(self) -> Text {
@@ -161,7 +161,7 @@ fn Camp.dismiss(edit self, edit post: List<Letter>, at: Size) {
   @set_presence(member.name, :gone)
   if not @hides_whereabouts(member.name) {
     @announce(edit post, departure_notice(member.name), is_chatter: true)
-    @roll.retain(listed => not typed.is_same_name(listed, member.name))
+    @remove_from_roll(member.name)
   }
 }
 

@@ -3,7 +3,7 @@ part of camp
 
 // A player who came back during the answers may not be on the roll, but knows that they're here.
 fn Camp.roll_call(self, asker: Str) -> Text {
-  is_listed = @roll.any(name => typed.is_same_name(name, asker))
+  is_listed = find_name(asker, @roll) is not none
   "In camp: {@roll.join(", ")}{if is_listed { "" } else { ", {asker}" }}."
 }
 
@@ -12,13 +12,16 @@ fn Camp.hides_whereabouts(self, name: Str) -> Bool {
   @game is some(current) and current.is_answering() and seat_of(name, current) is not none
 }
 
+fn Camp.remove_from_roll(edit self, name: Str) {
+  if find_name(name, @roll) is some(at) { @roll.remove(at) }
+}
+
 // Once the answers have ended, tells the camp which players have gone or come since they began.
 fn Camp.update_roll(edit self, edit post: List<Letter>, players: [Text]) {
   for player in players {
-    listed = @roll.first_where(name => typed.is_same_name(name, player))
-    match (listed, @members.first_where(member => typed.is_same_name(member.name, player))) {
-      (some(name), none) => @announce(edit post, departure_notice(name), is_chatter: true)
-      (none, some(member)) => @tell_others(edit post, member, arrival_notice(member.name))
+    match (find_name(player, @roll), @find_member(player)) {
+      (some(at), none) => @announce(edit post, departure_notice(@roll[at]), is_chatter: true)
+      (none, some(at)) => @tell_others(edit post, @members[at], arrival_notice(@members[at].name))
       else => {}
     }
   }
