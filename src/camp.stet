@@ -51,19 +51,6 @@ pub fn Camp.is_last_player(self, session: Session) -> Bool {
   @members is [last] and last.session == session and @presence_of(last.name) is not none
 }
 
-fn Camp.tell_others(self, edit post: List<Letter>, subject: Member, text: Str) {
-  claim post
-    == old post + @members
-      .filter(member => member != subject)
-      .map(member => Letter { to: member.session, text, is_chatter: true })
-
-  for member in @members {
-    if member != subject {
-      post.push(Letter { to: member.session, text, is_chatter: true })
-    }
-  }
-}
-
 fn find_name(name: Str, names: [Text]) -> Size? {
   names.find_where(each => typed.is_same_name(each, name))
 }
@@ -86,8 +73,20 @@ fn Camp.set_presence(edit self, name: Str, presence: Presence) {
   }
 }
 
-fn Camp.announce(self, edit post: List<Letter>, text: Str, is_chatter: Bool = false) {
-  claim post == old post + @members.map(member => Letter { to: member.session, text, is_chatter })
+// `is_chatter` has no default, since it decides whether a slow reader may miss the text.
+fn Camp.announce(
+  self,
+  edit post: List<Letter>,
+  text: Str,
+  is_chatter: Bool,
+  except: Session? = none,
+) {
+  claim post
+    == old post + @members
+      .filter(member => member.session != except)
+      .map(member => Letter { to: member.session, text, is_chatter })
 
-  for member in @members { post.push(Letter { to: member.session, text, is_chatter }) }
+  for member in @members {
+    if member.session != except { post.push(Letter { to: member.session, text, is_chatter }) }
+  }
 }

@@ -86,7 +86,7 @@ fn Camp.admit(edit self, edit post: List<Letter>, arrival: Arrival, now: Monoton
   }
 
   if not @hides_whereabouts(name) {
-    @announce(edit post, arrival_notice(name), is_chatter: true)
+    @announce_arrival(edit post, member)
     @remove_from_roll(name)
     @roll.push(name)
   }
@@ -160,7 +160,7 @@ fn Camp.dismiss(edit self, edit post: List<Letter>, at: Size) {
   member = @members.remove(at)
   @set_presence(member.name, :gone)
   if not @hides_whereabouts(member.name) {
-    @announce(edit post, departure_notice(member.name), is_chatter: true)
+    @announce_departure(edit post, member.name)
     @remove_from_roll(member.name)
   }
 }

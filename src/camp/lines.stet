@@ -121,7 +121,7 @@ fn Camp.start(edit self, edit post: List<Letter>, speaker: Member, now: Monotoni
   strays = @members.filter(member => @presence_of(member.name) == :astray)
   @game = Game(@members.map(member => member.name), @timing, now)
   @seat_words = @members.map(member => member.word)
-  @announce(edit post, tale.opening)
+  @announce(edit post, tale.opening, is_chatter: false)
   for member in strays {
     @set_presence(member.name, :astray)
     post.push(Letter { to: member.session, text: tale.strayed(is_just_now: false) })
@@ -179,13 +179,16 @@ fn Camp.plead(self, edit post: List<Letter>, speaker: Member, line: Str) -> Text
 fn Camp.chat(self, edit post: List<Letter>, speaker: Member, line: Str) {
   claim post
     == old post
-      + @members.filter(member => not line.is_empty() and member != speaker).map(member => Letter {
-        to: member.session,
-        text: said(speaker.name, line),
-        is_chatter: true,
-      })
+      + @members
+        .filter(member => not line.is_empty() and member.session != speaker.session)
+        .map(member => Letter {
+          to: member.session,
+          text: said(speaker.name, line),
+          is_chatter: true,
+        })
 
-  if not line.is_empty() { @tell_others(edit post, speaker, said(speaker.name, line)) }
+  if line.is_empty() { return }
+  @announce(edit post, said(speaker.name, line), is_chatter: true, except: speaker.session)
 }
 
 fn said(name: Str, line: Str) -> Text { "  <{name}> {line}" }

@@ -59,7 +59,7 @@ fn Camp.move_on(edit self, edit post: List<Letter>, now: MonotonicTime) {
     was_answering = current.is_answering()
     too_slow = current.advance(now)
     if was_dusk {
-      @announce(edit post, ending.gifts(current.outcomes))
+      @announce(edit post, ending.gifts(current.outcomes), is_chatter: false)
     } else if was_answering {
       @update_roll(edit post, current.names)
     }

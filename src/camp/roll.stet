@@ -20,8 +20,8 @@ fn Camp.remove_from_roll(edit self, name: Str) {
 fn Camp.update_roll(edit self, edit post: List<Letter>, players: [Text]) {
   for player in players {
     match (find_name(player, @roll), @find_member(player)) {
-      (some(at), none) => @announce(edit post, departure_notice(@roll[at]), is_chatter: true)
-      (none, some(at)) => @tell_others(edit post, @members[at], arrival_notice(@members[at].name))
+      (some(at), none) => @announce_departure(edit post, @roll[at])
+      (none, some(at)) => @announce_arrival(edit post, @members[at])
       else => {}
     }
   }
@@ -29,6 +29,12 @@ fn Camp.update_roll(edit self, edit post: List<Letter>, players: [Text]) {
   @roll = @members.map(member => member.name)
 }
 
+fn Camp.announce_arrival(self, edit post: List<Letter>, member: Member) {
+  @announce(edit post, arrival_notice(member.name), is_chatter: true, except: member.session)
+}
+
 fn arrival_notice(name: Str) -> Text { "{name} comes in out of the wind." }
 
-fn departure_notice(name: Str) -> Text { "{name} is gone into the dust." }
+fn Camp.announce_departure(self, edit post: List<Letter>, name: Str) {
+  @announce(edit post, "{name} is gone into the dust.", is_chatter: true)
+}
