@@ -85,12 +85,7 @@ fn Camp.admit(edit self, edit post: List<Letter>, arrival: Arrival, now: Monoton
     fail Refusal.camp_full
   }
 
-  if not @hides_whereabouts(name) {
-    @announce_arrival(edit post, member)
-    @remove_from_roll(name)
-    @roll.push(name)
-  }
-
+  @note_arrival(edit post, member)
   @members.push(member)
   @set_presence(name, :here)
   advice: Text = if not @is_in_game() {
@@ -159,10 +154,7 @@ fn Camp.dismiss(edit self, edit post: List<Letter>, at: Size) {
 
   member = @members.remove(at)
   @set_presence(member.name, :gone)
-  if not @hides_whereabouts(member.name) {
-    @announce_departure(edit post, member.name)
-    @remove_from_roll(member.name)
-  }
+  @note_departure(edit post, member.name)
 }
 
 // Whether this is the name of a player, and their round's answers are being written.

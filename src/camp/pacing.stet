@@ -61,7 +61,7 @@ fn Camp.move_on(edit self, edit post: List<Letter>, now: MonotonicTime) {
     if was_dusk {
       @announce(edit post, ending.gifts(current.outcomes), is_chatter: false)
     } else if was_answering {
-      @update_roll(edit post, current.names)
+      @reveal_whereabouts(edit post, current.names)
     }
 
     for member in @members {

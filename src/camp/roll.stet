@@ -1,4 +1,4 @@
-// The roll call, and the news of who has come and gone.
+// The roll call, and the news of who has come and gone. Only this part changes the roll.
 part of camp
 
 // A player who came back during the answers may not be on the roll, but knows that they're here.
@@ -12,12 +12,25 @@ fn Camp.hides_whereabouts(self, name: Str) -> Bool {
   @game is some(current) and current.is_answering() and seat_of(name, current) is not none
 }
 
+fn Camp.note_arrival(edit self, edit post: List<Letter>, member: Member) {
+  if @hides_whereabouts(member.name) { return }
+  @announce_arrival(edit post, member)
+  @remove_from_roll(member.name)  // They're still on it if their old connection was open.
+  @roll.push(member.name)
+}
+
+fn Camp.note_departure(edit self, edit post: List<Letter>, name: Str) {
+  if @hides_whereabouts(name) { return }
+  @announce_departure(edit post, name)
+  @remove_from_roll(name)
+}
+
 fn Camp.remove_from_roll(edit self, name: Str) {
   if find_name(name, @roll) is some(at) { @roll.remove(at) }
 }
 
 // Once the answers have ended, tells the camp which players have gone or come since they began.
-fn Camp.update_roll(edit self, edit post: List<Letter>, players: [Text]) {
+fn Camp.reveal_whereabouts(edit self, edit post: List<Letter>, players: [Text]) {
   for player in players {
     match (find_name(player, @roll), @find_member(player)) {
       (some(at), none) => @announce_departure(edit post, @roll[at])
