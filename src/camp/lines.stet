@@ -94,21 +94,30 @@ fn Camp.respond(
   // Once night falls, a line can't be a late reply, so any line finds a player again.
   if @game?.is_ending() == true { @set_presence(speaker.name, :here) }
 
-  response: Text? = match line.lower_ascii() {
+  response = if line.starts_with("/") {
+    @run_command(edit post, speaker, line, now)
+  } else {
+    @take_plain_line(edit post, speaker, line, now)
+  }
+
+  if response is some(text) { post.push(Letter { to: speaker.session, text }) }
+}
+
+// Returns what the speaker alone is told. A connection deals with /quit itself.
+fn Camp.run_command(
+  edit self,
+  edit post: List<Letter>,
+  speaker: Member,
+  line: Str,
+  now: MonotonicTime,
+) -> Text? {
+  match line.lower_ascii() {
     "/start" => @start(edit post, speaker, now)
     "/who" => @who(speaker, now)
     "/help" => @help(speaker, now)
     _ if dusk.read_choice(line) is some(choice) => @choose(speaker, choice)
-    _ if line.starts_with("/") => "The commands are /start, /who, /help, /give, /keep and /quit."
-    _ if @is_dusk() and @presence_of(speaker.name) != :astray => @plead(edit post, speaker, line)
-    _ if @game?.is_ending() == false => @play(speaker, line, now)
-    else => {
-      @chat(edit post, speaker, line)
-      none
-    }
+    else => "The commands are /start, /who, /help, /give, /keep and /quit."
   }
-
-  if response is some(text) { post.push(Letter { to: speaker.session, text }) }
 }
 
 // Returns the reason if a game can't start.
@@ -169,6 +178,46 @@ fn Camp.choose(edit self, speaker: Member, choice: Choice) -> Text {
   tale.chosen(evening.hand(seat), evening.pieces)
 }
 
+// Acts on a line that isn't a command, and returns what the speaker alone is told.
+fn Camp.take_plain_line(
+  edit self,
+  edit post: List<Letter>,
+  speaker: Member,
+  line: Str,
+  now: MonotonicTime,
+) -> Text? {
+  match @game?.stage {
+    some(:opening | :playing(_) | :resting | :searching) => @play(speaker, line, now)
+    some(:dusk(_)) => if @presence_of(speaker.name) == :astray {
+      @bring_back(speaker, now)
+    } else {
+      @plead(edit post, speaker, line)
+    }
+    none | some(:sheltering | :listening | :over) => {
+      @chat(edit post, speaker, line)
+      none
+    }
+  }
+}
+
+// Returns what the speaker is told. Nobody else hears anything, since a friend who could talk
+// could say which answer is theirs, and even "Bat has answered" would be a clue.
+fn Camp.play(edit self, speaker: Member, line: Str, now: MonotonicTime) -> Text {
+  too_loud = "The wind is too loud for talk."
+  edit current = @game else panic("only called during a game")
+  seat = seat_of(speaker.name, current) else return too_loud
+  if current.presence[seat] == :astray { return @bring_back(speaker, now) }
+  if not current.waits_for(seat) { return too_loud }
+  _ = current.reply(seat, line)  // If the line wasn't a reply, the same prompt is shown again.
+  @prompt_for(speaker.name, now) else "You wait in the dust."
+}
+
+// The line that finds an astray player may be a late reply to an earlier prompt, so it's dropped.
+fn Camp.bring_back(edit self, stray: Member, now: MonotonicTime) -> Text {
+  @set_presence(stray.name, :here)
+  @welcome_back(stray.name, now)
+}
+
 // Passes on talk at dusk. Returns a reminder instead if the line was probably meant as a choice.
 fn Camp.plead(self, edit post: List<Letter>, speaker: Member, line: Str) -> Text? {
   if dusk.is_slip(line) { return "Nobody heard that. {tale.dusk_commands}" }
@@ -192,21 +241,3 @@ fn Camp.chat(self, edit post: List<Letter>, speaker: Member, line: Str) {
 }
 
 fn said(name: Str, line: Str) -> Text { "  <{name}> {line}" }
-
-// Returns what the speaker is told. Nobody else hears anything, since a friend who could talk
-// could say which answer is theirs, and even "Bat has answered" would be a clue.
-fn Camp.play(edit self, speaker: Member, line: Str, now: MonotonicTime) -> Text {
-  too_loud = "The wind is too loud for talk."
-  edit current = @game else panic("only called during a game")
-  seat = seat_of(speaker.name, current) else return too_loud
-
-  // The line that finds a player again may be a late reply to an earlier prompt, so it's dropped.
-  if current.presence[seat] == :astray {
-    current.set_presence(seat, :here)
-    return @welcome_back(speaker.name, now)
-  }
-
-  if not current.waits_for(seat) { return too_loud }
-  _ = current.reply(seat, line)  // If the line wasn't a reply, the same prompt is shown again.
-  @prompt_for(speaker.name, now) else "You wait in the dust."
-}
