@@ -124,7 +124,7 @@ pub fn read_choice(line: Str) -> Choice? {
 
 // Whether a line looks like a choice without its command. As talk, it would give its sender away.
 pub fn is_slip(line: Str) -> Bool {
-  words = typed.plain_words(line).filter(word => word != "and")
+  words = typed.folded_words(line).filter(word => word != "and")
   not words.is_empty()
     and words.all(word => word is "give" | "keep" or word.char_list().all(unicode.is_digit))
 }

@@ -161,12 +161,12 @@ fn Errand.verdict(self) -> Verdict {
 // Whether both answers came, and read the same apart from case and any marks at the end. Answers
 // that are nothing but those marks need the same ones.
 pub fn answers_agree(true_answer: Text?, false_answer: Text?) -> Bool {
-  truth = typed.as_read(true_answer else return false)
-  lie = typed.as_read(false_answer else return false)
+  truth = typed.strip_invisible(true_answer else return false)
+  lie = typed.strip_invisible(false_answer else return false)
   truth == lie or (wording(truth) != "" and wording(truth) == wording(lie))
 }
 
-fn wording(answer: Str) -> Text { typed.name_key(answer.trim_end_chars(closing_marks)) }
+fn wording(answer: Str) -> Text { typed.fold(answer.trim_end_chars(closing_marks)) }
 
 // The errand in which the friend and the wind wrote each other's answers, or kept each other's
 // silence, and the coin fell the other way.

@@ -30,8 +30,8 @@ claim never uses game.Game.choose except [camp.Camp.respond]
 // A word is only put into text by the two functions that claim whose it is, and who gets it.
 claim never uses word.Word.spell except [camp.Camp.admit, camp.Camp.respond]
 
-// Answers, names, camps and words all ignore case by one rule.
-claim never uses unicode.name_key except [typed.name_key]
+// Answers, names, camps, words and slips all ignore case by one rule.
+claim never uses unicode.name_key except [typed.fold]
 
 // Serves The Other Tent, a game for three to eight friends.
 data Options is cli.Cli {

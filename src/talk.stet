@@ -50,7 +50,7 @@ fn enter_camp(edit connection: listener.Connection) -> Visit? {
     camp_name =
       try ask_for_name(edit connection, "Which camp? Friends who name the same camp play together.")
 
-    camp_key = typed.name_key(camp_name)
+    camp_key = typed.fold(camp_name)
     return join(edit connection, camp_key, name) catch camp.Refusal(refusal) {
       say(edit connection, describe_refusal(refusal))
       continue

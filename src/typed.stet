@@ -1,4 +1,8 @@
-// Makes what players type safe to show on each other's terminals.
+// Makes what players type safe to show on each other's terminals, and ready to compare.
+//
+// A connection puts every line through `clean`, so no other code has to. To compare two lines,
+// `strip_invisible` and then `fold` each. Names have no invisible characters, and need only
+// `is_same_name`. To look for certain words, whatever marks are around them, use `folded_words`.
 import unicode
 
 pub const max_name_length = 20
@@ -12,33 +16,17 @@ pub fn clean(line: [u8]) -> Text {
   }
 
   first_seen = safe.char_list().first_where(c => not is_invisible(c)) else return ""
-  if first_seen == '/' { as_read(safe) } else { safe.words().list().join(" ") }
+  if first_seen == '/' { strip_invisible(safe) } else { safe.words().list().join(" ") }
 }
 
-// A cleaned line as it reads: without its invisible characters, and with straight apostrophes.
-pub fn as_read(line: Str) -> Text {
+// A cleaned line without its invisible characters, or any extra spaces that those leave.
+pub fn strip_invisible(line: Str) -> Text {
   var seen = ""
   for c in line.chars {
-    if c == ' ' or not is_invisible(c) {
-      seen.push_char(if c == '’' { '\'' } else { c })
-    }
+    if c == ' ' or not is_invisible(c) { seen.push_char(c) }
   }
 
   seen.words().list().join(" ")
-}
-
-// A cleaned line's runs of letters and runs of digits, in lower case. Anything else that can be
-// seen only parts them.
-pub fn plain_words(line: Str) -> List<Text> {
-  var spaced = "", was_digit = false
-  for c in name_key(as_read(line)).chars {
-    is_digit = unicode.is_digit(c)
-    if is_digit != was_digit { spaced.push(' ') }
-    spaced.push_char(if is_letter_or_digit(c) { c } else { ' ' })
-    was_digit = is_digit
-  }
-
-  spaced.words().map(word => copy word)
 }
 
 // Unicode's own list leaves out the blanks of Braille, hieroglyphs, Khitan and music, and the marks
@@ -49,16 +37,11 @@ fn is_invisible(c: Char) -> Bool {
     or c is '\u{fff9}'..='\u{fffc}'
 }
 
-// Whether a cleaned line can name a player or a camp.
-pub fn is_name(text: Str) -> Bool {
-  chars = text.char_list()
-  chars.size <= max_name_length and chars.any(is_letter_or_digit) and chars.all(is_name_char)
-}
-
-// Phones type a curly apostrophe unasked, so it's the same as a straight one. Turkish pairs I with
-// ı and İ with i, and we can't know the language, so all four are one letter.
-pub fn name_key(name: Str) -> Text {
-  folded = unicode.name_key(name.replace("’", "'"))
+// Two texts fold alike if they differ only in case, or in how an accent or an apostrophe was typed.
+// Phones type a curly apostrophe unasked. Turkish pairs I with ı and İ with i, and we can't know
+// the language, so all four are one letter.
+pub fn fold(text: Str) -> Text {
+  folded = unicode.name_key(text.replace("’", "'"))
   if not folded.contains("ı") and not folded.contains("\u{307}") { return folded }
 
   // İ is folded to i and a dot above, and other accents can come between the two.
@@ -71,7 +54,27 @@ pub fn name_key(name: Str) -> Text {
   unicode.nfc(key)
 }
 
-pub fn is_same_name(a: Str, b: Str) -> Bool { name_key(a) == name_key(b) }
+// A cleaned line's runs of letters and runs of digits, folded. Anything else that can be seen only
+// parts them.
+pub fn folded_words(line: Str) -> List<Text> {
+  var spaced = "", was_digit = false
+  for c in fold(strip_invisible(line)).chars {
+    is_digit = unicode.is_digit(c)
+    if is_digit != was_digit { spaced.push(' ') }
+    spaced.push_char(if is_letter_or_digit(c) { c } else { ' ' })
+    was_digit = is_digit
+  }
+
+  spaced.words().map(word => copy word)
+}
+
+// Whether a cleaned line can name a player or a camp.
+pub fn is_name(text: Str) -> Bool {
+  chars = text.char_list()
+  chars.size <= max_name_length and chars.any(is_letter_or_digit) and chars.all(is_name_char)
+}
+
+pub fn is_same_name(a: Str, b: Str) -> Bool { fold(a) == fold(b) }
 
 fn is_letter_or_digit(c: Char) -> Bool { unicode.is_letter(c) or unicode.is_digit(c) }
 

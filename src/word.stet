@@ -20,7 +20,7 @@ pub fn Word.spell(self) -> Text { @text }
 pub fn Word.matches(self, line: Str) -> Bool { comparable(line) == comparable(@text) }
 
 // Someone who remembers their word may not remember its dots.
-fn comparable(text: Str) -> Text { typed.name_key(text).replace(".", "").replace(" ", "") }
+fn comparable(text: Str) -> Text { typed.fold(text).replace(".", "").replace(" ", "") }
 
 const adjectives: List<Text> = [
   "able", "big", "black", "blue", "bold", "brave", "brief", "bright", "brisk", "brown", "busy",
