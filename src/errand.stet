@@ -1,4 +1,4 @@
-// One piece's way out of the ger: a question, two answers and a choice. Which answer is real stays
+// One piece's way out of the ger: a question, two answers and a pick. Which answer is real stays
 // private to this module until the errand has ended.
 import ./ger { Piece }
 import ./typed
@@ -14,14 +14,14 @@ pub data Cast { caller: Seat, friend: Seat, wind: Seat }
 
 pub type Side = first | second
 
-pub type Step = call | answer | impersonate | choose
+pub type Step = call | answer | impersonate | hand_over
 
 // All that a player is shown when it's their turn to type.
 pub type Prompt =
   | call(piece: Piece, friend: Seat, suggestion: Text)
   | answer(caller: Seat, question: Text)
   | impersonate(caller: Seat, friend: Seat, question: Text)
-  | choose(piece: Piece, friend: Seat, question: Text, first: Text, second: Text)
+  | hand_over(piece: Piece, friend: Seat, question: Text, first: Text, second: Text)
 
 pub type Errand {
   pub readonly piece: Piece,
@@ -32,7 +32,7 @@ pub type Errand {
   true_answer: Text? = none,
   false_answer: Text? = none,
   true_side: Side,
-  choice: Side? = none,
+  picked_side: Side? = none,
 }
   // Nothing that happens later moves the real answer, so its side can't depend on who was quicker.
   claim every method { @true_side == old @true_side }
@@ -60,7 +60,7 @@ pub fn Errand.waits_for(self, step: Step) -> Seat? {
     :call if not @is_asked => @cast.caller
     :answer if @true_answer is none => @cast.friend
     :impersonate if @false_answer is none => @cast.wind
-    :choose if @choice is none and @voices() is not none => @cast.caller
+    :hand_over if @picked_side is none and @voices() is not none => @cast.caller
     else => none
   }
 }
@@ -78,9 +78,9 @@ pub fn Errand.prompt(self, step: Step) -> Prompt? {
     :call => :call(@piece, @cast.friend, @question)
     :answer => :answer(@cast.caller, @question)
     :impersonate => :impersonate(@cast.caller, @cast.friend, @question)
-    :choose => {
+    :hand_over => {
       (first, second) = try @voices()
-      :choose(@piece, @cast.friend, @question, first, second)
+      :hand_over(@piece, @cast.friend, @question, first, second)
     }
   }
 }
@@ -98,9 +98,9 @@ pub fn Errand.accept(edit self, step: Step, line: Str) -> Bool {
     :answer | :impersonate if line.is_empty() => return false
     :answer => @true_answer = line
     :impersonate => @false_answer = line
-    :choose if line == "1" => @choice = :first
-    :choose if line == "2" => @choice = :second
-    :choose => return false
+    :hand_over if line == "1" => @picked_side = :first
+    :hand_over if line == "2" => @picked_side = :second
+    :hand_over => return false
   }
 
   true
@@ -110,9 +110,9 @@ pub type Tent = ours | other
 
 // How an errand ended, and where that puts its piece.
 pub table Verdict | tent: Tent {
-  recognized      | :ours   // The caller chose the friend's answer, or one that agrees with it.
-  fooled          | :other  // The caller chose the wind's, and it doesn't agree.
-  undecided       | :other  // The caller never chose.
+  recognized      | :ours   // The caller picked the friend's answer, or one that agrees with it.
+  fooled          | :other  // The caller picked the wind's, and it doesn't agree.
+  undecided       | :other  // The caller never picked.
   unopposed       | :ours   // Only the friend answered.
   unanswered      | :other  // The friend never answered.
 }
@@ -131,11 +131,12 @@ pub fn Errand.finish(self) -> Handoff {
     and result.true_answer == @true_answer
     and result.false_answer == @false_answer
 
-  // A caller only counts as right, or as fooled, if they chose between two answers.
-  spec has_chosen = @true_answer is not none and @false_answer is not none and @choice is not none
-  spec is_right = @choice == @true_side or answers_agree(@true_answer, @false_answer)
-  claim (result.verdict == :recognized) == (has_chosen and is_right)
-  claim (result.verdict == :fooled) == (has_chosen and not is_right)
+  // A caller only counts as right, or as fooled, if they picked between two answers.
+  spec has_picked =
+    @true_answer is not none and @false_answer is not none and @picked_side is not none
+  spec is_right = @picked_side == @true_side or answers_agree(@true_answer, @false_answer)
+  claim (result.verdict == :recognized) == (has_picked and is_right)
+  claim (result.verdict == :fooled) == (has_picked and not is_right)
 
   // The only other way to save a piece is for the friend alone to answer.
   claim (result.verdict.tent == :ours)
@@ -153,8 +154,8 @@ pub fn Errand.finish(self) -> Handoff {
 fn Errand.verdict(self) -> Verdict {
   if @true_answer is none { return :unanswered }
   if @false_answer is none { return :unopposed }
-  choice = @choice else return :undecided
-  is_right = choice == @true_side or answers_agree(@true_answer, @false_answer)
+  picked = @picked_side else return :undecided
+  is_right = picked == @true_side or answers_agree(@true_answer, @false_answer)
   if is_right { :recognized } else { :fooled }
 }
 
@@ -177,13 +178,13 @@ spec fn Errand.mirrored(self) -> Errand {
 
 // Whatever a caller is shown, they'd be shown just the same if the other answer were the real one.
 pub proof fn order_betrays_nothing(errand: Errand) {
-  claim errand.prompt(:choose) == errand.mirrored().prompt(:choose)
-  claim errand.waits_for(:choose) == errand.mirrored().waits_for(:choose)
+  claim errand.prompt(:hand_over) == errand.mirrored().prompt(:hand_over)
+  claim errand.waits_for(:hand_over) == errand.mirrored().waits_for(:hand_over)
 }
 
-// Before the choice, the coin makes no difference to anything that anyone is asked.
-pub proof fn coin_is_unseen_until_the_choice(errand: Errand, true_side: Side, step: Step) {
-  require step != :choose
+// Before the handing over, the coin makes no difference to anything that anyone is asked.
+pub proof fn coin_is_unseen_until_the_handing_over(errand: Errand, true_side: Side, step: Step) {
+  require step != :hand_over
   claim errand.prompt(step) == Errand { ..errand, true_side }.prompt(step)
   claim errand.waits_for(step) == Errand { ..errand, true_side }.waits_for(step)
 }
@@ -202,16 +203,16 @@ pub fn timing_betrays_nothing(errand: Errand, truth: Str, lie: Str) -> Bool {
 
 // A caller is shown both answers, and saves the piece just when they pick the friend's words, or
 // words that agree with them.
-pub fn choice_is_judged_fairly(errand: Errand, truth: Str, lie: Str, picks_first: Bool) -> Bool {
+pub fn pick_is_judged_fairly(errand: Errand, truth: Str, lie: Str, picks_first: Bool) -> Bool {
   require not truth.is_empty(), not lie.is_empty()
   claim result
 
   var played = errand
   _ = played.accept(:answer, truth)
   _ = played.accept(:impersonate, lie)
-  some(:choose(_, _, _, first, second)) = played.prompt(:choose) else return false
+  some(:hand_over(_, _, _, first, second)) = played.prompt(:hand_over) else return false
   (picked, passed_over) = if picks_first { (first, second) } else { (second, first) }
-  _ = played.accept(:choose, if picks_first { "1" } else { "2" })
+  _ = played.accept(:hand_over, if picks_first { "1" } else { "2" })
   verdict = played.finish().verdict
   if picked == truth {
     passed_over == lie and verdict == :recognized and verdict.tent == :ours

@@ -20,17 +20,17 @@ test "a blank answer and a third voice are refused" {
   expect not errand.accept(each(Step.answer, Step.impersonate), "")
   expect errand.waits_for(:answer) == 1 and errand.waits_for(:impersonate) == 2
   expect errand.accept(:answer, "yes") and errand.accept(:impersonate, "no")
-  expect not errand.accept(:choose, each("", "0", "3", "12", "yes"))
-  expect errand.waits_for(:choose) == 0
+  expect not errand.accept(:hand_over, each("", "0", "3", "12", "yes"))
+  expect errand.waits_for(:hand_over) == 0
   expect errand.finish().verdict == :undecided
 }
 
-test "with an answer missing there's no choice, and the friend's decides" {
+test "with an answer missing there's nothing to pick, and the friend's decides" {
   (steps, tent): (List<Step>, Tent) =
     each(([], :other), ([:impersonate], :other), ([:answer], :ours))
   var errand = new_errand()
   for step in steps { expect errand.accept(step, "here") }
-  expect errand.waits_for(:choose) is none and errand.prompt(:choose) is none
+  expect errand.waits_for(:hand_over) is none and errand.prompt(:hand_over) is none
   expect errand.finish().verdict.tent == tent
 }
 
@@ -39,7 +39,7 @@ test "the real answer is first about half of the time" {
   for _ in 0..2000 {
     var errand = new_errand()
     expect errand.accept(:answer, "real") and errand.accept(:impersonate, "false")
-    if errand.prompt(:choose) is some(:choose(_, _, _, "real", "false")) { firsts += 1 }
+    if errand.prompt(:hand_over) is some(:hand_over(_, _, _, "real", "false")) { firsts += 1 }
   }
 
   expect 850 < firsts < 1150
@@ -48,8 +48,8 @@ test "the real answer is first about half of the time" {
 test "if the answers are the same, both are shown, and either counts as the friend's" {
   var errand = Errand { ..new_errand(), true_side: each(Side.all) }
   expect errand.accept(:answer, "yes") and errand.accept(:impersonate, "yes")
-  expect errand.prompt(:choose) == :choose(:stove, 1, "Tea?", "yes", "yes")
-  expect errand.accept(:choose, each("1", "2"))
+  expect errand.prompt(:hand_over) == :hand_over(:stove, 1, "Tea?", "yes", "yes")
+  expect errand.accept(:hand_over, each("1", "2"))
   expect errand.finish().verdict == :recognized
 }
 
@@ -91,7 +91,7 @@ test "a caller saves the piece just when the answer that they pick agrees with t
       var errand = Errand { ..new_errand(), true_side }
       expect errand.accept(:answer, truth) and errand.accept(:impersonate, lie)
       expect errand.finish().verdict == :undecided
-      expect errand.accept(:choose, line)
+      expect errand.accept(:hand_over, line)
 
       is_all_marks = sayings[true_row] == [""]
       agrees = if is_all_marks { truth == lie } else { true_row == false_row }

@@ -141,7 +141,7 @@ pub fn Game.awaited(self, asker: Seat?) -> List<Seat> {
     result.has(seat)
       == (0 <= seat < @names.size and @presence[seat] == :here and match @stage {
         :playing(current) =>
-          current.waits_for(seat) and (seat == asker or current.phase is :calling | :choosing)
+          current.waits_for(seat) and (seat == asker or current.phase is :calling | :handing_over)
         :dusk(current) => seat == asker and current.hand(seat).given is none
         else => false
       })
@@ -237,8 +237,8 @@ pub fn Game.advance(edit self, now: MonotonicTime) -> List<Seat> {
   claim if (old @stage) is :playing(ended) {
     match ended.phase {
       :calling => @stage is :playing(next) and next.phase == :answering
-      :answering => @stage is :playing(next) and next.phase == :choosing
-      :choosing => any Round.finish(finished) returned decided {
+      :answering => @stage is :playing(next) and next.phase == :handing_over
+      :handing_over => any Round.finish(finished) returned decided {
         finished == ended and @outcomes == old @outcomes + decided
       }
     }
@@ -313,7 +313,7 @@ spec fn Game.steps_left(self) -> Int {
     :playing(current) => match current.phase {
       :calling => 3
       :answering => 2
-      :choosing => 1
+      :handing_over => 1
     }
     :dusk(_) => 3
     :sheltering => 2
@@ -345,7 +345,7 @@ fn Game.deal(edit self) {
 }
 
 fn Game.end_phase(edit self) {
-  claim before Round.finish(finished) { finished.phase == :choosing }
+  claim before Round.finish(finished) { finished.phase == :handing_over }
   claim if Round.finish called { @stage is :resting }
 
   if edit @stage is :playing(current) and not current.next_phase() {

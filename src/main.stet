@@ -16,7 +16,7 @@ import ./typed
 import ./word
 
 // Outside errand.stet, only `finish` can tell which answer is real. It's called in one place, once
-// the choosing has ended.
+// the handing over has ended.
 claim never uses errand.Errand.finish except [round.Round.finish]
 claim never uses round.Round.finish except [game.Game.end_phase]
 

@@ -408,8 +408,8 @@ test "the longest question and answers reach the caller whole" with scenarios {
     lie = "{"Fake ".repeat(99)}words"
     _ = all_send(trio, _ => question)
     for prompt in all_send(trio, _ => "{truth}\n{lie}") {
-      choice = prompt.cut_text("You called to").1 else panic("no choice")
-      expect [question, truth, lie].all(line => choice.contains("\"{line}\""))
+      offer = prompt.cut_text("You called to").1 else panic("no offer")
+      expect [question, truth, lie].all(line => offer.contains("\"{line}\""))
     }
   })
 }
@@ -646,7 +646,7 @@ test "a line that's too long is refused once and dropped whole, however it's spl
 }
 
 // Plays from a round's first prompt to its results, and returns what the last player is then sent.
-// The fooled believe the wind, the silent never choose, and the rest know their friend.
+// The fooled believe the wind, the silent never hand over, and the rest know their friend.
 fn play_round(names: [Text], fooled: [Text] = [], silent: [Text] = []) -> Text {
   _ = all_send(names, _ => "Tea?")
   var heard = ""
@@ -824,7 +824,7 @@ test "a ger that stands has no dusk, and a tie shares the win" with scenarios {
   })
 }
 
-test "there's no dusk if the pieces were lost by not choosing" with scenarios {
+test "there's no dusk if the pieces were lost by not handing them over" with scenarios {
   with_server(() => {
     begin_game(trio)
     for number in 1..=5 {
@@ -950,7 +950,7 @@ test "/who doesn't name a player who's cut off, and names them in their old plac
   })
 }
 
-// All four are offered their answers, and all but Dee choose. Returns when the offer came.
+// All four are offered their answers, and all but Dee hand over. Returns when the offer came.
 fn wait_for_dee() -> Int {
   _ = begin_round_one()
   _ = all_send(quartet, _ => "Tea?")

@@ -384,7 +384,7 @@ pub fn Party.reply(edit self, seat: Seat, picks_first: Bool) {
     call.lie = line
     call.wind = seat
   } else {
-    [_, _, _, first, _, second, _] = quoted else panic("not a choice: {prompt}")
+    [_, _, _, first, _, second, _] = quoted else panic("not an offer: {prompt}")
     expect seat == call.caller and call.picked is none
     expect prompt.contains("You called to {friend}:") and prompt.contains("in {friend}'s voice")
     expect prompt.contains("Hand {call.piece.label} toward")

@@ -1,5 +1,5 @@
 // A round takes down one layer of the ger. Everyone calls at once, then everyone answers twice,
-// once as themselves and once as the wind, and then everyone chooses.
+// once as themselves and once as the wind, and then everyone hands over their piece.
 part proofs/round
 
 import random
@@ -8,12 +8,12 @@ import ./ger { Piece }
 
 pub const min_players = 3
 
-pub type Phase = calling | answering | choosing
+pub type Phase = calling | answering | handing_over
 
 table steps_of(phase: Phase) -> List<Step> {
-  :calling   => [:call]
-  :answering => [:answer, :impersonate]
-  :choosing  => [:choose]
+  :calling      => [:call]
+  :answering    => [:answer, :impersonate]
+  :handing_over => [:hand_over]
 }
 
 // Where a piece went. It has no handoff if nobody was there to hold it.
@@ -80,7 +80,7 @@ fn Round.task(self, seat: Seat) -> (Int, Step)? {
   claim result == match @phase {
     :calling => @first_task(seat, :call)
     :answering => @first_task(seat, :answer) else @first_task(seat, :impersonate)
-    :choosing => @first_task(seat, :choose)
+    :handing_over => @first_task(seat, :hand_over)
   }
 
   for step in steps_of(@phase) {
@@ -106,7 +106,7 @@ pub fn Round.prompt(self, seat: Seat) -> Prompt? {
 
   // Nobody answers their own call, or is the wind in their own name.
   claim match result {
-    some(:call(_, friend, _) | :choose(_, friend, _, _, _)) => friend != seat
+    some(:call(_, friend, _) | :hand_over(_, friend, _, _, _)) => friend != seat
     some(:answer(caller, _)) => caller != seat
     some(:impersonate(caller, friend, _)) => caller != seat and friend != seat and caller != friend
     none => true
@@ -135,8 +135,8 @@ pub fn Round.next_phase(edit self) -> Bool {
 
   match @phase {
     :calling => @phase = :answering
-    :answering => @phase = :choosing
-    :choosing => return false
+    :answering => @phase = :handing_over
+    :handing_over => return false
   }
 
   true
@@ -167,7 +167,7 @@ pub spec fn Round.looks_like(self, other: Round, seat: Seat) -> Bool {
       :calling => asks_alike(@errands[at], other.errands[at], seat, :call)
       :answering => asks_alike(@errands[at], other.errands[at], seat, :answer)
         and asks_alike(@errands[at], other.errands[at], seat, :impersonate)
-      :choosing => asks_alike(@errands[at], other.errands[at], seat, :choose)
+      :handing_over => asks_alike(@errands[at], other.errands[at], seat, :hand_over)
     }
   }
 }

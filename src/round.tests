@@ -18,7 +18,7 @@ test "a caller goes through their friends in turn, and can't tell who the wind w
   expect winds == Set.of([2, 3, 4, 5])
 }
 
-test "each player is asked for a question, their own answer, a false one and a choice" {
+test "each player is asked for a question, their own answer, a false one and a pick" {
   var round = deal([0, 2, 5], 3)
   for seat in [0, 2, 5] {
     expect round.prompt(seat) is some(:call(_, _, "Tea?"))
@@ -35,7 +35,7 @@ test "each player is asked for a question, their own answer, a false one and a c
   expect not round.waits_for(0)
 
   expect round.next_phase()
-  some(:choose(_, 2, "from 0", first, second)) = round.prompt(0) else panic("no choice")
+  some(:hand_over(_, 2, "from 0", first, second)) = round.prompt(0) else panic("no offer")
   expect Set.of([first, second]) == Set.of<Text>(["true 2", "false 5"])
   expect round.reply(0, if first == "true 2" { "1" } else { "2" })
   expect not round.next_phase()

@@ -147,7 +147,7 @@ fn Party.reply_to_all(edit self, seats: [Seat]) {
   for seat in seats { @reply(seat, true) }
 }
 
-type Setting = calling | answering | answering_while_astray | choosing
+type Setting = calling | answering | answering_while_astray | handing_over
 
 // A game that has just come to this point of a round, with one more player watching.
 fn party_at(setting: Setting, size: Size, rounds_played: Size) -> Party {
@@ -166,7 +166,7 @@ fn party_at(setting: Setting, size: Size, rounds_played: Size) -> Party {
       party.reply_to_all(seats[1..])
       party.pass_time(60s)
     }
-    :choosing => for _ in 0..3 { party.reply_to_all(seats) }
+    :handing_over => for _ in 0..3 { party.reply_to_all(seats) }
   }
 
   party
@@ -188,7 +188,7 @@ test "nothing that a player can try shows who else has replied, but /who outside
 
   watcher = size
   for seat in [0, holdout, watcher] {
-    expect_same_to(seat, quiet, busy, holdout, may_name_others: setting is :calling | :choosing)
+    expect_same_to(seat, quiet, busy, holdout, may_name_others: setting is :calling | :handing_over)
   }
 }
 
@@ -282,8 +282,9 @@ FixedLots is Random {
   forward bytes
 }
 
-// A game at its choice. Every friend said "this" and every wind "that", or the other way around.
-fn party_choosing(size: Size, is_this_real: Bool) -> Party {
+// A game at the handing over. Every friend said "this" and every wind "that", or the other way
+// around.
+fn party_handing_over(size: Size, is_this_real: Bool) -> Party {
   with Random = FixedLots { turns_coins: is_this_real } {
     var party = party_at(:answering, size, rounds_played: 0)
     for seat in 0..size {
@@ -295,10 +296,10 @@ fn party_choosing(size: Size, is_this_real: Bool) -> Party {
   }
 }
 
-test "until the choosing ends, nothing that a player can try depends on which answer is real" {
+test "until the handing over ends, nothing that a player can try depends on which answer is real" {
   size = each(3, 4)
-  var one = party_choosing(size, is_this_real: true)
-  var another = party_choosing(size, is_this_real: false)
+  var one = party_handing_over(size, is_this_real: true)
+  var another = party_handing_over(size, is_this_real: false)
   for _ in 0..each(0, 1) {
     one.say(0, "1")
     another.say(0, "1")

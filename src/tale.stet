@@ -77,7 +77,7 @@ pub fn ask(prompt: Prompt, names: [Text], time_left: Duration) -> Text {
         "{question}"
       Answer as {names[friend]} would. {clock}
       """
-    :choose(piece, friend, question, first, second) => """
+    :hand_over(piece, friend, question, first, second) => """
 
       You called to {names[friend]}:
         "{question}"

@@ -2,8 +2,8 @@ import ./errand { Cast, Handoff, Verdict }
 
 const names: List<Text> = ["Ann", "Bat", "Cid"]
 
-test "a choice shows both answers alike" {
-  expect ask(:choose(:stove, 1, "Tea?", "yes", "no"), names, 59.9s) == """
+test "an offer shows both answers alike" {
+  expect ask(:hand_over(:stove, 1, "Tea?", "yes", "no"), names, 59.9s) == """
 
     You called to Bat:
       "Tea?"

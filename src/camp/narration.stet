@@ -24,7 +24,9 @@ fn Camp.narration(self, member: Member, too_slow: [Seat], now: MonotonicTime) ->
       if round.phase == :calling { passages.push(tale.round_heading(round.pieces[0].layer)) }
       if @prompt_for(member.name, now) is some(prompt) {
         passages.push(prompt)
-      } else if round.phase == :choosing and seat is some(own) and current.presence[own] == :here {
+      } else if round.phase == :handing_over
+          and seat is some(own)
+          and current.presence[own] == :here {
         passages.push("\nYou listen, but no pair of voices comes for you.")
       }
     }
