@@ -80,17 +80,12 @@ table describe_refusal(refusal: camp.Refusal) -> Str {
 fn ask_for_name(edit connection: listener.Connection, question: Str) -> Text? {
   say(edit connection, question)
   loop {
-    connection.mark_idle()
-    line = connection.read_line(max_line_size) catch :too_long {
-      connection.skip_line()
-      say(edit connection, too_long)
-      continue
+    match read_input(edit connection) {
+      :line(name) if typed.is_name(name) => return name
+      :line(_) => say(edit connection, "Use 1 to {typed.max_name_length} letters or digits.")
+      :too_long => say(edit connection, too_long)
+      :quit => return none
     }
-
-    name = typed.clean(line)
-    if is_quit(name) { return none }
-    if typed.is_name(name) { return name }
-    say(edit connection, "Use 1 to {typed.max_name_length} letters or digits.")
   }
 }
 
@@ -100,51 +95,33 @@ fn ask_for_word(edit connection: listener.Connection) -> Text? {
     edit connection,
     "Someone in that camp already has that name. If it's you, what is your word?",
   )
+  match read_input(edit connection) {
+    :line(word) => word
+    :too_long => ""  // It's refused like any other wrong word.
+    :quit => none
+  }
+}
+
+type Input = line(Text) | too_long | quit
+
+// Reads a line from someone who isn't in a camp yet, and so has no mail to be sent meanwhile.
+fn read_input(edit connection: listener.Connection) -> Input {
   connection.mark_idle()
-  line = connection.read_line(max_line_size) catch :too_long {
+  received = connection.read_line(max_line_size) catch :too_long {
     connection.skip_line()
-    return ""
+    return :too_long
   }
 
-  word = typed.clean(line)
-  if is_quit(word) { none } else { word }
+  line = typed.clean(received)
+  if is_quit(line) { :quit } else { :line(line) }
 }
 
 fn carry_lines(edit connection: listener.Connection, visit: Visit) {
   var is_in_long_line = false
   connection.flush()
-  loop {
-    mail = shared_state.read(Shared, state => state.mail(visit.session))
-    if mail.is_last { return connection.send(mail.unsent) }
-    if not mail.unsent.is_empty() { offer(connection, visit.session, mail.unsent) }
-
-    connection.mark_idle()
-    received = connection.read_line_or(
-      max_line_size,
-      steppe.mail_signal(visit.session),
-      () => shared_state.read(Shared, state => state.has_mail(visit.session)),
-    ) catch :too_long {
-      if not is_in_long_line {
-        refusal = Letter { to: visit.session, text: too_long }
-        shared_state.change(Shared, (state, tx) => state.deliver(edit tx, [refusal]))
-      }
-
-      // `skip_line` would hold back the mail until the line ends, which it may never do.
-      (dropped, rest) = connection.buffered().cut('\n')
-      is_in_long_line = rest is none
-      connection.skip(if is_in_long_line { dropped.size } else { dropped.size + 1 })
-      continue
-    }
-
-    line = typed.clean(received else continue)
-    if replace(edit is_in_long_line, false) { continue }
-    if is_quit(line) {
-      last_mail = shared_state.read(Shared, state => state.mail(visit.session))
-      shared_state.change(Shared, (state, tx) => state.quit(edit tx, visit.camp_key, visit.session))
-      connection.send(last_mail.unsent)
-      return say(edit connection, "You walk out into the dust.")
-    }
-
+  while send_mail(edit connection, visit.session) {
+    line = next_line(edit connection, visit.session, edit is_in_long_line) else continue
+    if is_quit(line) { return quit(edit connection, visit) }
     shared_state.change(
       Shared,
       (state, tx) => state.hear(edit tx, visit.camp_key, visit.session, line),
@@ -152,13 +129,72 @@ fn carry_lines(edit connection: listener.Connection, visit: Visit) {
   }
 }
 
+// Returns false if that mail was the connection's last.
+fn send_mail(edit connection: listener.Connection, session: Session) -> Bool {
+  mail = shared_state.read(Shared, state => state.mail(session))
+  if mail.is_last {
+    connection.send(mail.unsent)
+  } else if not mail.unsent.is_empty() {
+    offer(connection, session, mail.unsent)
+  }
+
+  not mail.is_last
+}
+
 // Sends as much as the client will take. `send` would give up on one that takes nothing for a
 // minute, which anyone could bring about by a flood, and wouldn't hear their lines in the meantime.
 fn offer(connection: listener.Connection, session: Session, bytes: [u8]) {
+  // A line that has already arrived is heard without delay. Otherwise this has to wait, or
+  // `carry_lines` would spin, as reading doesn't wait while there's mail. A new line waits a second
+  // for a client that takes nothing.
   patience = if connection.buffered().has('\n') { 0s } else { 1s }
   (ending, sent) = net.write_counted(connection.socket, bytes, idle: patience)
   if ending is :closed { fail listener.EndReason.aborted }
   shared_state.change(Shared, (state, _) => state.mark_sent(session, sent))
+}
+
+// Waits for a line, and cleans it. Returns none if there's mail first, or the line is too long.
+// `is_in_long_line` is set while the rest of such a line has yet to come.
+fn next_line(
+  edit connection: listener.Connection,
+  session: Session,
+  edit is_in_long_line: Bool,
+) -> Text? {
+  connection.mark_idle()
+  received = connection.read_line_or(
+    max_line_size,
+    steppe.mail_signal(session),
+    () => shared_state.read(Shared, state => state.has_mail(session)),
+  ) catch :too_long {
+    if not is_in_long_line { refuse_long_line(session) }
+    is_in_long_line = not discard_buffered_line(edit connection)
+    return none
+  }
+
+  line = try received
+  if replace(edit is_in_long_line, false) { none } else { typed.clean(line) }
+}
+
+fn refuse_long_line(session: Session) {
+  refusal = Letter { to: session, text: too_long }
+  shared_state.change(Shared, (state, tx) => state.deliver(edit tx, [refusal]))
+}
+
+// Drops as much of a line as has arrived, and returns whether that was all of it. `skip_line` would
+// hold back the mail until the line ends, which it may never do.
+fn discard_buffered_line(edit connection: listener.Connection) -> Bool {
+  (dropped, rest) = connection.buffered().cut('\n')
+  has_ended = rest is not none
+  connection.skip(if has_ended { dropped.size + 1 } else { dropped.size })
+  has_ended
+}
+
+fn quit(edit connection: listener.Connection, visit: Visit) {
+  // The mail is read first, since quitting removes the outbox.
+  last_mail = shared_state.read(Shared, state => state.mail(visit.session))
+  shared_state.change(Shared, (state, tx) => state.quit(edit tx, visit.camp_key, visit.session))
+  connection.send(last_mail.unsent)
+  say(edit connection, "You walk out into the dust.")
 }
 
 fn is_quit(line: Str) -> Bool { line.lower_ascii() == "/quit" }
