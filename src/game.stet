@@ -122,7 +122,7 @@ fn Game.players_here(self) -> List<Seat> { @seats().filter(seat => @presence[sea
 
 pub fn Game.set_presence(edit self, seat: Seat, presence: Presence) {
   claim @presence == (old @presence).with_item_at(seat, presence)
-  claim @deadline == old @deadline and @steps_left() == (old self).steps_left()
+  claim @steps_left() == (old self).steps_left()
 
   @presence[seat] = presence
 }
@@ -168,7 +168,7 @@ pub fn Game.prompt(self, seat: Seat) -> Prompt? {
 
 // Takes a line as the reply to this player's prompt. Returns false if it isn't one.
 pub fn Game.reply(edit self, seat: Seat, line: Str) -> Bool {
-  claim @deadline == old @deadline and @steps_left() == (old self).steps_left()
+  claim @steps_left() == (old self).steps_left()
   claim every other: Seat { other == seat or @looks_like(old self, other) }
 
   if edit @stage is :playing(current) { current.reply(seat, line) } else { false }

@@ -43,11 +43,12 @@ data Options is cli.Cli {
 // The exit code is 2 for a bad option, and 1 for any other failure.
 fn main() {
   Options { listen: address, turn, pause } = cli.read<Options>("other-tent")
+
+  // `cli.read` has already refused any negative time.
   if turn <= 0s {
     fail cli.invalid("other-tent", "--turn has to be more than 0s")
   }
 
-  if pause < 0s { fail cli.invalid("other-tent", "--pause can't be negative") }
   with Shared = steppe.new(Timing { turn, pause }) {
     has_listened = listener.serve(
       address.host,

@@ -20,9 +20,7 @@ fn Camp.may_sit(self, name: Str, seat: Seat) -> Bool {
   @game is some(current) and (seat_of(name, current) else seat) == seat
 }
 
-fn is_command(line: Str) -> Bool {
-  line.starts_with("/") or line.lower_ascii() is "/start" | "/who" | "/help"
-}
+fn is_command(line: Str) -> Bool { line.starts_with("/") }
 
 fn is_who(line: Str) -> Bool { line.lower_ascii() == "/who" }
 
