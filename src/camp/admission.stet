@@ -88,6 +88,14 @@ fn Camp.admit(edit self, edit post: List<Letter>, arrival: Arrival, now: Monoton
   @note_arrival(edit post, member)
   @members.push(member)
   @set_presence(name, :here)
+  post.push(Letter {
+    to: session,
+    text: "\n{member.word_notice()}\n\n{@bearings(name, has_seat, now)}",
+  })
+}
+
+// Tells someone who has just come in who's here, and what to do next.
+fn Camp.bearings(self, name: Str, has_seat: Bool, now: MonotonicTime) -> Text {
   advice: Text = if not @is_in_game() {
     "Type to talk, /start when everyone is here, or /help."
   } else if has_seat {
@@ -96,10 +104,7 @@ fn Camp.admit(edit self, edit post: List<Letter>, arrival: Arrival, now: Monoton
     "They are already at work. You can watch, and play in the next game.{@prompt_for(name, now) else ""}"
   }
 
-  post.push(Letter {
-    to: session,
-    text: "\n{member.word_notice()}\n\n{@roll_call(name)}\n{advice}",
-  })
+  "{@roll_call(name)}\n{advice}"
 }
 
 // The word that an arrival is to have. Fails if their name is someone else's.

@@ -49,6 +49,14 @@ proof fn same_prompt(one: Camp, another: Camp, name: Str, seat: Seat, now: Monot
   }
 }
 
+proof fn same_bearings(one: Camp, another: Camp, name: Str, seat: Seat, now: MonotonicTime) {
+  require one.looks_like(another, seat), one.may_sit(name, seat)
+  claim one.bearings(name, true, now) == another.bearings(name, true, now)
+  claim one.bearings(name, false, now) == another.bearings(name, false, now)
+
+  same_prompt(one, another, name, seat, now)
+}
+
 pub fn command_betrays_nothing(
   edit one: Camp,
   edit another: Camp,
@@ -197,7 +205,7 @@ pub fn joining_betrays_nothing(
   one_refusal = one.refusal(edit one_post, arrival, now)
   another_refusal = another.refusal(edit another_post, arrival, now)
   prove one_refusal == another_refusal
-  proof same_prompt(one, another, arrival.name, seat, now)
+  proof same_bearings(one, another, arrival.name, seat, now)
   proof_only(
     one_refusal == another_refusal and one_post == another_post and one.looks_like(another, seat)
   )
