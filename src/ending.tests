@@ -1,6 +1,6 @@
 import ./errand { Cast, Handoff, Verdict }
 
-const names: List<Text> = ["Ann", "Bat", "Cid"]
+const names: List<Text> = ["Ann", "Bat", "Cy"]
 
 // A game for three. Each piece's position gives its cast and numbers its answers.
 fn outcomes_of(verdicts: [Verdict]) -> List<Outcome> {
@@ -107,7 +107,7 @@ test "the lies take turns, in the voices that they borrowed" {
   outcomes = outcomes_of([:fooled, :recognized, :recognized, :fooled, :fooled, :unopposed, :fooled])
   expect other_tent(outcomes, names).contains("""
     Bat's voice says: "lie 0"
-      Cid's voice answers: "lie 4"
+      Cy's voice answers: "lie 4"
       Bat's voice says, lower: "lie 3"
       Bat's voice goes on: "lie 6"
     """)
@@ -128,7 +128,7 @@ test "the morning ranks the players, and unmasks the wind" {
     The family kept 1 of its 15 pieces.
     One by one, you own up.
 
-      Cid: 4 points. Knew 0 voices. As the wind, took 2 pieces. Gave back nothing. Kept the iron stove and the white canvas.
+      Cy: 4 points. Knew 0 voices. As the wind, took 2 pieces. Gave back nothing. Kept the iron stove and the white canvas.
       Bat: 1 point. Knew 1 voice. As the wind, took nothing.
       Ann: 0 points. Knew 0 voices. As the wind, took nothing.
 
@@ -171,7 +171,7 @@ test "the lies are heard even if every piece was given back" {
     .map(outcome => Outcome { ..outcome, is_given_back: true })
   other = other_tent(outcomes, names)
   expect other.contains("with nothing to build") and other.count("\"lie ") == 15
-  expect morning(outcomes, names).contains("Ann, Bat and Cid share the win.")
+  expect morning(outcomes, names).contains("Ann, Bat and Cy share the win.")
 }
 
 test "a piece that's given back costs its giver 2 points, and the morning says so" {
@@ -181,7 +181,7 @@ test "a piece that's given back costs its giver 2 points, and the morning says s
     The family kept 2 of its 15 pieces.
     One by one, you own up.
 
-      Cid: 2 points. Knew 0 voices. As the wind, took 2 pieces. Gave back the white canvas. Kept the iron stove.
+      Cy: 2 points. Knew 0 voices. As the wind, took 2 pieces. Gave back the white canvas. Kept the iron stove.
       Bat: 1 point. Knew 1 voice. As the wind, took nothing.
       Ann: 0 points. Knew 0 voices. As the wind, took nothing.
     """)

@@ -68,10 +68,10 @@ test "friends in a camp hear each other, and other camps don't" with scenarios {
   with_server(() => {
     expect join("Ann").contains("In camp: Ann.")
     expect join("Bat", "GOBI").contains("In camp: Ann, Bat.")
-    expect join("Cid", "altai").contains("In camp: Cid.")
+    expect join("Cy", "altai").contains("In camp: Cy.")
     expect send("Bat", "hello\u{1b} there") == ""
     expect receive("Ann") == "Bat comes in out of the wind. <Bat> hello there"
-    expect receive("Cid") == ""
+    expect receive("Cy") == ""
 
     close("Bat")
     expect receive("Ann") == "Bat is gone into the dust."
@@ -137,7 +137,7 @@ test "a shutdown says goodbye, and doesn't wait for players" with scenarios {
   })
 }
 
-const trio: List<Text> = ["Ann", "Bat", "Cid"]
+const trio: List<Text> = ["Ann", "Bat", "Cy"]
 
 // Leaves the players at their first prompt.
 fn begin_game(names: [Text]) {
@@ -172,13 +172,11 @@ test "three friends play a whole game, in which Ann is always fooled" with scena
     wait(20s)
     night = receive("Ann")
     expect night.contains("You put up what you saved.")
-    expect night.contains(
-      "Bat's voice says: \"lie 1 by Cid\" Cid's voice answers: \"lie 2 by Bat\""
-    )
+    expect night.contains("Bat's voice says: \"lie 1 by Cy\" Cy's voice answers: \"lie 2 by Bat\"")
     expect night.contains("The family kept 10 of its 15 pieces.")
-    expect night.contains("Cid: 11 points.") and night.contains("Bat: 9 points.")
+    expect night.contains("Cy: 11 points.") and night.contains("Bat: 9 points.")
     expect night.contains("Ann: 0 points.")
-    expect night.contains("The ger stands.") and night.contains("Cid wins.")
+    expect night.contains("The ger stands.") and night.contains("Cy wins.")
     expect send("Bat", "/start").contains("By noon")
   })
 }
@@ -200,7 +198,7 @@ test "a game takes three, and starts once" with scenarios {
     _ = join("Ann")
     _ = join("Bat")
     expect send("Bat", "/start").contains("It takes three")
-    _ = join("Cid")
+    _ = join("Cy")
     replies = simulate(only: [], () => all_send(trio, _ => "/start"))
     expect replies.all(reply => reply.count("By noon") == 1)
     expect replies.count(reply => reply.contains("already under way")) == 2
@@ -211,11 +209,11 @@ test "the round goes on the moment that the last player awaited drops" with scen
   with_server(() => {
     begin_game(trio)
     _ = all_send(["Ann", "Bat"], _ => "Tea?")
-    close("Cid")
-    expect receive("Ann").contains("Cid is gone into the dust. Cid calls to you:")
+    close("Cy")
+    expect receive("Ann").contains("Cy is gone into the dust. Cy calls to you:")
     for heard in all_send(["Ann", "Bat"], _ => "mine\nnot mine") {
       expect heard.contains("The wind found no words, and Bat took")
-      expect heard.contains("Cid never answered") and heard.contains("Cid stood too long")
+      expect heard.contains("Cy never answered") and heard.contains("Cy stood too long")
     }
 
     wait(10s)
@@ -230,10 +228,10 @@ test "a line that comes too late isn't taken as the next reply" with scenarios {
     begin_game(trio)
     _ = all_send(["Ann", "Bat"], _ => "Tea?")
     wait(60s)
-    expect receive("Ann").contains("Cid calls to you:")
-    expect receive("Cid").contains("Your time ran out")
-    expect send("Cid", "/who") == "In camp: Ann, Bat, Cid. Waiting. [119s]"
-    expect send("Cid", "my late question").contains("Bat calls to you: \"Tea?\" Answer as yourself")
+    expect receive("Ann").contains("Cy calls to you:")
+    expect receive("Cy").contains("Your time ran out")
+    expect send("Cy", "/who") == "In camp: Ann, Bat, Cy. Waiting. [119s]"
+    expect send("Cy", "my late question").contains("Bat calls to you: \"Tea?\" Answer as yourself")
   })
 }
 
@@ -245,19 +243,19 @@ test "nobody can talk during a round, and a latecomer only watches" with scenari
     expect send("Ann", "mine will be short") == "The wind is too loud for talk."
     expect send("Dee", "hello") == "The wind is too loud for talk."
     expect receive("Bat") == "Dee comes in out of the wind."
-    expect send("Bat", "/help").contains("Call a question to Cid")
+    expect send("Bat", "/help").contains("Call a question to Cy")
   })
 }
 
 test "a player who was cut off comes back to their seat, which was kept for them" with scenarios {
   with_server(() => {
     begin_game(trio)
-    word = word_of("Cid")
-    close("Cid")
+    word = word_of("Cy")
+    close("Cy")
     for i in 0..5 { expect join("watcher {i}").contains("You can watch") }
     expect join("Dee").contains("That camp is full.")
-    expect come_back("cid", word).contains("You find the others again. You are holding")
-    expect all_send(["Ann", "Bat", "cid again"], _ => "Tea?")
+    expect come_back("cy", word).contains("You find the others again. You are holding")
+    expect all_send(["Ann", "Bat", "cy again"], _ => "Tea?")
       .all(heard => heard.contains("calls to you"))
   })
 }
@@ -265,21 +263,21 @@ test "a player who was cut off comes back to their seat, which was kept for them
 test "a seat can be taken from a silent connection, but only with its word" with scenarios {
   with_server(() => {
     begin_game(trio)
-    word = word_of("Cid")
+    word = word_of("Cy")
     _ = all_send(["Ann", "Bat"], _ => "Tea?")
-    expect come_back("CID", "") == refused
+    expect come_back("CY", "") == refused
     wait(60s)
-    expect come_back("CID", "") == refused
-    expect come_back("CID", word).contains("You find the others again. Bat calls to you:")
+    expect come_back("CY", "") == refused
+    expect come_back("CY", word).contains("You find the others again. Bat calls to you:")
 
-    last_words = write_bytes("Cid", "", 1s)
+    last_words = write_bytes("Cy", "", 1s)
     expect last_words.bytes().contains("on another connection") and last_words.is_closed()
     expect not receive("Ann").contains("is gone")
-    expect send("CID again", "yes").contains("Now you are the wind.")
+    expect send("CY again", "yes").contains("Now you are the wind.")
   })
 }
 
-// Cid's connection dies without a word as a game begins, so the game runs out for want of a third.
+// Cy's connection dies without a word as a game begins, so the game runs out for want of a third.
 fn lose_cid_until(passage: Str) {
   begin_game(trio)
   _ = all_send(["Ann", "Bat"], _ => "Tea?")
@@ -291,9 +289,9 @@ fn lose_cid_until(passage: Str) {
 test "a player whose connection died in one game can come back before the next" with scenarios {
   with_server(() => {
     lose_cid_until("--- Morning")
-    expect join("CID")
-      .ends_with("In camp: Ann, Bat, CID. Type to talk, /start when everyone is here, or /help.")
-    expect write_bytes("Cid", "", 1s).is_closed()
+    expect join("CY")
+      .ends_with("In camp: Ann, Bat, CY. Type to talk, /start when everyone is here, or /help.")
+    expect write_bytes("Cy", "", 1s).is_closed()
   })
 }
 
@@ -301,9 +299,9 @@ test "a player whose connection died in one game isn't waited for in the next" w
   with_server(() => {
     lose_cid_until("--- Morning")
     _ = join("Dee")
-    _ = receive("Cid")
+    _ = receive("Cy")
     _ = send("Ann", "/start")
-    told = receive("Cid")
+    told = receive("Cy")
     wait(10s)
     heard = all_send(["Ann", "Bat", "Dee"], _ => "Tea?")
     expect heard.all(text => text.contains("calls to you"))
@@ -314,18 +312,18 @@ test "a player whose connection died in one game isn't waited for in the next" w
 test "a seat is kept only until the game is over" with scenarios {
   with_server(() => {
     lose_cid_until("--- Morning")
-    close("Cid")
+    close("Cy")
     for i in 0..6 { expect join("newcomer {i}").contains("Type to talk") }
-    expect join("CID").contains("That camp is full.")
+    expect join("CY").contains("That camp is full.")
   })
 }
 
 test "a player who strayed, and talks at night, can't be put out of their seat" with scenarios {
   with_server(() => {
     lose_cid_until("--- Night")
-    _ = send("Cid", "I'm back")
-    expect receive("Ann") == "<Cid> I'm back"
-    expect join("CID").contains("already has that name")
+    _ = send("Cy", "I'm back")
+    expect receive("Ann") == "<Cy> I'm back"
+    expect join("CY").contains("already has that name")
   })
 }
 
@@ -334,9 +332,9 @@ test "only a player who's still typing is told to hurry, and only once" with sce
     begin_game(trio)
     _ = all_send(["Ann", "Bat"], _ => "Tea?")
     wait(40s)
-    expect receive("Cid") == ""
+    expect receive("Cy") == ""
     wait(10s)
-    expect receive("Cid") == "The wind is rising. Hurry. [15s]"
+    expect receive("Cy") == "The wind is rising. Hurry. [15s]"
     expect receive("Ann") == ""
   })
 }
@@ -393,8 +391,8 @@ test "a long answer can't pass for a second one" with scenarios {
       "风".repeat(60),
     )
     for name in ["Ann", "Bat"] { _ = send(name, "{forged}\n{forged}") }
-    _ = send("Cid", forged)
-    rows = write_bytes("Cid", "{forged}\n", 200ms).bytes().utf8_lossy().split_text("\r\n").list()
+    _ = send("Cy", forged)
+    rows = write_bytes("Cy", "{forged}\n", 200ms).bytes().utf8_lossy().split_text("\r\n").list()
     expect rows.count(row => row.starts_with("  2.")) == 1
     expect rows.all(row => unicode.display_width(row) <= 78 and not row.has('\n'))
   })
@@ -417,18 +415,18 @@ test "the longest question and answers reach the caller whole" with scenarios {
 test "a caller can't take their wind's seat by giving the wind's name" with scenarios {
   with_server(() => {
     begin_game(trio)
-    (anns, cids) = (word_of("Ann"), word_of("Cid"))
+    (anns_word, cys_word) = (word_of("Ann"), word_of("Cy"))
     _ = all_send(trio, _ => "Tea?")
-    close("Cid")
+    close("Cy")
     for name in ["Ann", "Bat"] { expect receive(name) == "" }
 
-    expect not send("Ann again", "Cid\ngobi").contains("Tea?")
-    expect send("Ann again", each(anns, "", cids + "0", "a".repeat(501))) == refused
+    expect not send("Ann again", "Cy\ngobi").contains("Tea?")
+    expect send("Ann again", each(anns_word, "", cys_word + "0", "a".repeat(501))) == refused
     for name in ["Ann", "Bat"] { expect receive(name) == "" }
 
-    welcome = send("Ann again", "cid\ngobi\n{cids.upper_ascii()}")
+    welcome = send("Ann again", "cy\ngobi\n{cys_word.upper_ascii()}")
     expect welcome.contains("You find the others again. Bat calls to you:")
-    expect word_in(welcome) == cids
+    expect word_in(welcome) == cys_word
   })
 }
 
@@ -471,7 +469,7 @@ test "a player whose connection dies unnoticed is back at once, where they left 
     word = word_of("Bat")
     _ = all_send(trio, _ => "Tea?")
     _ = send("Bat", "Bat's own")
-    _ = all_send(["Ann", "Cid"], _ => "mine\nnot mine")
+    _ = all_send(["Ann", "Cy"], _ => "mine\nnot mine")
     wait(30s)
     expect send("Bat", "/help").ends_with("Answer as Ann would. [89s]")
 
@@ -507,7 +505,7 @@ test "of connections that come back together with the same word, one keeps the s
 
     expect replies.count(reply => reply.is_closed()) == 2
     heard = send("Ann", "/who")
-    expect heard.ends_with("In camp: Ann, Cid, Bat. Waiting for Ann, Bat and Cid. [59s]")
+    expect heard.ends_with("In camp: Ann, Cy, Bat. Waiting for Ann, Bat and Cy. [59s]")
     expect not heard.contains("is gone")
   })
 }
@@ -560,7 +558,7 @@ test "a game goes on if the last to leave was cut off, though the others quit" w
     begin_game(trio)
     word = word_of("Ann")
     for name in ["Ann", "Bat"] { _ = send(name, "/quit") }
-    close("Cid")
+    close("Cy")
     wait(1s)
     expect come_back("Ann", word).contains("You find the others again.")
   })
@@ -586,14 +584,14 @@ test "if the answers agree, either one saves the piece" with scenarios {
     begin_game(trio)
     _ = all_send(trio, _ => "Tea?")
     _ = send("Bat", "Yes.\nlie")
-    _ = send("Cid", "truth\nyes")
+    _ = send("Cy", "truth\nyes")
     prompt = send("Ann", "truth\nlie")
     expect prompt.contains(`1. "Yes." 2. "yes"`) or prompt.contains(`1. "yes" 2. "Yes."`)
 
     _ = send("Ann", each("1", "2"))
     wait(4m)
     heard = receive("Ann")
-    expect heard.contains("You have 1 point.") and heard.contains("Cid: 0 points.")
+    expect heard.contains("You have 1 point.") and heard.contains("Cy: 0 points.")
     expect heard.contains(`The wind said: "yes" The voices agreed. Ann handed`)
     expect heard.count("agreed") == 1 and heard.contains("The family kept 1 of its 15 pieces.")
     expect heard.contains("so it has nothing to say.")
@@ -605,7 +603,7 @@ test "a question or an answer that can't be seen is an empty line" with scenario
     begin_game(trio)
     suggestion = send("Ann", "/help").cut_text("call this one.").1?.split('"').get(1)
       else panic("no suggestion")
-    _ = all_send(["Bat", "Cid"], _ => "Tea?")
+    _ = all_send(["Bat", "Cy"], _ => "Tea?")
     _ = send("Ann", "\u{2800}")
     expect receive("Bat").contains("Ann calls to you: \"{suggestion}\"")
     expect send("Bat", "\u{200b} \u{3164}").contains("Answer as yourself.")
@@ -659,7 +657,7 @@ fn play_round(names: [Text], fooled: [Text] = [], silent: [Text] = []) -> Text {
   heard
 }
 
-// In the roof's round, Ann believes Bat's lie and Bat believes Cid's. Ends at the fifth results.
+// In the roof's round, Ann believes Bat's lie and Bat believes Cy's. Ends at the fifth results.
 fn lose_the_roof() {
   begin_game(trio)
   for number in 1..=5 {
@@ -669,7 +667,7 @@ fn lose_the_roof() {
   }
 }
 
-// Returns the commands by which Bat and Cid give their pieces back.
+// Returns the commands by which Bat and Cy give their pieces back.
 fn come_to_dusk() -> (Text, Text) {
   lose_the_roof()
   wait(10s)
@@ -693,55 +691,55 @@ fn until_morning(connection: Str) -> Text {
   receive(connection)
 }
 
-fn has_scores(morning: Str, ann: Int, bat: Int, cid: Int) -> Bool {
-  ["Ann: {ann}", "Bat: {bat}", "Cid: {cid}"].all(score => morning.contains("{score} points."))
+fn has_scores(morning: Str, ann: Int, bat: Int, cy: Int) -> Bool {
+  ["Ann: {ann}", "Bat: {bat}", "Cy: {cy}"].all(score => morning.contains("{score} points."))
 }
 
 test "one gift saves the ger, and dusk waits even for a player who took nothing" with scenarios {
   with_server(() => {
-    (_, cid_gives) = come_to_dusk()
-    expect send("Cid", cid_gives).starts_with("You have chosen to give back")
+    (_, cy_gives) = come_to_dusk()
+    expect send("Cy", cy_gives).starts_with("You have chosen to give back")
     expect send("Bat", "/keep") == "You have chosen to keep everything."
     wait(30s)
     expect trio.all(name => receive(name) == "")
 
     night = send("Ann", "/keep")
     expect night.contains("Lying in the grass, you find the") and night.ends_with("The ger stands.")
-    expect not night.contains("Cid") and not night.contains("Bat")
+    expect not night.contains("Cy") and not night.contains("Bat")
     rest = until_morning("Ann")
-    expect rest.contains("lie by Bat") and rest.contains("lie by Cid")
+    expect rest.contains("lie by Bat") and rest.contains("lie by Cy")
     expect rest.contains("kept 14 of its 15") and rest.contains("Bat wins.")
-    expect has_scores(rest, ann: 4, bat: 6, cid: 5)
+    expect has_scores(rest, ann: 4, bat: 6, cy: 5)
     expect rest.contains(
       "Bat: 6 points. Knew 4 voices. As the wind, took 1 piece. Gave back nothing."
     )
-    expect rest.contains("Cid: 5 points. Knew 5 voices. As the wind, took 1 piece. Gave back the")
+    expect rest.contains("Cy: 5 points. Knew 5 voices. As the wind, took 1 piece. Gave back the")
   })
 }
 
 test "a gift can be taken back before dusk ends, and then the wind wins" with scenarios {
   with_server(() => {
-    (_, cid_gives) = come_to_dusk()
-    _ = send("Cid", cid_gives)
-    for name in ["Cid", "Ann", "Bat"] { _ = send(name, "/keep") }
+    (_, cy_gives) = come_to_dusk()
+    _ = send("Cy", cy_gives)
+    for name in ["Cy", "Ann", "Bat"] { _ = send(name, "/keep") }
     heard = until_morning("Ann")
     expect heard.contains("Nothing comes back.") and heard.contains("falls, for want of its roof.")
-    expect heard.contains("kept 13 of its 15") and has_scores(heard, ann: 4, bat: 6, cid: 7)
+    expect heard.contains("kept 13 of its 15") and has_scores(heard, ann: 4, bat: 6, cy: 7)
     expect heard.contains("The wind wins, and none of you does.")
   })
 }
 
 test "gifts made at the same time all come back, and their lies are still heard" with scenarios {
   with_server(() => {
-    (bat_gives, cid_gives) = come_to_dusk()
-    lines = Map.of_pairs([("Ann", "/keep"), ("Bat", bat_gives), ("Cid", cid_gives)])
+    (bat_gives, cy_gives) = come_to_dusk()
+    lines = Map.of_pairs([("Ann", "/keep"), ("Bat", bat_gives), ("Cy", cy_gives)])
     replies = simulate(only: [], () => all_send(trio, name => lines[name]))
     expect replies.all(reply => reply.count("The ger stands.") == 1)
     heard = until_morning("Ann")
     expect heard.contains("with nothing to build") and not heard.contains("a second ger")
-    expect heard.contains("lie by Bat") and heard.contains("lie by Cid")
-    expect heard.contains("kept 15 of its 15") and has_scores(heard, ann: 4, bat: 4, cid: 5)
-    expect heard.contains("Cid wins.")
+    expect heard.contains("lie by Bat") and heard.contains("lie by Cy")
+    expect heard.contains("kept 15 of its 15") and has_scores(heard, ann: 4, bat: 4, cy: 5)
+    expect heard.contains("Cy wins.")
   })
 }
 
@@ -757,9 +755,9 @@ test "at dusk, a bad /give changes nothing, a slip isn't heard, and a watcher on
     expect chosen.starts_with("You have chosen to give back")
       and send("Bat", "/help").contains(chosen)
     for line in ["1", "give 1", "Keep"] { expect send("Bat", line).contains("Type /give") }
-    for name in ["Ann", "Cid"] { expect receive(name) == "" }
+    for name in ["Ann", "Cy"] { expect receive(name) == "" }
     expect send("Bat", "I took nothing") == ""
-    for name in ["Ann", "Cid"] { expect receive(name) == "<Bat> I took nothing" }
+    for name in ["Ann", "Cy"] { expect receive(name) == "<Bat> I took nothing" }
 
     welcome = join("Dee")
     expect welcome.count("(roof)") == 2 and not welcome.contains("you took")
@@ -781,22 +779,22 @@ test "a choice stands if its player drops, and talk doesn't end dusk" with scena
     expect welcome.count("(roof)") == 2 and welcome.contains(chosen) and welcome.ends_with("[89s]")
     close("Bat again")
     _ = send("Ann", "/keep")
-    _ = send("Cid", "I will, in a moment")
+    _ = send("Cy", "I will, in a moment")
     wait(85s)
-    expect receive("Cid") == "The wind is rising. Hurry. [15s]"
-    expect receive("Ann") == "<Cid> I will, in a moment"
+    expect receive("Cy") == "The wind is rising. Hurry. [15s]"
+    expect receive("Ann") == "<Cy> I will, in a moment"
     wait(5s)
-    night = receive("Cid")
+    night = receive("Cy")
     expect night.contains("The ger stands.") and night.contains("Your time ran out")
     heard = until_morning("Ann")
-    expect has_scores(heard, ann: 4, bat: 4, cid: 7) and heard.contains("Cid wins.")
+    expect has_scores(heard, ann: 4, bat: 4, cy: 7) and heard.contains("Cy wins.")
   })
 }
 
 test "dusk comes for two, and doesn't wait for a player who was cut off" with scenarios {
   with_server(() => {
     lose_the_roof()
-    close("Cid")
+    close("Cy")
     wait(10s)
     expect send("Ann", "/keep").contains("--- Dusk ---")
     expect send("Bat", "/keep").ends_with("The ger falls, for want of its roof.")
@@ -811,16 +809,16 @@ test "a ger that stands has no dusk, and a tie shares the win" with scenarios {
     close("Dee")
     begin_game(trio)
     for _ in 0..5 {
-      expect send("Cid", "/give 1").ends_with(not_now)
+      expect send("Cy", "/give 1").ends_with(not_now)
       _ = play_round(trio)
-      expect send("Cid", "/give 1") == not_now
+      expect send("Cy", "/give 1") == not_now
       wait(10s)
     }
 
-    expect send("Cid", "/give 1").ends_with("The ger stands. {not_now}")
+    expect send("Cy", "/give 1").ends_with("The ger stands. {not_now}")
     heard = until_morning("Ann")
-    expect not heard.contains("Dusk") and has_scores(heard, ann: 5, bat: 5, cid: 5)
-    expect heard.contains("Ann, Bat and Cid share the win.")
+    expect not heard.contains("Dusk") and has_scores(heard, ann: 5, bat: 5, cy: 5)
+    expect heard.contains("Ann, Bat and Cy share the win.")
   })
 }
 
@@ -857,7 +855,7 @@ test "half of the walls isn't enough" with scenarios {
   })
 }
 
-// Cid lets his time run out in the last round, which costs only his own piece.
+// Cy lets his time run out in the last round, which costs only his own piece.
 test "at dusk, an astray player isn't waited for, until a choice or a plain line finds them"
     with scenarios {
   with_server(() => {
@@ -867,23 +865,23 @@ test "at dusk, an astray player isn't waited for, until a choice or a plain line
       wait(10s)
     }
 
-    _ = play_round(trio, silent: ["Cid"])
+    _ = play_round(trio, silent: ["Cy"])
     wait(71s)
-    shown = receive("Cid")
+    shown = receive("Cy")
     expect shown.ends_with("Press Enter to find the others.")
-    expect send("Cid", "/help").count("(roof)") == 2
+    expect send("Cy", "/help").count("(roof)") == 2
     _ = send("Ann", "/keep")
 
     line = each(give_command(shown, points: 6), "late reply", "/give 3")
-    _ = send("Cid", line)
+    _ = send("Cy", line)
     expect receive("Ann") == ""
     if line == "/give 3" {
       expect send("Bat", "/keep").contains("The ger falls")
       return
     }
 
-    _ = send("Cid", "hello")
-    expect receive("Ann") == "<Cid> hello"
+    _ = send("Cy", "hello")
+    expect receive("Ann") == "<Cy> hello"
     expect send("Bat", "/keep").contains("The ger stands.") == (line != "late reply")
     expect receive("Ann").contains("--- Night") == (line != "late reply")
   })
@@ -1027,8 +1025,8 @@ test "at dusk, /who names nobody but its asker" with scenarios {
     _ = send("Bat", "/keep")
     wait(20s)
     expect tasks.map(["Ann", "Bat"], name => send(name, "/who")) == [
-      "In camp: Ann, Bat, Cid. Waiting for Ann. [100s]",
-      "In camp: Ann, Bat, Cid. Waiting. [100s]",
+      "In camp: Ann, Bat, Cy. Waiting for Ann. [100s]",
+      "In camp: Ann, Bat, Cy. Waiting. [100s]",
     ]
   })
 }
@@ -1050,19 +1048,20 @@ test "/who names a full camp with the longest names, however often it's asked" w
   })
 }
 
-const reminder = "Nobody heard that. Type /give with the numbers of pieces to give back, or /keep."
+const slip_notice =
+  "Nobody heard that. Type /give with the numbers of pieces to give back, or /keep."
 
 test "at dusk, a mistyped choice gets the reminder, and anything else is talk" with scenarios {
   with_server(() => {
     _ = come_to_dusk()
     slips = ["give 1.", "Keep.", "1.", "give1", `\give 1`, "give #1", "GIVE!", "give 1 and keep 2"]
-    for line in slips { expect (line, send("Bat", line)) == (line, reminder) }
-    for name in ["Ann", "Cid"] { expect receive(name) == "" }
+    for line in slips { expect (line, send("Bat", line)) == (line, slip_notice) }
+    for name in ["Ann", "Cy"] { expect receive(name) == "" }
     expect send("Bat", "/who").contains("Waiting for Bat.")
 
     for line in ["I give 1", "keep it", "and", "?!"] {
       expect send("Bat", line) == ""
-      for name in ["Ann", "Cid"] { expect receive(name) == "<Bat> {line}" }
+      for name in ["Ann", "Cy"] { expect receive(name) == "<Bat> {line}" }
     }
 
     _ = all_send(trio, _ => "/keep")
@@ -1075,16 +1074,16 @@ test "a command that's pasted after an invisible character is still a command" w
   with_server(() => {
     (bat_gives, _) = come_to_dusk()
     expect send("Bat", "\u{200b}{bat_gives}").starts_with("You have chosen to give back")
-    for name in ["Ann", "Cid"] { expect receive(name) == "" }
-    for name in ["Ann", "Cid"] { _ = send(name, "/keep") }
+    for name in ["Ann", "Cy"] { expect receive(name) == "" }
+    for name in ["Ann", "Cy"] { _ = send(name, "/keep") }
     heard = until_morning("Ann")
-    expect heard.contains("The ger stands.") and heard.contains("Cid wins.")
-    expect has_scores(heard, ann: 4, bat: 4, cid: 7)
+    expect heard.contains("The ger stands.") and heard.contains("Cy wins.")
+    expect has_scores(heard, ann: 4, bat: 4, cy: 7)
 
     _ = send("Ann", "/start")
     wait(10s)
     expect send("Ann", "\u{200b}/who")
-      .contains("In camp: Ann, Bat, Cid. Waiting for Ann, Bat and Cid.")
+      .contains("In camp: Ann, Bat, Cy. Waiting for Ann, Bat and Cy.")
     _ = all_send(trio, name => "question by {name}")
     expect send("Bat", "/help").contains(`Ann calls to you: "question by Ann"`)
   })
@@ -1111,14 +1110,14 @@ test "a watcher's flood at dusk cuts nobody off, and costs nobody their choice" 
     for name in trio { expect receive(name).count(lost_notice) == 1 }
 
     _ = exchange("Eve", long_talk(1000))
-    lines = Map.of_pairs([("Ann", "/keep"), ("Bat", bat_gives), ("Cid", "/keep")])
+    lines = Map.of_pairs([("Ann", "/keep"), ("Bat", bat_gives), ("Cy", "/keep")])
     replies = all_send(trio, name => lines[name])
     wait(20s)
     for at, name in trio {
       heard = "{replies[at]} {receive(name)}"
       expect heard.count(lost_notice) == 1 and heard.contains("You have chosen to")
       expect heard.contains("The ger stands.") and heard.contains("Across the steppe")
-      expect has_scores(heard, ann: 4, bat: 4, cid: 7) and heard.contains("Cid wins.")
+      expect has_scores(heard, ann: 4, bat: 4, cy: 7) and heard.contains("Cy wins.")
     }
   })
 }
@@ -1151,7 +1150,7 @@ test "whatever the flood, and however long a player doesn't read, they stay and 
     _ = send("Bat", "/start")
     wait(each(10s, 1h))
     heard = send("Ann", "/who")
-    expect heard.count("Call a question to Bat") == 1 and heard.contains("In camp: Ann, Bat, Cid.")
+    expect heard.count("Call a question to Bat") == 1 and heard.contains("In camp: Ann, Bat, Cy.")
   })
 }
 
@@ -1161,7 +1160,7 @@ test "a player whose mail is held up by a flood can still choose, and is answere
     bat = open_with("Bat\ngobi\n{word_of("Bat")}\n")
     _ = join("Eve")
     _ = exchange("Eve", long_talk(1000))
-    for name in ["Ann", "Cid"] { _ = send(name, "/keep") }
+    for name in ["Ann", "Cy"] { _ = send(name, "/keep") }
     bat.add("{bat_gives}\n{"a".repeat(501)}\n/quit\n".bytes)
     wait(5s)
     expect receive("Ann").contains("The ger stands.")
@@ -1204,19 +1203,19 @@ test "a friend's leaving during the answers is told only when they end" with sce
     _ = all_send(trio, _ => "Tea?")
     _ = send("Bat", "Tea.")
     close("Bat")
-    for name in ["Ann", "Cid"] { expect receive(name) == "" }
-    expect send("Ann", "/who").starts_with("In camp: Ann, Bat, Cid.")
-    expect join("Eve").contains("In camp: Ann, Bat, Cid, Eve.")
-    for name in ["Ann", "Cid"] { expect receive(name) == "Eve comes in out of the wind." }
+    for name in ["Ann", "Cy"] { expect receive(name) == "" }
+    expect send("Ann", "/who").starts_with("In camp: Ann, Bat, Cy.")
+    expect join("Eve").contains("In camp: Ann, Bat, Cy, Eve.")
+    for name in ["Ann", "Cy"] { expect receive(name) == "Eve comes in out of the wind." }
 
     _ = send("Ann", "truth\nlie")
-    _ = send("Cid", "truth")
-    expect send("Cid", "a long lie").contains("Bat is gone into the dust.")
+    _ = send("Cy", "truth")
+    expect send("Cy", "a long lie").contains("Bat is gone into the dust.")
     expect receive("Eve") == "Bat is gone into the dust."
     offer = receive("Ann")
     expect offer.starts_with("Bat is gone into the dust. You called to Bat:")
     expect offer.contains(`"Tea."`) and offer.contains(`"a long lie"`)
-    expect send("Ann", "/who").starts_with("In camp: Ann, Cid, Eve.")
+    expect send("Ann", "/who").starts_with("In camp: Ann, Cy, Eve.")
   })
 }
 
@@ -1228,16 +1227,16 @@ test "a friend who leaves and comes back during the answers is never mentioned" 
     close("Bat")
     name = each("Bat", "BAT")
     expect come_back(name, word).contains("Answer as yourself.")
-    for other in ["Ann", "Cid"] { expect receive(other) == "" }
-    expect send("Ann", "/who").starts_with("In camp: Ann, Bat, Cid.")
+    for other in ["Ann", "Cy"] { expect receive(other) == "" }
+    expect send("Ann", "/who").starts_with("In camp: Ann, Bat, Cy.")
 
-    for heard in all_send(["Ann", "{name} again", "Cid"], _ => "truth\nlie") {
+    for heard in all_send(["Ann", "{name} again", "Cy"], _ => "truth\nlie") {
       expect heard.contains("Two answers")
       expect not heard.contains("is gone") and not heard.contains("comes in")
     }
 
     close("{name} again")
-    for other in ["Ann", "Cid"] { expect receive(other) == "{name} is gone into the dust." }
+    for other in ["Ann", "Cy"] { expect receive(other) == "{name} is gone into the dust." }
   })
 }
 
@@ -1248,7 +1247,7 @@ test "Turkish answers agree if they differ only in case" with scenarios {
     begin_game(trio)
     _ = all_send(trio, _ => "Tea?")
     _ = send("Bat", "{truth}\nlie")
-    _ = send("Cid", "truth\n{lie}")
+    _ = send("Cy", "truth\n{lie}")
     prompt = send("Ann", "truth\nlie")
     expect prompt.contains("\"{truth}\"") and prompt.contains("\"{lie}\"")
 
@@ -1257,7 +1256,7 @@ test "Turkish answers agree if they differ only in case" with scenarios {
     heard = receive("Ann")
     expect heard.contains("The voices agreed.") == agrees and heard.contains("SAVED.") == agrees
     expect heard.contains(if agrees { "Ann: 1 point." } else { "Ann: 0 points." })
-    expect heard.contains(if agrees { "Cid: 0 points." } else { "Cid: 2 points." })
+    expect heard.contains(if agrees { "Cy: 0 points." } else { "Cy: 2 points." })
   })
 }
 
@@ -1292,9 +1291,9 @@ test "once the answers end, a player who left and came back has moved down the r
     close("Bat")
     _ = come_back("Bat", word)
     offered = checkpoint().at
-    _ = all_send(["Ann", "Bat again", "Cid"], _ => "truth\nlie")
+    _ = all_send(["Ann", "Bat again", "Cy"], _ => "truth\nlie")
     wait_until(offered, 5s)
-    expect send("Ann", "/who") == "In camp: Ann, Cid, Bat. Waiting for Ann, Bat and Cid. [55s]"
+    expect send("Ann", "/who") == "In camp: Ann, Cy, Bat. Waiting for Ann, Bat and Cy. [55s]"
   })
 }
 
@@ -1321,7 +1320,7 @@ test "at dusk, a line that's nearly a command gets the list of commands, and doe
       expect (line, send("Bat", line)) == (line, commands)
     }
 
-    for name in ["Ann", "Cid"] { expect receive(name) == "" }
+    for name in ["Ann", "Cy"] { expect receive(name) == "" }
     expect send("Bat", "/who").contains("Waiting for Bat.")
   })
 }

@@ -53,7 +53,7 @@ test "a camp is kept for just as long as it has a player or a game under way" (s
 // The line can be on its way from a connection when that one is replaced.
 test "a /quit from a replaced connection doesn't end the game" {
   var state = new_steppe(), tx = Tx.for_test()
-  sessions = ["Ann", "Bat", "Cid"].map(name => state.join(edit tx, "gobi", name, ""))
+  sessions = ["Ann", "Bat", "Cy"].map(name => state.join(edit tx, "gobi", name, ""))
   state.hear(edit tx, "gobi", sessions[0], "/start")
   welcome = state.read_all(sessions[0])
   word = welcome.cut_text("Your word: ").1?.lines()[0] else panic("no word")
@@ -69,7 +69,7 @@ test "a /quit from a replaced connection doesn't end the game" {
 // What may happen around Ann. Only the first three are others' talk, arrivals and departures.
 type Event = talk | arrival | departure | help | start | tick
 
-// Ann, Bat and Cid come in first, so their sessions are 1 to 3, and Eve's is always the latest.
+// Ann, Bat and Cy come in first, so their sessions are 1 to 3, and Eve's is always the latest.
 fn Steppe.undergo(edit self, event: Event, seed: Int) {
   var tx = Tx.for_test()
   with Random = FakeRandom { seed: u64(seed) } {
@@ -98,7 +98,7 @@ test "a slow reader misses just the chatter that comes while she's 64 KB behind,
   seed: u32,
 ) {
   var slow = new_steppe(), tx = Tx.for_test(), rng = random.new(seed)
-  for name in ["Ann", "Bat", "Cid"] { _ = slow.join(edit tx, "gobi", name, "") }
+  for name in ["Ann", "Bat", "Cy"] { _ = slow.join(edit tx, "gobi", name, "") }
   ann = Session(1)
   _ = slow.read_all(ann)
 

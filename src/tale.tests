@@ -1,6 +1,6 @@
 import ./errand { Cast, Handoff, Verdict }
 
-const names: List<Text> = ["Ann", "Bat", "Cid"]
+const names: List<Text> = ["Ann", "Bat", "Cy"]
 
 test "an offer shows both answers alike" {
   expect ask(:hand_over(:stove, 1, "Tea?", "yes", "no"), names, 59.9s) == """
@@ -20,7 +20,7 @@ test "the results name the piece's true tent, and never the wind's author" {
   handoff = Handoff { cast, question: "Tea?", true_answer: "yes", false_answer: "no", verdict }
   text = results([Outcome { piece: :stove, handoff }], names)
   expect text.contains("Ann called: \"Tea?\"\n  Bat said: \"yes\"\n  The wind said: \"no\"\n")
-  expect text.contains("the iron stove") and not text.contains("Cid")
+  expect text.contains("the iron stove") and not text.contains("Cy")
   expect text.ends_with(if verdict.tent == :ours { "SAVED." } else { "LOST." })
 }
 
@@ -29,4 +29,4 @@ expect results([Outcome { piece: :door }], names).ends_with("holding the orange 
 expect waiting([], 7s) == "Waiting. [7s]"
 expect waiting(names[..1], 10.499s) == "Waiting for Ann. [10s]"
 expect waiting(names[..2], 41.5s) == "Waiting for Ann and Bat. [42s]"
-expect waiting(names, 0s) == "Waiting for Ann, Bat and Cid. [0s]"
+expect waiting(names, 0s) == "Waiting for Ann, Bat and Cy. [0s]"
