@@ -139,13 +139,17 @@ test "a shutdown says goodbye, and doesn't wait for players" with scenarios {
 
 const trio: List<Text> = ["Ann", "Bat", "Cy"]
 
-// Leaves the players at their first prompt.
-fn begin_game(names: [Text]) {
+// Leaves the players at their first prompt, and returns when the round began, for `wait_until`.
+fn begin_timed_game(names: [Text]) -> Int {
   for name in names { _ = join(name) }
+  began = checkpoint().at + 10_000
   expect send(names[0], "/start").contains("By noon")
   wait(10s)
   for name in names { expect receive(name).contains("Call a question to") }
+  began
 }
+
+fn begin_game(names: [Text]) { _ = begin_timed_game(names) }
 
 // The players all act at once. Each then gets back what they were sent meanwhile.
 fn all_send(names: [Text], line_for: concurrent fn(Str) -> Text) -> List<Text> {
@@ -157,13 +161,7 @@ test "three friends play a whole game, in which Ann is always fooled" with scena
   with_server(() => {
     begin_game(trio)
     for number in 1..=5 {
-      _ = all_send(trio, name => "question by {name}")
-      prompts = all_send(trio, name => "truth by {name}\nlie {number} by {name}")
-      for at, name in trio {
-        wanted = if name == "Ann" { "1. \"lie" } else { "1. \"truth" }
-        _ = send(name, if prompts[at].contains(wanted) { "1" } else { "2" })
-      }
-
+      _ = play_round(trio, fooled: ["Ann"], lie: "lie {number}")
       results = receive("Ann")
       expect results.count("SAVED.") == 2 and results.count("to the wind. LOST.") == 1
       wait(10s)
@@ -278,7 +276,7 @@ test "a seat can be taken from a silent connection, but only with its word" with
 }
 
 // Cy's connection dies without a word as a game begins, so the game runs out for want of a third.
-fn lose_cid_until(passage: Str) {
+fn lose_cy_until(passage: Str) {
   begin_game(trio)
   _ = all_send(["Ann", "Bat"], _ => "Tea?")
   wait(60s)
@@ -288,7 +286,7 @@ fn lose_cid_until(passage: Str) {
 
 test "a player whose connection died in one game can come back before the next" with scenarios {
   with_server(() => {
-    lose_cid_until("--- Morning")
+    lose_cy_until("--- Morning")
     expect join("CY")
       .ends_with("In camp: Ann, Bat, CY. Type to talk, /start when everyone is here, or /help.")
     expect write_bytes("Cy", "", 1s).is_closed()
@@ -297,7 +295,7 @@ test "a player whose connection died in one game can come back before the next" 
 
 test "a player whose connection died in one game isn't waited for in the next" with scenarios {
   with_server(() => {
-    lose_cid_until("--- Morning")
+    lose_cy_until("--- Morning")
     _ = join("Dee")
     _ = receive("Cy")
     _ = send("Ann", "/start")
@@ -311,7 +309,7 @@ test "a player whose connection died in one game isn't waited for in the next" w
 
 test "a seat is kept only until the game is over" with scenarios {
   with_server(() => {
-    lose_cid_until("--- Morning")
+    lose_cy_until("--- Morning")
     close("Cy")
     for i in 0..6 { expect join("newcomer {i}").contains("Type to talk") }
     expect join("CY").contains("That camp is full.")
@@ -320,7 +318,7 @@ test "a seat is kept only until the game is over" with scenarios {
 
 test "a player who strayed, and talks at night, can't be put out of their seat" with scenarios {
   with_server(() => {
-    lose_cid_until("--- Night")
+    lose_cy_until("--- Night")
     _ = send("Cy", "I'm back")
     expect receive("Ann") == "<Cy> I'm back"
     expect join("CY").contains("already has that name")
@@ -514,11 +512,7 @@ test "of connections that come back together with the same word, one keeps the s
 // Returns their words.
 fn cut_everyone_off() -> List<Text> {
   begin_game(trio)
-  _ = all_send(trio, _ => "Tea?")
-  for at, prompt in all_send(trio, _ => "truth\nlie") {
-    _ = send(trio[at], if prompt.contains("1. \"truth") { "1" } else { "2" })
-  }
-
+  _ = play_round(trio)
   wait(10s)
   expect receive("Ann").contains("Round 2 of 5")
   words = trio.map(name => word_of(name))
@@ -645,12 +639,13 @@ test "a line that's too long is refused once and dropped whole, however it's spl
 
 // Plays from a round's first prompt to its results, and returns what the last player is then sent.
 // The fooled believe the wind, the silent never hand over, and the rest know their friend.
-fn play_round(names: [Text], fooled: [Text] = [], silent: [Text] = []) -> Text {
-  _ = all_send(names, _ => "Tea?")
+// Each player signs their lines, as in "lie by Bat".
+fn play_round(names: [Text], fooled: [Text] = [], silent: [Text] = [], lie: Str = "lie") -> Text {
+  _ = all_send(names, name => "question by {name}")
   var heard = ""
-  for at, prompt in all_send(names, name => "truth\nlie by {name}") {
+  for at, prompt in all_send(names, name => "truth by {name}\n{lie} by {name}") {
     if silent.has(names[at]) { continue }
-    wanted = if fooled.has(names[at]) { "1. \"lie" } else { "1. \"truth" }
+    wanted = if fooled.has(names[at]) { "1. \"{lie}" } else { "1. \"truth" }
     heard = send(names[at], if prompt.contains(wanted) { "1" } else { "2" })
   }
 
@@ -843,10 +838,9 @@ test "there's no dusk if the pieces were lost by not handing them over" with sce
 
 test "half of the walls isn't enough" with scenarios {
   with_server(() => {
-    four = trio + ["Dee"]
-    begin_game(four)
+    begin_game(quartet)
     for number in 1..=5 {
-      _ = play_round(four, fooled: four[..if number == 5 { 2 } else { 0 }])
+      _ = play_round(quartet, fooled: quartet[..if number == 5 { 2 } else { 0 }])
       wait(10s)
     }
 
@@ -895,19 +889,9 @@ fn wait_until(since_ms: Int, time: Duration) {
   wait(time - Duration.from_ms(checkpoint().at - since_ms))
 }
 
-// Leaves the four at their first prompt, and returns when the round began.
-fn begin_round_one() -> Int {
-  for name in quartet { _ = join(name) }
-  began = checkpoint().at + 10_000
-  _ = send("Ann", "/start")
-  wait(10s)
-  for name in quartet { expect receive(name).contains("Call a question to") }
-  began
-}
-
 test "/who names those who have yet to call, and the time that's left" with scenarios {
   with_server(() => {
-    began = begin_round_one()
+    began = begin_timed_game(quartet)
     wait_until(began, 15s)
     expect write_bytes("Ann", "/who\r\n", 200ms).bytes().utf8_lossy()
       == "{all_in_camp}\r\nWaiting for Ann, Bat, Cy and Dee. [45s]\r\n"
@@ -916,7 +900,7 @@ test "/who names those who have yet to call, and the time that's left" with scen
 
 test "players can ask /who together, and it's no reply, and nobody else hears" with scenarios {
   with_server(() => {
-    began = begin_round_one()
+    began = begin_timed_game(quartet)
     for name in ["Cy", "Ann"] { expect send(name, "Tea?") == "You wait in the dust." }
     wait_until(began, 20s)
     for told in tasks.map(["Ann", "Bat"], name => send(name, "/who")) {
@@ -933,7 +917,7 @@ test "players can ask /who together, and it's no reply, and nobody else hears" w
 test "/who doesn't name a player who's cut off, and names them in their old place once they're back"
     with scenarios {
   with_server(() => {
-    began = begin_round_one()
+    began = begin_timed_game(quartet)
     word = word_of("Bat")
     _ = send("Ann", "Tea?")
     close("Bat")
@@ -950,7 +934,7 @@ test "/who doesn't name a player who's cut off, and names them in their old plac
 
 // All four are offered their answers, and all but Dee hand over. Returns when the offer came.
 fn wait_for_dee() -> Int {
-  _ = begin_round_one()
+  begin_game(quartet)
   _ = all_send(quartet, _ => "Tea?")
   offered = checkpoint().at
   expect all_send(quartet, _ => "truth\nlie").all(told => told.contains("Two answers"))
@@ -1005,7 +989,7 @@ test "/who tells of the wait only from /start until morning" with scenarios {
 
 test "during the answers, /who names nobody but its asker" with scenarios {
   with_server(() => {
-    _ = begin_round_one()
+    begin_game(quartet)
     asked = checkpoint().at
     _ = all_send(quartet, _ => "Tea?")
     _ = send("Bat", "truth\nlie")
@@ -1021,9 +1005,12 @@ test "during the answers, /who names nobody but its asker" with scenarios {
 
 test "at dusk, /who names nobody but its asker" with scenarios {
   with_server(() => {
-    _ = come_to_dusk()
+    lose_the_roof()
+    began = checkpoint().at + 10_000
+    wait_until(began, 1s)
+    for name in trio { expect receive(name).contains("--- Dusk ---") }
     _ = send("Bat", "/keep")
-    wait(20s)
+    wait_until(began, 20s)
     expect tasks.map(["Ann", "Bat"], name => send(name, "/who")) == [
       "In camp: Ann, Bat, Cy. Waiting for Ann. [100s]",
       "In camp: Ann, Bat, Cy. Waiting. [100s]",
