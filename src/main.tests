@@ -1,53 +1,19 @@
 // These tests run the real main on a simulated network and clock.
-import net
 import tasks
 import unicode
 import server/scenarios { checkpoint, close, send_sigterm, wait, write_bytes }
+import ./scenes/clients {
+  all_send, come_back, exchange, join, open_with, read_until_closed, receive, refused, send,
+  wait_until, word_in, word_of,
+}
+import ./scenes/games {
+  begin_game, begin_timed_game, come_to_dusk, give_command, has_scores, lose_the_roof, play_round,
+  quartet, trio, until_morning,
+}
 
-fn with_server(scenario: fn()) {
+pub fn with_server(scenario: fn()) {
   scenarios.run(main, settings: ["--listen", "127.0.0.1:8090"], scenario)
 }
-
-// Writes on the named connection, and returns what arrives at once, with its lines joined.
-fn exchange(connection: Str, bytes: [u8]) -> Text {
-  write_bytes(connection, bytes, 200ms).bytes().utf8_lossy().words().list().join(" ")
-}
-
-fn send(connection: Str, line: Str) -> Text { exchange(connection, "{line}\r\n") }
-
-fn receive(connection: Str) -> Text { exchange(connection, "") }
-
-// A connection that can be written to without being read.
-fn open_with(lines: Str) -> net.Conn {
-  socket = net.connect("127.0.0.1", 8090)
-  socket.add(lines.bytes)
-  wait(200ms)
-  socket
-}
-
-fn read_until_closed(socket: net.Conn) -> Text {
-  var heard = List<u8>()
-  while socket.next() is some(bytes) { heard.extend(bytes) }
-  heard.utf8_lossy().words().list().join(" ")
-}
-
-// Each player's connection has the player's name.
-fn join(name: Str, camp: Str = "gobi") -> Text { send(name, "{name}\n{camp}") }
-
-fn word_in(text: Str) -> Text {
-  rest = text.cut_text("Your word: ").1 else panic("no word in {text}")
-  rest.cut(' ').0
-}
-
-fn word_of(connection: Str) -> Text { word_in(send(connection, "/help")) }
-
-// Opens a new connection, which has the player's name and " again".
-fn come_back(name: Str, word: Str) -> Text {
-  expect send("{name} again", "{name}\ngobi").ends_with("what is your word?")
-  send("{name} again", word)
-}
-
-const refused = "That isn't the word. If you don't have it, use another name. What is your name?"
 
 test "the greeting says that the tale is invented" with scenarios {
   with_server(() => {
@@ -135,26 +101,6 @@ test "a shutdown says goodbye, and doesn't wait for players" with scenarios {
     expect checkpoint().at - since.at < 1000
     expect receive("Ann") == "The server is shutting down."
   })
-}
-
-const trio: List<Text> = ["Ann", "Bat", "Cy"]
-
-// Leaves the players at their first prompt, and returns when the round began, for `wait_until`.
-fn begin_timed_game(names: [Text]) -> Int {
-  for name in names { _ = join(name) }
-  began = checkpoint().at + 10_000
-  expect send(names[0], "/start").contains("By noon")
-  wait(10s)
-  for name in names { expect receive(name).contains("Call a question to") }
-  began
-}
-
-fn begin_game(names: [Text]) { _ = begin_timed_game(names) }
-
-// The players all act at once. Each then gets back what they were sent meanwhile.
-fn all_send(names: [Text], line_for: concurrent fn(Str) -> Text) -> List<Text> {
-  replies = tasks.map(names, name => send(name, line_for(name)))
-  List.filled_by(names.size, at => "{replies[at]} {receive(names[at])}")
 }
 
 test "three friends play a whole game, in which Ann is always fooled" with scenarios {
@@ -637,59 +583,6 @@ test "a line that's too long is refused once and dropped whole, however it's spl
   })
 }
 
-// Plays from a round's first prompt to its results, and returns what the last player is then sent.
-// The fooled believe the wind, the silent never hand over, and the rest know their friend.
-// Each player signs their lines, as in "lie by Bat".
-fn play_round(names: [Text], fooled: [Text] = [], silent: [Text] = [], lie: Str = "lie") -> Text {
-  _ = all_send(names, name => "question by {name}")
-  var heard = ""
-  for at, prompt in all_send(names, name => "truth by {name}\n{lie} by {name}") {
-    if silent.has(names[at]) { continue }
-    wanted = if fooled.has(names[at]) { "1. \"{lie}" } else { "1. \"truth" }
-    heard = send(names[at], if prompt.contains(wanted) { "1" } else { "2" })
-  }
-
-  heard
-}
-
-// In the roof's round, Ann believes Bat's lie and Bat believes Cy's. Ends at the fifth results.
-fn lose_the_roof() {
-  begin_game(trio)
-  for number in 1..=5 {
-    results = play_round(trio, fooled: trio[..if number == 4 { 2 } else { 0 }])
-    expect results.contains("You saved 1 piece of the roof. The ger needs 2") == (number == 4)
-    if number < 5 { wait(10s) }
-  }
-}
-
-// Returns the commands by which Bat and Cy give their pieces back.
-fn come_to_dusk() -> (Text, Text) {
-  lose_the_roof()
-  wait(10s)
-  shown = trio.map(name => receive(name))
-  for text in shown {
-    expect text.contains("The roof lacks 1.") and text.count("(roof)") == 2
-  }
-
-  expect shown[0].contains("you have 4 points, and you took none of these.")
-  (give_command(shown[1], points: 6), give_command(shown[2], points: 7))
-}
-
-fn give_command(shown: Str, points: Int) -> Text {
-  rest = shown.cut_text("you have {points} points, and you took ").1 else panic("no hand: {shown}")
-  "/give {rest.cut(' ').0}"
-}
-
-// All that a player is sent from here to the morning.
-fn until_morning(connection: Str) -> Text {
-  wait(20s)
-  receive(connection)
-}
-
-fn has_scores(morning: Str, ann: Int, bat: Int, cy: Int) -> Bool {
-  ["Ann: {ann}", "Bat: {bat}", "Cy: {cy}"].all(score => morning.contains("{score} points."))
-}
-
 test "one gift saves the ger, and dusk waits even for a player who took nothing" with scenarios {
   with_server(() => {
     (_, cy_gives) = come_to_dusk()
@@ -881,14 +774,6 @@ test "at dusk, an astray player isn't waited for, until a choice or a plain line
   })
 }
 
-const quartet: List<Text> = ["Ann", "Bat", "Cy", "Dee"]
-const all_in_camp = "In camp: Ann, Bat, Cy, Dee."
-
-// Waits until this long after a checkpoint's time, since each exchange takes a moment too.
-fn wait_until(since_ms: Int, time: Duration) {
-  wait(time - Duration.from_ms(checkpoint().at - since_ms))
-}
-
 test "/who names those who have yet to call, and the time that's left" with scenarios {
   with_server(() => {
     began = begin_timed_game(quartet)
@@ -931,6 +816,8 @@ test "/who doesn't name a player who's cut off, and names them in their old plac
     expect send("Ann", "/who") == "In camp: Ann, Cy, Dee, Bat. Waiting for Bat, Cy and Dee. [30s]"
   })
 }
+
+const all_in_camp = "In camp: Ann, Bat, Cy, Dee."
 
 // All four are offered their answers, and all but Dee hand over. Returns when the offer came.
 fn wait_for_dee() -> Int {
