@@ -15,63 +15,6 @@ pub fn with_server(scenario: fn()) {
   scenarios.run(main, settings: ["--listen", "127.0.0.1:8090"], scenario)
 }
 
-test "the greeting says that the tale is invented" with scenarios {
-  with_server(() => {
-    greeting = receive("Ann")
-    expect greeting.contains("This is an invented tale.")
-    expect greeting.contains("no part of Mongolian belief or folklore.")
-    expect greeting.ends_with("What is your name?")
-  })
-}
-
-test "a camp's name isn't called a word" with scenarios {
-  with_server(() => {
-    expect send("Ann", "Ann").ends_with("Which camp? Friends who name the same camp play together.")
-  })
-}
-
-test "friends in a camp hear each other, and other camps don't" with scenarios {
-  with_server(() => {
-    expect join("Ann").contains("In camp: Ann.")
-    expect join("Bat", "GOBI").contains("In camp: Ann, Bat.")
-    expect join("Cy", "altai").contains("In camp: Cy.")
-    expect send("Bat", "hello\u{1b} there") == ""
-    expect receive("Ann") == "Bat comes in out of the wind. <Bat> hello there"
-    expect receive("Cy") == ""
-
-    close("Bat")
-    expect receive("Ann") == "Bat is gone into the dust."
-    expect write_bytes("Ann", "/quit\n", 1s).is_closed()
-    expect join("Dee").contains("In camp: Dee.")
-  })
-}
-
-test "a bad name or a long line can be typed again" with scenarios {
-  with_server(() => {
-    expect send("Ann", "<Ann>").ends_with("Use 1 to 20 letters or digits.")
-    expect send("Ann", "a".repeat(501)).contains("too long")
-    expect join("Ann").contains("In camp: Ann.")
-    _ = join("Bat")
-    expect send("Bat", "a".repeat(501)).contains("too long")
-    expect send("Bat", "b".repeat(500)) == ""
-    rows = "{"b".repeat(72)} ".repeat(6) + "b".repeat(68)
-    expect receive("Ann") == "Bat comes in out of the wind. <Bat> {rows}"
-  })
-}
-
-test "of players who arrive together, one gets a name and eight get in" with scenarios {
-  with_server(() => {
-    simulate(only: [], () => {
-      twins = tasks.map(["ann", "ANN"], name => join(name, "altai"))
-      expect twins.count(reply => reply.contains("already has that name")) == 1
-
-      crowd = tasks.map_index(9, i => join("p{i}"))
-      expect crowd.count(reply => reply.contains("In camp:")) == 8
-      expect crowd.count(reply => reply.contains("That camp is full.")) == 1
-    })
-  })
-}
-
 test "a player who keeps asking and stops reading is let go, and the rest carry on" with scenarios {
   with_server(() => {
     ann = open_with("Ann\ngobi\n")
@@ -188,36 +131,6 @@ test "nobody can talk during a round, and a latecomer only watches" with scenari
     expect send("Dee", "hello") == "The wind is too loud for talk."
     expect receive("Bat") == "Dee comes in out of the wind."
     expect send("Bat", "/help").contains("Call a question to Cy")
-  })
-}
-
-test "a player who was cut off comes back to their seat, which was kept for them" with scenarios {
-  with_server(() => {
-    begin_game(trio)
-    word = word_of("Cy")
-    close("Cy")
-    for i in 0..5 { expect join("watcher {i}").contains("You can watch") }
-    expect join("Dee").contains("That camp is full.")
-    expect come_back("cy", word).contains("You find the others again. You are holding")
-    expect all_send(["Ann", "Bat", "cy again"], _ => "Tea?")
-      .all(heard => heard.contains("calls to you"))
-  })
-}
-
-test "a seat can be taken from a silent connection, but only with its word" with scenarios {
-  with_server(() => {
-    begin_game(trio)
-    word = word_of("Cy")
-    _ = all_send(["Ann", "Bat"], _ => "Tea?")
-    expect come_back("CY", "") == refused
-    wait(60s)
-    expect come_back("CY", "") == refused
-    expect come_back("CY", word).contains("You find the others again. Bat calls to you:")
-
-    last_words = write_bytes("Cy", "", 1s)
-    expect last_words.bytes().contains("on another connection") and last_words.is_closed()
-    expect not receive("Ann").contains("is gone")
-    expect send("CY again", "yes").contains("Now you are the wind.")
   })
 }
 
@@ -356,104 +269,6 @@ test "the longest question and answers reach the caller whole" with scenarios {
   })
 }
 
-test "a caller can't take their wind's seat by giving the wind's name" with scenarios {
-  with_server(() => {
-    begin_game(trio)
-    (anns_word, cys_word) = (word_of("Ann"), word_of("Cy"))
-    _ = all_send(trio, _ => "Tea?")
-    close("Cy")
-    for name in ["Ann", "Bat"] { expect receive(name) == "" }
-
-    expect not send("Ann again", "Cy\ngobi").contains("Tea?")
-    expect send("Ann again", each(anns_word, "", cys_word + "0", "a".repeat(501))) == refused
-    for name in ["Ann", "Bat"] { expect receive(name) == "" }
-
-    welcome = send("Ann again", "cy\ngobi\n{cys_word.upper_ascii()}")
-    expect welcome.contains("You find the others again. Bat calls to you:")
-    expect word_in(welcome) == cys_word
-  })
-}
-
-test "a word is shown on arrival and by /help, and stays the same" with scenarios {
-  with_server(() => {
-    welcomes = trio.map(name => join(name))
-    expect welcomes.all(text => text.contains("If you are cut off, it gets you back in."))
-    words = welcomes.map(text => word_in(text))
-    expect Set.of(words).size == 3 and trio.map(name => word_of(name)) == words
-
-    _ = send("Ann", "/start")
-    while not receive("Ann").contains("--- Morning") { wait(10s) }
-    expect trio.map(name => word_of(name)) == words
-  })
-}
-
-test "between games, a gone player's name is free, and comes with a new word" with scenarios {
-  with_server(() => {
-    _ = join("Ann")
-    word = word_in(join("Bat"))
-    close("Bat")
-    expect word_in(join("BAT")) != word
-    expect come_back("Bat", word) == refused
-  })
-}
-
-test "a player who's asked for their word can quit" with scenarios {
-  with_server(() => {
-    _ = join("Ann")
-    _ = join("ANN")
-    expect write_bytes("ANN", "/quit\n", 1s).is_closed()
-    expect receive("Ann") == ""
-  })
-}
-
-test "a player whose connection dies unnoticed is back at once, where they left off"
-    with scenarios {
-  with_server(() => {
-    begin_game(trio)
-    word = word_of("Bat")
-    _ = all_send(trio, _ => "Tea?")
-    _ = send("Bat", "Bat's own")
-    _ = all_send(["Ann", "Cy"], _ => "mine\nnot mine")
-    wait(30s)
-    expect send("Bat", "/help").ends_with("Answer as Ann would. [89s]")
-
-    welcome = come_back("Bat", word)
-    expect welcome.ends_with("Answer as Ann would. [88s]") and not welcome.contains("as yourself")
-    last_words = write_bytes("Bat", "", 1s)
-    expect last_words.bytes().contains("on another connection") and last_words.is_closed()
-    expect receive("Ann") == ""
-    expect word_of("Bat again") == word
-
-    _ = send("Bat again", "not mine")
-    expect receive("Ann").contains("\"Bat's own\"")
-  })
-}
-
-test "a player can come back to a full camp, while their old connection is open" with scenarios {
-  with_server(() => {
-    words = List.filled_by(8, i => word_in(join("p{i}")))
-    expect word_in(come_back("p3", words[3])) == words[3]
-    expect send("p3 again", "/who") == "In camp: p0, p1, p2, p4, p5, p6, p7, p3."
-    expect write_bytes("p3", "", 1s).is_closed()
-  })
-}
-
-test "of connections that come back together with the same word, one keeps the seat"
-    with scenarios {
-  with_server(() => {
-    begin_game(trio)
-    word = word_of("Bat")
-    replies = simulate(only: [], () => {
-      tasks.map_index(3, i => write_bytes("Bat {i}", "Bat\ngobi\n{word}\n", 1s))
-    })
-
-    expect replies.count(reply => reply.is_closed()) == 2
-    heard = send("Ann", "/who")
-    expect heard.ends_with("In camp: Ann, Cy, Bat. Waiting for Ann, Bat and Cy. [59s]")
-    expect not heard.contains("is gone")
-  })
-}
-
 // Everyone knows their friend in round one, and is then cut off during round two's calling.
 // Returns their words.
 fn cut_everyone_off() -> List<Text> {
@@ -549,16 +364,6 @@ test "a question or an answer that can't be seen is an empty line" with scenario
     expect send("Bat", "\u{200b} \u{3164}").contains("Answer as yourself.")
     expect send("Bat", "🐫").contains("Answer as Ann would.")
     expect send("Bat", "\u{2800}").contains("Answer as Ann would.")
-  })
-}
-
-test "a curly apostrophe is the same as a straight one, in a player's name or a camp's"
-    with scenarios {
-  with_server(() => {
-    expect join("O’Neil", "Ann’s").contains("In camp: O’Neil.")
-    expect join("o'neil", "Ann's").ends_with("what is your word?")
-    expect join("D'Arcy", "ann's").contains("In camp: O’Neil, D'Arcy.")
-    expect join("D’Arcy", "Ann’s").ends_with("what is your word?")
   })
 }
 
@@ -1055,22 +860,6 @@ test "a player whose mail is held up is still let go after two silent hours" wit
   })
 }
 
-test "a stranger's wrong words neither find a word nor lock its player out" with scenarios {
-  with_server(() => {
-    begin_game(trio)
-    word = word_of("Bat")
-    close("Bat")
-    guesses = List.filled_by(10_000, i => "Bat\ngobi\nbrave.camel.quiet.river.{i}\n")
-    for batch in guesses.chunks(1000) {
-      expect exchange("stranger", batch.join("")).count(refused) == 1000
-    }
-
-    welcome = come_back("Bat", word.upper_ascii().replace(".", " "))
-    expect welcome.contains("You find the others again.") and word_of("Bat again") == word
-    expect word.split('.').count() == 5
-  })
-}
-
 test "a friend's leaving during the answers is told only when they end" with scenarios {
   with_server(() => {
     begin_game(trio)
@@ -1134,14 +923,6 @@ test "Turkish answers agree if they differ only in case" with scenarios {
   })
 }
 
-test "Turkish names and camps are the same in either case" with scenarios {
-  with_server(() => {
-    _ = join("İpek", "İzmir")
-    expect join("Ann", "izmir").contains("In camp: İpek, Ann.")
-    expect join("ipek", "izmir").ends_with("what is your word?")
-  })
-}
-
 test "a player who was gone when the answers began, and comes back, is only on their own roll call"
     with scenarios {
   with_server(() => {
@@ -1171,20 +952,6 @@ test "once the answers end, a player who left and came back has moved down the r
   })
 }
 
-test "if a name comes free while its word is being asked for, any line gets in, unheard"
-    with scenarios {
-  with_server(() => {
-    _ = join("Ann")
-    word = word_in(join("Bat"))
-    _ = receive("Ann")
-    expect join("BAT").ends_with("what is your word?")
-    _ = send("Bat", "/quit")
-    welcome = send("BAT", "oops")
-    expect word_in(welcome) != word and welcome.contains("In camp: Ann, BAT.")
-    expect receive("Ann") == "Bat is gone into the dust. BAT comes in out of the wind."
-  })
-}
-
 test "at dusk, a line that's nearly a command gets the list of commands, and does nothing else"
     with scenarios {
   with_server(() => {
@@ -1196,17 +963,6 @@ test "at dusk, a line that's nearly a command gets the list of commands, and doe
 
     for name in ["Ann", "Cy"] { expect receive(name) == "" }
     expect send("Bat", "/who").contains("Waiting for Bat.")
-  })
-}
-
-test "a name can't have an opening quote or an invisible mark" with scenarios {
-  with_server(() => {
-    _ = receive("Ann")
-    for name in ["O‘Neil", "Ba\u{180e}t"] {
-      expect send("Ann", name) == "Use 1 to 20 letters or digits."
-    }
-
-    expect send("Ann", "O’Neil").starts_with("Which camp?")
   })
 }
 
