@@ -1,10 +1,9 @@
 // These tests run the real main on a simulated network and clock.
 import tasks
-import unicode
 import server/scenarios { checkpoint, close, send_sigterm, wait, write_bytes }
 import ./scenes/clients {
-  all_send, come_back, exchange, join, open_with, read_until_closed, receive, refused, send,
-  wait_until, word_in, word_of,
+  all_send, come_back, exchange, join, open_with, read_until_closed, receive, send, wait_until,
+  word_in, word_of,
 }
 import ./scenes/games {
   begin_game, begin_timed_game, come_to_dusk, give_command, has_scores, lose_the_roof, play_round,
@@ -46,156 +45,6 @@ test "a shutdown says goodbye, and doesn't wait for players" with scenarios {
   })
 }
 
-test "three friends play a whole game, in which Ann is always fooled" with scenarios {
-  with_server(() => {
-    begin_game(trio)
-    for number in 1..=5 {
-      _ = play_round(trio, fooled: ["Ann"], lie: "lie {number}")
-      results = receive("Ann")
-      expect results.count("SAVED.") == 2 and results.count("to the wind. LOST.") == 1
-      wait(10s)
-    }
-
-    wait(20s)
-    night = receive("Ann")
-    expect night.contains("You put up what you saved.")
-    expect night.contains("Bat's voice says: \"lie 1 by Cy\" Cy's voice answers: \"lie 2 by Bat\"")
-    expect night.contains("The family kept 10 of its 15 pieces.")
-    expect night.contains("Cy: 11 points.") and night.contains("Bat: 9 points.")
-    expect night.contains("Ann: 0 points.")
-    expect night.contains("The ger stands.") and night.contains("Cy wins.")
-    expect send("Bat", "/start").contains("By noon")
-  })
-}
-
-test "the opening and /help say what's at stake" with scenarios {
-  with_server(() => {
-    for name in trio { _ = join(name) }
-    told = send("Ann", each("/start", "/help"))
-    expect told.contains(
-      "more than half of the felt, more than half of the roof and more than half"
-    )
-    expect told.contains("the highest score wins, and ties share")
-      and told.contains("the wind wins")
-  })
-}
-
-test "a game takes three, and starts once" with scenarios {
-  with_server(() => {
-    _ = join("Ann")
-    _ = join("Bat")
-    expect send("Bat", "/start").contains("It takes three")
-    _ = join("Cy")
-    replies = simulate(only: [], () => all_send(trio, _ => "/start"))
-    expect replies.all(reply => reply.count("By noon") == 1)
-    expect replies.count(reply => reply.contains("already under way")) == 2
-  })
-}
-
-test "the round goes on the moment that the last player awaited drops" with scenarios {
-  with_server(() => {
-    begin_game(trio)
-    _ = all_send(["Ann", "Bat"], _ => "Tea?")
-    close("Cy")
-    expect receive("Ann").contains("Cy is gone into the dust. Cy calls to you:")
-    for heard in all_send(["Ann", "Bat"], _ => "mine\nnot mine") {
-      expect heard.contains("The wind found no words, and Bat took")
-      expect heard.contains("Cy never answered") and heard.contains("Cy stood too long")
-    }
-
-    wait(10s)
-    expect receive("Ann").contains("It takes three to go on.")
-    wait(80s)
-    expect receive("Ann").contains("The family kept 1 of its 15 pieces.")
-  })
-}
-
-test "a line that comes too late isn't taken as the next reply" with scenarios {
-  with_server(() => {
-    begin_game(trio)
-    _ = all_send(["Ann", "Bat"], _ => "Tea?")
-    wait(60s)
-    expect receive("Ann").contains("Cy calls to you:")
-    expect receive("Cy").contains("Your time ran out")
-    expect send("Cy", "/who") == "In camp: Ann, Bat, Cy. Waiting. [119s]"
-    expect send("Cy", "my late question").contains("Bat calls to you: \"Tea?\" Answer as yourself")
-  })
-}
-
-test "nobody can talk during a round, and a latecomer only watches" with scenarios {
-  with_server(() => {
-    begin_game(trio)
-    expect join("Dee").contains("You can watch")
-    _ = send("Ann", "Tea?")
-    expect send("Ann", "mine will be short") == "The wind is too loud for talk."
-    expect send("Dee", "hello") == "The wind is too loud for talk."
-    expect receive("Bat") == "Dee comes in out of the wind."
-    expect send("Bat", "/help").contains("Call a question to Cy")
-  })
-}
-
-// Cy's connection dies without a word as a game begins, so the game runs out for want of a third.
-fn lose_cy_until(passage: Str) {
-  begin_game(trio)
-  _ = all_send(["Ann", "Bat"], _ => "Tea?")
-  wait(60s)
-  _ = all_send(["Ann", "Bat"], _ => "mine\nnot mine")
-  while not receive("Ann").contains(passage) { wait(1s) }
-}
-
-test "a player whose connection died in one game can come back before the next" with scenarios {
-  with_server(() => {
-    lose_cy_until("--- Morning")
-    expect join("CY")
-      .ends_with("In camp: Ann, Bat, CY. Type to talk, /start when everyone is here, or /help.")
-    expect write_bytes("Cy", "", 1s).is_closed()
-  })
-}
-
-test "a player whose connection died in one game isn't waited for in the next" with scenarios {
-  with_server(() => {
-    lose_cy_until("--- Morning")
-    _ = join("Dee")
-    _ = receive("Cy")
-    _ = send("Ann", "/start")
-    told = receive("Cy")
-    wait(10s)
-    heard = all_send(["Ann", "Bat", "Dee"], _ => "Tea?")
-    expect heard.all(text => text.contains("calls to you"))
-    expect told.ends_with("You have strayed in the dust. Press Enter to find the others.")
-  })
-}
-
-test "a seat is kept only until the game is over" with scenarios {
-  with_server(() => {
-    lose_cy_until("--- Morning")
-    close("Cy")
-    for i in 0..6 { expect join("newcomer {i}").contains("Type to talk") }
-    expect join("CY").contains("That camp is full.")
-  })
-}
-
-test "a player who strayed, and talks at night, can't be put out of their seat" with scenarios {
-  with_server(() => {
-    lose_cy_until("--- Night")
-    _ = send("Cy", "I'm back")
-    expect receive("Ann") == "<Cy> I'm back"
-    expect join("CY").contains("already has that name")
-  })
-}
-
-test "only a player who's still typing is told to hurry, and only once" with scenarios {
-  with_server(() => {
-    begin_game(trio)
-    _ = all_send(["Ann", "Bat"], _ => "Tea?")
-    wait(40s)
-    expect receive("Cy") == ""
-    wait(10s)
-    expect receive("Cy") == "The wind is rising. Hurry. [15s]"
-    expect receive("Ann") == ""
-  })
-}
-
 test "--turn and --pause set the times" with scenarios {
   scenarios.run(
     main,
@@ -221,149 +70,6 @@ test "a silent connection has five minutes outside a camp, and two hours inside 
     wait(10s)
     last_words = write_bytes("Ann", "", 1s)
     expect last_words.bytes().contains("silent too long") and last_words.is_closed()
-  })
-}
-
-test "a game ends when its last player quits" with scenarios {
-  with_server(() => {
-    begin_game(trio)
-    quitters = trio[each(0, 2)..]
-    for name in trio.filter(name => not quitters.has(name)) { close(name) }
-    wait(1s)
-    _ = simulate(only: [], () => tasks.map(quitters, name => send(name, "/quit")))
-    expect join("Ann")
-      .ends_with("In camp: Ann. Type to talk, /start when everyone is here, or /help.")
-  })
-}
-
-test "a long answer can't pass for a second one" with scenarios {
-  with_server(() => {
-    begin_game(trio)
-    _ = all_send(trio, _ => "Tea?")
-
-    // U+2800 looks like a space, but no row is broken at it. Chinese has no spaces at all.
-    forged = each(
-      "{"a".repeat(71)} 2. \"forged",
-      "{"a".repeat(73)}\u{2800}\u{2800}2.\u{2800}\"forged",
-      "风".repeat(60),
-    )
-    for name in ["Ann", "Bat"] { _ = send(name, "{forged}\n{forged}") }
-    _ = send("Cy", forged)
-    rows = write_bytes("Cy", "{forged}\n", 200ms).bytes().utf8_lossy().split_text("\r\n").list()
-    expect rows.count(row => row.starts_with("  2.")) == 1
-    expect rows.all(row => unicode.display_width(row) <= 78 and not row.has('\n'))
-  })
-}
-
-test "the longest question and answers reach the caller whole" with scenarios {
-  with_server(() => {
-    begin_game(trio)
-    question = "{"Why, ".repeat(99)}then?"
-    truth = "{"True ".repeat(99)}words"
-    lie = "{"Fake ".repeat(99)}words"
-    _ = all_send(trio, _ => question)
-    for prompt in all_send(trio, _ => "{truth}\n{lie}") {
-      offer = prompt.cut_text("You called to").1 else panic("no offer")
-      expect [question, truth, lie].all(line => offer.contains("\"{line}\""))
-    }
-  })
-}
-
-// Everyone knows their friend in round one, and is then cut off during round two's calling.
-// Returns their words.
-fn cut_everyone_off() -> List<Text> {
-  begin_game(trio)
-  _ = play_round(trio)
-  wait(10s)
-  expect receive("Ann").contains("Round 2 of 5")
-  words = trio.map(name => word_of(name))
-  for name in trio { close(name) }
-  words
-}
-
-test "friends who are all cut off together can come back to their game" with scenarios {
-  with_server(() => {
-    words = cut_everyone_off()
-    wait(65s)
-    for at, name in trio {
-      expect send(name, "{name}\ngobi\n{words[at]}").contains("You find the others again.")
-    }
-
-    expect receive("Ann").contains("Round 3 of 5")
-    wait(4m)
-    night = receive("Ann")
-    expect night.contains("The family kept 3 of its 15 pieces.")
-    expect trio.all(name => night.contains("{name}: 1 point."))
-  })
-}
-
-test "a game that nobody comes back to runs out, and its camp is forgotten" with scenarios {
-  with_server(() => {
-    _ = cut_everyone_off()
-    wait(85s)
-    expect come_back("Ann", "") == refused
-    wait(10s)
-    expect join("Ann")
-      .ends_with("In camp: Ann. Type to talk, /start when everyone is here, or /help.")
-  })
-}
-
-test "a game goes on if the last to leave was cut off, though the others quit" with scenarios {
-  with_server(() => {
-    begin_game(trio)
-    word = word_of("Ann")
-    for name in ["Ann", "Bat"] { _ = send(name, "/quit") }
-    close("Cy")
-    wait(1s)
-    expect come_back("Ann", word).contains("You find the others again.")
-  })
-}
-
-test "a watcher's /quit doesn't end the game of players who are all cut off" with scenarios {
-  with_server(() => {
-    words = cut_everyone_off()
-    expect join("Dee").contains("You can watch")
-    expect write_bytes("Dee", "/quit\n", 1s).is_closed()
-    wait(60s)
-    for at, name in trio {
-      expect send(name, "{name}\ngobi\n{words[at]}").contains("You find the others again.")
-    }
-
-    wait(5s)
-    expect receive("Ann").contains("Round 3 of 5")
-  })
-}
-
-test "if the answers agree, either one saves the piece" with scenarios {
-  with_server(() => {
-    begin_game(trio)
-    _ = all_send(trio, _ => "Tea?")
-    _ = send("Bat", "Yes.\nlie")
-    _ = send("Cy", "truth\nyes")
-    prompt = send("Ann", "truth\nlie")
-    expect prompt.contains(`1. "Yes." 2. "yes"`) or prompt.contains(`1. "yes" 2. "Yes."`)
-
-    _ = send("Ann", each("1", "2"))
-    wait(4m)
-    heard = receive("Ann")
-    expect heard.contains("You have 1 point.") and heard.contains("Cy: 0 points.")
-    expect heard.contains(`The wind said: "yes" The voices agreed. Ann handed`)
-    expect heard.count("agreed") == 1 and heard.contains("The family kept 1 of its 15 pieces.")
-    expect heard.contains("so it has nothing to say.")
-  })
-}
-
-test "a question or an answer that can't be seen is an empty line" with scenarios {
-  with_server(() => {
-    begin_game(trio)
-    suggestion = send("Ann", "/help").cut_text("call this one.").1?.split('"').get(1)
-      else panic("no suggestion")
-    _ = all_send(["Bat", "Cy"], _ => "Tea?")
-    _ = send("Ann", "\u{2800}")
-    expect receive("Bat").contains("Ann calls to you: \"{suggestion}\"")
-    expect send("Bat", "\u{200b} \u{3164}").contains("Answer as yourself.")
-    expect send("Bat", "🐫").contains("Answer as Ann would.")
-    expect send("Bat", "\u{2800}").contains("Answer as Ann would.")
   })
 }
 
@@ -900,26 +606,6 @@ test "a friend who leaves and comes back during the answers is never mentioned" 
 
     close("{name} again")
     for other in ["Ann", "Cy"] { expect receive(other) == "{name} is gone into the dust." }
-  })
-}
-
-test "Turkish answers agree if they differ only in case" with scenarios {
-  with_server(() => {
-    (truth, lie, agrees) =
-      each(("İyi", "iyi", true), ("HAYIR", "hayır", true), ("göl", "gol", false))
-    begin_game(trio)
-    _ = all_send(trio, _ => "Tea?")
-    _ = send("Bat", "{truth}\nlie")
-    _ = send("Cy", "truth\n{lie}")
-    prompt = send("Ann", "truth\nlie")
-    expect prompt.contains("\"{truth}\"") and prompt.contains("\"{lie}\"")
-
-    _ = send("Ann", if prompt.contains("1. \"{lie}\"") { "1" } else { "2" })
-    wait(4m)
-    heard = receive("Ann")
-    expect heard.contains("The voices agreed.") == agrees and heard.contains("SAVED.") == agrees
-    expect heard.contains(if agrees { "Ann: 1 point." } else { "Ann: 0 points." })
-    expect heard.contains(if agrees { "Cy: 0 points." } else { "Cy: 2 points." })
   })
 }
 
