@@ -162,7 +162,7 @@ talk and notices, and cleaning and wrapping what players type.
 |-|-|
 | src/camp.tests | Generated games, with players who drop and fall silent. Each prompt, deadline, result and score, and `/who`, is checked against the players' own record, in party.tests |
 | src/secrets.tests | The real answer's place over 200 whole games, and pairs of games that differ only in a secret, or in who has left |
-| src/main.tests | The real server, on a simulated network and clock |
+| src/scenes/, src/main.tests | The real server, on a simulated network and clock |
 | src/steppe.tests | Generated comings and goings, to check when a camp is forgotten, and generated floods, to check what a slow reader gets |
 | test/run.stet | 25 full camps at once, on the built server, half of them with the longest dusk |
 | test/flood.stet | A dusk that a watcher floods, on the built server |
