@@ -1,19 +1,5 @@
-import ./errand { Cast, Handoff, Verdict }
-
-// A game for three, in which the piece at each position has the wind at that position modulo 3.
-fn outcomes_of(verdicts: [Verdict]) -> List<Outcome> {
-  pieces = ger.for_family(3)
-  List.filled_by(pieces.size, at => Outcome {
-    piece: pieces[at],
-    handoff: Handoff {
-      cast: Cast { caller: (at + 1) % 3, friend: (at + 2) % 3, wind: at % 3 },
-      question: "Tea?",
-      true_answer: "yes",
-      false_answer: "no",
-      verdict: verdicts[at],
-    },
-  })
-}
+import ./errand { Verdict }
+import ./samples { outcomes_of }
 
 test "dusk comes just when lies alone keep the ger from standing" (others: [Verdict; 9]) {
   kinds: List<Verdict> = [:recognized, :fooled, :undecided]
@@ -33,7 +19,7 @@ test "dusk comes just when lies alone keep the ger from standing" (others: [Verd
   expect Dusk(3, outcomes).pieces == listed
 }
 
-// Seat 0 took the stove, the crown and the door, and seat 1 the roof felt, the west poles and the
+// Seat 2 took the stove, the crown and the door, and seat 0 the roof felt, the west poles and the
 // west lattice. The roof and the walls are short.
 fn sample_outcomes() -> List<Outcome> {
   lost = [0, 7, 9, 10, 12, 13]
@@ -43,9 +29,9 @@ fn sample_outcomes() -> List<Outcome> {
 test "a player's hand has their score, and just the listed pieces that they took" {
   dusk = Dusk(3, sample_outcomes())
   expect dusk.pieces == [:crown, :west_poles, :door, :west_lattice]
-  expect dusk.hand(0) == Hand { points: 11, taken: [:crown, :door] }
-  expect dusk.hand(1) == Hand { points: 8, taken: [:west_poles, :west_lattice] }
-  expect dusk.hand(2) == Hand { points: 2, taken: [] }
+  expect dusk.hand(0) == Hand { points: 8, taken: [:west_poles, :west_lattice] }
+  expect dusk.hand(1) == Hand { points: 2, taken: [] }
+  expect dusk.hand(2) == Hand { points: 11, taken: [:crown, :door] }
 }
 
 fn Dusk.try_line(edit self, seat: Seat, line: Str) -> Bool {
@@ -60,8 +46,8 @@ test "a later choice replaces an earlier one, and a repeated number counts once"
     ("/Keep", []),
   )
   var dusk = Dusk(3, sample_outcomes())
-  expect dusk.try_line(0, each("/give 1", "/keep")) and dusk.try_line(0, line)
-  expect dusk.hand(0).given == given and not dusk.waits_for(0) and dusk.waits_for(1)
+  expect dusk.try_line(2, each("/give 1", "/keep")) and dusk.try_line(2, line)
+  expect dusk.hand(2).given == given and not dusk.waits_for(2) and dusk.waits_for(0)
   expect dusk.finish(sample_outcomes())
       .filter(outcome => outcome.is_given_back)
       .map(outcome => outcome.piece)
@@ -70,7 +56,7 @@ test "a later choice replaces an earlier one, and a repeated number counts once"
 
 test "any other /give is refused whole" {
   var dusk = Dusk(3, sample_outcomes())
-  if each(true, false) { expect dusk.try_line(0, "/give 3") }
+  if each(true, false) { expect dusk.try_line(2, "/give 3") }
   before = copy dusk
   rest = each(
     "",
@@ -85,8 +71,8 @@ test "any other /give is refused whole" {
     " 1.0",
     " {"9".repeat(30)}",
   )
-  expect not dusk.try_line(0, "/give{rest}") and not dusk.try_line(0, "/keep 1")
-  expect not dusk.try_line(2, "/give 1")
+  expect not dusk.try_line(2, "/give{rest}") and not dusk.try_line(2, "/keep 1")
+  expect not dusk.try_line(1, "/give 1")
   expect dusk == before
 }
 

@@ -1,21 +1,5 @@
-import ./errand { Cast, Handoff, Verdict }
-
-const names: List<Text> = ["Ann", "Bat", "Cy"]
-
-// A game for three. Each piece's position gives its cast and numbers its answers.
-fn outcomes_of(verdicts: [Verdict]) -> List<Outcome> {
-  pieces = ger.for_family(3)
-  List.filled_by(pieces.size, at => Outcome {
-    piece: pieces[at],
-    handoff: verdicts.get(at).map(verdict => Handoff {
-      cast: Cast { caller: at % 3, friend: (at + 1) % 3, wind: (at + 2) % 3 },
-      question: "Tea?",
-      true_answer: "truth {at}",
-      false_answer: "lie {at}",
-      verdict,
-    }),
-  })
-}
+import ./errand { Cast, Verdict }
+import ./samples { names, outcomes_of }
 
 test "each piece is told of once, and only believed lies speak" (verdicts: [Verdict; 15]) {
   outcomes = outcomes_of(verdicts)

@@ -1,18 +1,12 @@
-import ./errand { Cast, Handoff, Verdict }
-
-fn outcome(piece: Piece, verdict: Verdict) -> Outcome {
-  cast = Cast { caller: 0, friend: 1, wind: 2 }
-  handoff = Handoff { cast, question: "Tea?", true_answer: "yes", false_answer: "no", verdict }
-  Outcome { piece, handoff }
-}
+import ./samples { outcome_of }
 
 test "each way that an errand ends has its tent, its points and its voice" {
   outcomes = [
-    outcome(:stove, :recognized),
-    outcome(:chest, :fooled),
-    outcome(:bedding, :undecided),
-    outcome(:kettle, :unopposed),
-    outcome(:fiddle, :unanswered),
+    outcome_of(:stove, :recognized),
+    outcome_of(:chest, :fooled),
+    outcome_of(:bedding, :undecided),
+    outcome_of(:kettle, :unopposed),
+    outcome_of(:fiddle, :unanswered),
     Outcome { piece: :saddle },
   ]
 

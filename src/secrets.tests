@@ -271,9 +271,9 @@ test "when the answers end, everyone is first told who else is gone or back, in 
 }
 
 // Draws the same lots every time, except that each toss of a coin can be turned over.
-shared type FixedLots { rng: random.Rng = random.new(1), turns_coins: Bool }
+shared type RepeatedLots { rng: random.Rng = random.new(1), turns_coins: Bool }
 
-FixedLots is Random {
+RepeatedLots is Random {
   fn below(edit self, n: Int) -> Int {
     drawn = @rng.below(n)
     if n == 2 and @turns_coins { 1 - drawn } else { drawn }
@@ -285,7 +285,7 @@ FixedLots is Random {
 // A game at the handing over. Every friend said "this" and every wind "that", or the other way
 // around.
 fn party_handing_over(size: Size, is_this_real: Bool) -> Party {
-  with Random = FixedLots { turns_coins: is_this_real } {
+  with Random = RepeatedLots { turns_coins: is_this_real } {
     var party = party_at(:answering, size, rounds_played: 0)
     for seat in 0..size {
       party.say(seat, if is_this_real { "this" } else { "that" })

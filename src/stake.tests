@@ -1,13 +1,12 @@
-import ./errand { Cast, Handoff, Verdict }
+import ./errand { Verdict }
+import ./samples { outcome_of }
 
 // Seat 0 calls for every piece, and seat 2 is the wind. The first few pieces of one layer are lost.
 fn outcomes_losing(size: Size, layer: Layer, lost_count: Size, loss: Verdict) -> List<Outcome> {
   pieces = ger.for_family(size)
-  cast = Cast { caller: 0, friend: 1, wind: 2 }
   List.filled_by(pieces.size, at => {
     verdict = if pieces[at].layer == layer and at % size < lost_count { loss } else { :unopposed }
-    handoff = Handoff { cast, question: "Tea?", true_answer: "yes", false_answer: "no", verdict }
-    Outcome { piece: pieces[at], handoff }
+    outcome_of(pieces[at], verdict)
   })
 }
 

@@ -1,6 +1,5 @@
-import ./errand { Cast, Handoff, Verdict }
-
-const names: List<Text> = ["Ann", "Bat", "Cy"]
+import ./errand { Verdict }
+import ./samples { names, outcome_of }
 
 test "an offer shows both answers alike" {
   expect ask(:hand_over(:stove, 1, "Tea?", "yes", "no"), names, 59.9s) == """
@@ -15,10 +14,8 @@ test "an offer shows both answers alike" {
 }
 
 test "the results name the piece's true tent, and never the wind's author" {
-  cast = Cast { caller: 0, friend: 1, wind: 2 }
   verdict = each(Verdict.all)
-  handoff = Handoff { cast, question: "Tea?", true_answer: "yes", false_answer: "no", verdict }
-  text = results([Outcome { piece: :stove, handoff }], names)
+  text = results([outcome_of(:stove, verdict)], names)
   expect text.contains("Ann called: \"Tea?\"\n  Bat said: \"yes\"\n  The wind said: \"no\"\n")
   expect text.contains("the iron stove") and not text.contains("Cy")
   expect text.ends_with(if verdict.tent == :ours { "SAVED." } else { "LOST." })

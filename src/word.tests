@@ -22,9 +22,9 @@ test "words seldom repeat, and can't pass for names" {
 }
 
 // Draws the given lots in turn, and multiplies up how many ways they could have fallen.
-shared type FixedLots { lots: List<Int>, drawn_count: Size = 0, way_count: Int = 1 }
+shared type CountedLots { lots: List<Int>, drawn_count: Size = 0, way_count: Int = 1 }
 
-FixedLots is Random {
+CountedLots is Random {
   fn below(edit self, n: Int) -> Int {
     @way_count *= n
     @drawn_count += 1
@@ -39,13 +39,13 @@ test "there are 500 billion ways to draw a word, and another lot always makes an
   lots: [u16; 8],
 ) {
   first = lots.map(lot => Int(lot))
-  with Random = FixedLots { lots: first } {
+  with Random = CountedLots { lots: first } {
     word = Word.draw()
     expect Random.way_count >= 500_000_000_000
     for at in 0..Random.drawn_count {
       var second = copy first
       second[at] += 1
-      with Random = FixedLots { lots: second } { expect not word.matches(Word.draw().spell()) }
+      with Random = CountedLots { lots: second } { expect not word.matches(Word.draw().spell()) }
     }
   }
 }
