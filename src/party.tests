@@ -6,6 +6,9 @@ import ./game { Timing }
 import ./ger { Layer, Piece }
 import ./post { Letter, Session }
 
+// Each player calls, answers as themselves, answers as the wind, and hands over their piece.
+pub const replies_per_round = 4
+
 pub data Player {
   name: Text,
   spelling: Text = "",  // The name as they typed it on their latest connection.
@@ -73,7 +76,7 @@ pub fn Party.new(size: Size) -> Party {
 pub fn Party.at_dusk(size: Size) -> Party {
   var party = Party(size)
   for number in 0..5 {
-    for _ in 0..4 {
+    for _ in 0..replies_per_round {
       for seat in 0..size {
         is_truth_first = party.players[seat].prompt.contains(`1. "true`)
         party.reply(seat, picks_first: is_truth_first == (number < 2))
@@ -97,149 +100,125 @@ pub fn is_notice(text: Str) -> Bool {
   text.ends_with("comes in out of the wind.") or text.ends_with("is gone into the dust.")
 }
 
+// Each letter is checked against what the players knew before it came, and then adds to that.
 fn Party.deliver(edit self, post: [Letter]) {
-  for Letter { to, text, is_last, is_chatter } in post {
-    // Others' talk, arrivals and departures can be missed, and nothing else.
-    expect is_chatter == (text.starts_with("  <") or is_notice(text))
-
-    // Nobody is sent another's word, and nor is a connection that has been replaced.
-    expect @players.all(
-      each => each.session == to or each.word == "" or not text.contains(each.word)
-    )
-
-    // Only a connection that has been replaced is ever sent away.
-    if is_last {
-      expect @players.all(each => each.session != to)
-      continue
-    }
-
-    seat = @players.find_where(each => each.session == to) else panic("no such player")
-    @players[seat].heard.push(text)
-    if text.contains("Your word") { @players[seat].word = between(text, "Your word: ", "\n") }
-    if text.contains("By noon") {
-      for edit player in @players {
-        player.has_seat = player.session is not none
-        if player.session is some(session) { player.place = Int(session) }
-        player.gifts = none
-      }
-
-      @calls.clear()
-      @is_stormy = true
-    }
-
-    if text.contains("--- Night") { @is_stormy = false }
-    if text.contains("The light goes") { @end_dusk(text) }
-    if text.cut_text("--- Dusk").1 is some(shown) {
-      @note_dusk(seat, shown)
-    } else if text.contains("s]")
-        and not text.starts_with("In camp:")
-        and not text.contains("Hurry")
-        and not text.contains("It takes three") {
-      expect not @players[seat].is_astray
-      seconds = between(text, "[", "s]").to_int() else panic("no countdown")
-      @players[seat].prompt = text
-      @players[seat].deadline = @now + Duration.from_seconds(seconds)
-    }
-
-    if text.contains("Your time ran out") {
-      expect @players[seat].prompt != "" and @players[seat].deadline is some(end) and end <= @now
-      @players[seat].is_astray = true
-    }
-
-    if text.contains("strayed") {
-      expect @players[seat].is_astray
-      @players[seat].prompt = ""
-    }
-
-    if text.contains("Call a question") { @note_call(seat, text) }
-    if text.contains("The dust thins") { @check_results(text) }
-    if text.contains("to stand.") { @check_progress(text) }
-    if text.contains("Nobody else is told") {
-      expect text == "\nYou have {@points(seat).with_noun("point", "points")}. Nobody else is told."
-    }
+  for letter in post {
+    @check_envelope(letter)
+    if letter.is_last { continue }
+    seat = @players.find_where(each => each.session == letter.to) else panic("no such player")
+    @check_text(seat, letter.text)
+    @record(seat, letter.text)
   }
 }
 
-// A prompt may be shown more than once, and its suggestion stands until the caller asks.
-fn Party.note_call(edit self, caller: Seat, prompt: Str) {
+fn Party.record(edit self, seat: Seat, text: Str) {
+  edit player = @players[seat]
+  player.heard.push(text)
+  if text.contains("Your word") { player.word = between(text, "Your word: ", "\n") }
+  if text.contains("Your time ran out") { player.is_astray = true }
+  if text.contains("strayed") { player.prompt = "" }
+  if is_round_prompt(text) {
+    player.prompt = text
+    player.deadline = @now + countdown_in(text)
+  }
+
+  if text.contains("By noon") { @record_start() }
+  if text.contains("Call a question") { @record_call(seat, text) }
+  if text.cut_text("--- Dusk").1 is some(shown) { @record_dusk(seat, shown) }
+  if text.contains("The light goes") { @record_gifts() }
+  if text.contains("--- Night") { @is_stormy = false }
+}
+
+fn is_round_prompt(text: Str) -> Bool {
+  text.contains("s]")
+    and not text.starts_with("In camp:")
+    and not ["--- Dusk", "Hurry", "It takes three"].any(phrase => text.contains(phrase))
+}
+
+fn countdown_in(text: Str) -> Duration {
+  Duration.from_seconds(between(text, "[", "s]").to_int() else panic("no countdown"))
+}
+
+fn Party.record_start(edit self) {
+  for edit player in @players {
+    player.has_seat = player.session is not none
+    if player.session is some(session) { player.place = Int(session) }
+    player.gifts = none
+  }
+
+  @calls.clear()
+  @is_stormy = true
+}
+
+// A prompt may be shown more than once.
+fn Party.record_call(edit self, caller: Seat, prompt: Str) {
+  call = @call_in(prompt, caller)
+  if not @calls.any(known => known.piece == call.piece) { @calls.push(call) }
+}
+
+// The prompt's suggestion stands as the question until the caller asks.
+fn Party.call_in(self, prompt: Str, caller: Seat) -> Call {
   label = between(prompt, "You are holding ", ".")
   piece = Piece.all.first_where(each => each.label == label) else panic("no such piece")
-  if @calls.first_where(call => call.piece == piece) is some(known) {
-    expect known.caller == caller
-    return
-  }
-
   friend = @seat_of(between(prompt, "Call a question to ", ","))
-  expect friend != caller
-  @calls.push(Call { piece, caller, friend, question: between(prompt, `"`, `"`) })
+  Call { piece, caller, friend, question: between(prompt, `"`, `"`) }
 }
 
-// The pieces that dusk should list, with who took each.
-pub fn Party.listed(self) -> List<Call> {
-  @calls
-    .filter(call => call.was_fooled() and @short_layers().has(call.piece.layer))
-    .sorted_by(call => Int(call.piece))
-}
-
-// Checks what a player is shown at dusk. It's only a prompt for one who's present and yet to
-// choose.
-fn Party.note_dusk(edit self, seat: Seat, text: Str) {
+// What's shown at dusk is only a prompt for a player who's present and has yet to choose.
+fn Party.record_dusk(edit self, seat: Seat, text: Str) {
   @is_dusk = true
-  listed = @listed()
-  rows = text.lines().filter(line => line.starts_with("  "))
-  expect rows.size == listed.size
-  for at, call in listed {
-    expect rows[at].starts_with("  {at + 1}. {call.piece.label}")
-  }
-
-  expect text.count(" lack") == @short_layers().size
-  for layer in @short_layers() {
-    lack = between(text, "The {layer.name} lack", ".").cut(' ').1
-    expect lack == "{@family_size() / 2 + 1 - @saved_count(layer)}"
-  }
-
-  expect text.contains("For your ears") == @players[seat].has_seat
-  if not @players[seat].has_seat { return }
-  taken = between(text, "you have {@points(seat).with_noun("point", "points")}, and you took", "\n")
-  choice = between(text, "\nYou have ", "\n")
   edit player = @players[seat]
-  expect choice.contains("not chosen") == (player.gifts is none)
-  for at, call in listed {
-    entry = " {at + 1} ({call.piece.label})"
-    expect taken.contains(entry) == (call.wind == seat)
-    expect choice.contains(entry) == (player.gifts?.has(call.piece) == true)
-  }
-
-  seconds = between(text, "[", "s]").to_int() else panic("no countdown")
-  player.deadline = @now + Duration.from_seconds(seconds)
+  if not player.has_seat { return }
+  player.deadline = @now + countdown_in(text)
   if player.gifts is none and not player.is_astray { player.prompt = text }
 }
 
-// Everyone is told of just the pieces that their takers last chose to give.
-fn Party.end_dusk(edit self, text: Str) {
+fn Party.record_gifts(edit self) {
   @is_dusk = false
-  for edit call in @calls {
-    call.is_given_back = @players.any(player => player.gifts?.has(call.piece) == true)
-    expect text.count(call.piece.label) == if call.is_given_back { 1 } else { 0 }
+  @calls = @calls.map(call => Call { ..call, is_given_back: @is_given(call.piece) })
+}
+
+fn Party.is_given(self, piece: Piece) -> Bool {
+  @players.any(player => player.gifts?.has(piece) == true)
+}
+
+fn Party.check_envelope(self, letter: Letter) {
+  Letter { to, text, is_last, is_chatter } = letter
+
+  // Others' talk, arrivals and departures can be missed, and nothing else.
+  expect is_chatter == (text.starts_with("  <") or is_notice(text))
+
+  // Nobody is sent another's word, and nor is a connection that has been replaced.
+  expect @players.all(each => each.session == to or each.word == "" or not text.contains(each.word))
+
+  // Only a connection that has been replaced is ever sent away.
+  if is_last { expect @players.all(each => each.session != to) }
+}
+
+fn Party.check_text(self, seat: Seat, text: Str) {
+  player = @players[seat]
+  if is_round_prompt(text) { expect not player.is_astray }
+  if text.contains("Your time ran out") {
+    expect player.prompt != "" and player.deadline is some(end) and end <= @now
+  } else if text.contains("strayed") {
+    expect player.is_astray
   }
 
-  expect not @players.any(player => text.contains(player.name))
+  if text.contains("Call a question") { @check_call(seat, text) }
+  if text.contains("The dust thins") { @check_results(text) }
+  if text.contains("to stand.") { @check_progress(text) }
+  if text.cut_text("--- Dusk").1 is some(shown) { @check_dusk(seat, shown) }
+  if text.contains("The light goes") { @check_gifts(text) }
+  if text.contains("Nobody else is told") {
+    expect text == "\nYou have {@points(seat).with_noun("point", "points")}. Nobody else is told."
+  }
 }
 
-// Gives these pieces at dusk, or keeps everything if there are none.
-pub fn Party.choose(edit self, seat: Seat, pieces: [Piece]) {
-  numbers = pieces.map(piece => {
-    at = @listed().find_where(call => call.piece == piece) else panic("not listed")
-    " {at + 1}"
-  })
-
-  @players[seat].gifts = copy pieces
-  @players[seat].is_astray = false
-  @say(seat, if pieces.is_empty() { "/keep" } else { "/give{numbers.join("")}" })
-}
-
-pub fn Party.taken_by(self, seat: Seat) -> List<Piece> {
-  @listed().filter(call => call.wind == seat).map(call => call.piece)
+// Nobody calls to themselves, and no two players hold the same piece.
+fn Party.check_call(self, caller: Seat, prompt: Str) {
+  call = @call_in(prompt, caller)
+  expect call.friend != caller
+  expect @calls.all(known => known.piece != call.piece or known.caller == caller)
 }
 
 // The results tell of each call in the round just played, and nothing more about it.
@@ -257,6 +236,66 @@ fn Party.check_progress(self, progress: Str) {
     "You saved {@saved_count(layer).with_noun("piece", "pieces")} of the {layer.name}."
   )
   expect progress.contains("The ger needs {@family_size() / 2 + 1} to stand.")
+}
+
+// Everyone is shown the list and what's lacking, and a player their own score, pieces and choice.
+fn Party.check_dusk(self, seat: Seat, text: Str) {
+  listed = @listed()
+  rows = text.lines().filter(line => line.starts_with("  "))
+  expect rows.size == listed.size
+  for at, call in listed {
+    expect rows[at].starts_with("  {at + 1}. {call.piece.label}")
+  }
+
+  expect text.count(" lack") == @short_layers().size
+  for layer in @short_layers() {
+    lack = between(text, "The {layer.name} lack", ".").cut(' ').1
+    expect lack == "{@family_size() / 2 + 1 - @saved_count(layer)}"
+  }
+
+  expect text.contains("For your ears") == @players[seat].has_seat
+  if not @players[seat].has_seat { return }
+  taken = between(text, "you have {@points(seat).with_noun("point", "points")}, and you took", "\n")
+  choice = between(text, "\nYou have ", "\n")
+  player = @players[seat]
+  expect choice.contains("not chosen") == (player.gifts is none)
+  for at, call in listed {
+    entry = " {at + 1} ({call.piece.label})"
+    expect taken.contains(entry) == (call.wind == seat)
+    expect choice.contains(entry) == (player.gifts?.has(call.piece) == true)
+  }
+}
+
+// Everyone is told of just the pieces that their takers last chose to give.
+fn Party.check_gifts(self, text: Str) {
+  for call in @calls {
+    expect text.count(call.piece.label) == if @is_given(call.piece) { 1 } else { 0 }
+  }
+
+  expect not @players.any(player => text.contains(player.name))
+}
+
+// The pieces that dusk should list, with who took each.
+pub fn Party.listed(self) -> List<Call> {
+  @calls
+    .filter(call => call.was_fooled() and @short_layers().has(call.piece.layer))
+    .sorted_by(call => Int(call.piece))
+}
+
+// Gives these pieces at dusk, or keeps everything if there are none.
+pub fn Party.choose(edit self, seat: Seat, pieces: [Piece]) {
+  numbers = pieces.map(piece => {
+    at = @listed().find_where(call => call.piece == piece) else panic("not listed")
+    " {at + 1}"
+  })
+
+  @players[seat].gifts = copy pieces
+  @players[seat].is_astray = false
+  @say(seat, if pieces.is_empty() { "/keep" } else { "/give{numbers.join("")}" })
+}
+
+pub fn Party.taken_by(self, seat: Seat) -> List<Piece> {
+  @listed().filter(call => call.wind == seat).map(call => call.piece)
 }
 
 fn Party.family_size(self) -> Size { @players.count(player => player.has_seat) }

@@ -2,7 +2,7 @@
 // what another player took or chose at dusk.
 import random
 import ./errand { Seat }
-import ./party { Call, Party, is_notice }
+import ./party { Call, Party, is_notice, replies_per_round }
 import ./post { Letter }
 
 // Plays all five rounds, with the players replying in any order.
@@ -155,7 +155,7 @@ fn party_at(setting: Setting, size: Size, rounds_played: Size) -> Party {
   seats = List.filled_by(size, seat => seat)
   party.add_player()
   for _ in 0..rounds_played {
-    for _ in 0..4 { party.reply_to_all(seats) }
+    for _ in 0..replies_per_round { party.reply_to_all(seats) }
     party.pass_time(8s)
   }
 
@@ -166,7 +166,7 @@ fn party_at(setting: Setting, size: Size, rounds_played: Size) -> Party {
       party.reply_to_all(seats[1..])
       party.pass_time(60s)
     }
-    :handing_over => for _ in 0..3 { party.reply_to_all(seats) }
+    :handing_over => for _ in 0..replies_per_round - 1 { party.reply_to_all(seats) }
   }
 
   party
