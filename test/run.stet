@@ -1,100 +1,114 @@
 // Plays whole games on the built server, over real sockets: many full camps at once, with the
-// longest lines allowed. PROGRAM is the server's path, and PORT is a free port.
-import exec
-import net
-import settings
-import tasks
-
-const camp_count = 25
-const camp_size = 8
-
-fn main() {
-  program = Env.get("PROGRAM") else panic("PROGRAM isn't set")
-  port = settings.port("PORT") else panic("PORT isn't set")
-
-  // A turn is far longer than the script may take, so no round can be ended by its deadline.
-  command =
-    exec.any_program(program, ["--listen", "127.0.0.1:{port}", "--turn", "1h", "--pause", "0s"])
-  :started(server) = exec.start(command, exec.Start { output: :pipe, error: :inherit })
-    else panic("the server didn't start")
-  if Exec.stream(server, :output)?.next() is none { panic("the server didn't start") }
-
-  tasks.limit_waits(50s, () => {
-    _ = tasks.map_index(camp_count * camp_size, i => { play(port, i / camp_size, i % camp_size) })
-  })
-
-  if exec.stop(server, :term, 10s) is not :exited(0) { panic("the server didn't stop cleanly") }
-}
-
+// longest lines allowed.
+//
 // In every other camp, one player hangs up instead of giving their first answer. In every camp,
 // another moves to a new connection at that point, while the old one is still open. Where nobody
 // hangs up, every lie is believed, so dusk has its longest list, and everything on it is given
-// back. Everyone asks /who before each question and answer.
-fn play(port: net.Port, camp: Int, number: Int) {
-  longest_line = "{"салхи ".repeat(45)}12345\r\n"
-  longest_lie = "{"салхи ".repeat(45)}54321\r\n"
-  has_deserter = camp % 2 == 1
-  name_and_camp = "p{number}\r\ncamp {camp}\r\n"
-  var socket = net.connect("127.0.0.1", port), old_socket: net.Conn? = none
-  socket.add(name_and_camp.bytes)
+// back. Elsewhere the answers all agree, so there's no dusk.
+import net
+import tasks
+import ./harness { Client }
 
-  var unread = List<u8>(), fate_count = 0, word = "", is_lie_first = false
-  var last_lines = "", has_asked_who = false, wait_count = 0
-  loop {
-    end = unread.find('\n') else {
-      unread.extend(socket.next() else panic("the server hung up"))
-      continue
-    }
+const camp_count = 25
+const camp_size = 8
+const round_count = 5
 
-    line = unread[..end].utf8_lossy()
-    unread.remove_range(0, end + 1)
-    if line.contains("SAVED.") or line.contains("LOST.") { fate_count += 1 }
-    if line.starts_with("Answer as") and has_deserter and number == 0 { return }
-    if line.strip_prefix("Your word: ") is some(rest) { word = rest.trim() }
-    if line.starts_with("Answer as") and number == 1 and old_socket is none {
-      old_socket = replace(edit socket, net.connect("127.0.0.1", port))
-      socket.add("{name_and_camp}{word}\r\n".bytes)
-      continue
-    }
+// These end as telnet's lines do, since the limit mustn't count the carriage return.
+const longest_line = "{"салхи ".repeat(45)}12345\r"
+const longest_lie = "{"салхи ".repeat(45)}54321\r"
 
-    if line.starts_with("In camp:") and line.count(",") == camp_size - 1 and not has_asked_who {
-      socket.add("/start\n".bytes)
-    }
-
-    if line.starts_with("Call a question") or line.starts_with("Answer as") {
-      is_lie = line.contains(" would.") and not has_deserter
-      socket.add("/who\n{if is_lie { longest_lie } else { longest_line }}".bytes)
-      has_asked_who = true
-    }
-
-    // Each round has one question, and then two answers, for which only the asker is named.
-    if line.starts_with("Waiting") {
-      expected = if wait_count % 3 == 0 { "p{number}" } else { "Waiting for p{number}. [" }
-      if not line.contains(expected) { panic("p{number} was told: {line}") }
-      wait_count += 1
-    }
-
-    // The two answers differ only in their last rows, and the second is shown last.
-    if line.contains("12345") { is_lie_first = true }
-    if line.contains("54321") { is_lie_first = false }
-    if line.contains("toward 1 or 2") { socket.add("{if is_lie_first { 1 } else { 2 }}\n".bytes) }
-
-    if line.starts_with("For your ears") or line.starts_with("--- Morning") { last_lines.clear() }
-    last_lines.add("{line.trim()} ")
-    if line.starts_with("You have not chosen") {
-      socket.add("{longest_line}{give_everything(last_lines)}\n".bytes)
-    }
-
-    if line.starts_with("That is the end") { break }
-  }
-
-  if fate_count != 5 * camp_size { panic("{fate_count} pieces came down") }
-  if wait_count != 15 { panic("/who told of {wait_count} waits") }
-  if not has_deserter and not last_lines.contains("kept 24 of its 40") { panic("{last_lines}") }
-  if not last_lines.contains("The ger stood.") { panic("{last_lines}") }
+fn main() {
+  harness.with_server(port => {
+    _ = tasks.map_index(camp_count * camp_size, i => { play(port, i / camp_size, i % camp_size) })
+  })
 }
 
-fn give_everything(hand: Str) -> Text {
-  taken = hand.cut_text("you took").1 else panic("no pieces in {hand}")
-  "/give {taken.words().filter(word => word.to_int() is not none).join(" ")}"
+fn play(port: net.Port, camp: Int, number: Int) {
+  name = "p{number}"
+  name_and_camp = "{name}\r\ncamp {camp}\r"
+  has_deserter = camp % 2 == 1
+
+  var client = Client(port)
+  word = enter(edit client, name_and_camp)
+  for round in 1..=round_count {
+    call(edit client, name)
+    client.skip_through("Answer as yourself")
+    if number == 0 and has_deserter { return }
+    if number == 1 and round == 1 { come_back(edit client, port, "{name_and_camp}\n{word}\r") }
+    answer(edit client, name, lie: if has_deserter { longest_line } else { longest_lie })
+    hand_over(edit client)
+  }
+
+  if not has_deserter { give_everything(edit client) }
+  check_ending(edit client, has_deserter)
+}
+
+// Returns the player's word. Whoever fills the camp starts its game.
+fn enter(edit client: Client, name_and_camp: Str) -> Text {
+  client.say(name_and_camp)
+  client.skip_through("Your word: ")
+  word = client.read_through("\n")
+  client.skip_through("In camp:")
+  if client.read_through("\n").count(",") == camp_size - 1 { client.say("/start") }
+  word.trim()
+}
+
+fn call(edit client: Client, name: Str) {
+  client.skip_through("Call a question")
+  reply_after_who(edit client, longest_line, awaited: name)
+}
+
+// Is shown the same prompt on a new connection, and leaves it to the server to close the old one.
+fn come_back(edit client: Client, port: net.Port, lines: Str) {
+  old_socket = client.reconnect(port)
+  client.say(lines)
+  client.skip_through("Answer as yourself")
+  while old_socket.next() is not none {}
+}
+
+// During the answers, /who names only its asker.
+fn answer(edit client: Client, name: Str, lie: Str) {
+  reply_after_who(edit client, longest_line, awaited: " for {name}. [")
+  client.skip_through("Now you are the wind")
+  reply_after_who(edit client, lie, awaited: " for {name}. [")
+  client.skip_through("You wait in the dust.")
+}
+
+// `awaited` has to be in the line that tells of the wait.
+fn reply_after_who(edit client: Client, reply: Str, awaited: Str) {
+  client.say("/who\n{reply}")
+  client.skip_through("\nWaiting")
+  told = client.read_through("\n")
+  if not told.contains(awaited) { panic("expected {awaited}, and was told: Waiting{told}") }
+}
+
+// Believes the lie. A caller whose friend or wind has hung up isn't offered any answers.
+fn hand_over(edit client: Client) {
+  client.skip_through("\nYou ")
+  if client.read_through("\n").contains("no pair of voices") { return }
+  is_lie_first = client.read_through(`2. "`).contains("54321")
+  client.skip_through("toward 1 or 2")
+  client.say(if is_lie_first { "1" } else { "2" })
+}
+
+fn give_everything(edit client: Client) {
+  client.skip_through("and you took")
+  taken = client.read_through("You have not chosen")
+  numbers = taken.words().filter(word => word.to_int() is not none)
+  client.say("{longest_line}\n/give {numbers.join(" ")}")
+}
+
+fn check_ending(edit client: Client, has_deserter: Bool) {
+  client.skip_through("--- Morning")
+  morning = client.read_through("That is the end")
+  if not has_deserter and not morning.contains("kept 24 of its 40") { panic("{morning}") }
+  if not morning.contains("The ger stood.") { panic("{morning}") }
+
+  heard = client.transcript()
+  fate_count = heard.count("SAVED.") + heard.count("LOST.")
+  if fate_count != round_count * camp_size { panic("{fate_count} pieces came down") }
+
+  // /who is asked before each round's question and its two answers.
+  wait_count = heard.count("\nWaiting")
+  if wait_count != round_count * 3 { panic("/who told of {wait_count} waits") }
 }
