@@ -58,7 +58,8 @@ These add to what SPEC.md and README.md say.
 ### The camp
 - **Room.** A camp holds eight, counting the seats of players cut off from a game, which lasts from
   `/start` until morning. A watcher's `/quit` never ends a game.
-- **The roll call.** It lists watchers too, in the order of arrival. During the answers, its players
+- **The roll call.** It lists players and watchers in the order of arrival, and their comings and
+  goings are announced at once, except a player's during the answers. Until those end, its players
   are those who were connected when they began, in the same order and spelling. A player who wasn't,
   and has come back, also sees their own name, last. When the answers end, and before anything else,
   the others are told of each player who has gone or come since they began, in the order that they

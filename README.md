@@ -107,7 +107,10 @@ It lists the pieces that lies took from the layers that are short:
 Everyone may talk, and each player chooses in secret. `/give 1` gives that piece back, at the cost of
 the 2 points that it earned, and `/keep` keeps everything. Your last choice counts.
 
-### Commands
+### Talk and commands
+
+Before a game, at dusk and once night falls, you can talk to the camp just by typing. At other times
+the wind is too loud. A line that begins with `/` is a command.
 
 | Command | What it does |
 |-|-|
