@@ -103,6 +103,8 @@ pub fn dusk_betrays_nothing(
   // A line may find its speaker, but it never changes who is gone.
   prove one.game?.presence.map(each => each == :gone)
     == (old one).game?.presence.map(each => each == :gone)
+
+  // Nor does it in the other camp, so the two still agree on that.
   prove another.game?.presence.map(each => each == :gone)
     == (old another).game?.presence.map(each => each == :gone)
   prove one.looks_like(another, seat)
